@@ -1,0 +1,26 @@
+import webform { Value }
+
+fn order() -> Value {
+  Value.of([("name", :text("Ann")), ("items", :list([Value.of([("quantity", :int(2))])]))])
+}
+
+test "a path finds a value inside groups and lists" {
+  values = order()
+  expect values.at("") == order()
+  expect values.at("name") == :text("Ann")
+  expect values.at("items.0.quantity") == :int(2)
+}
+
+test "a value is replaced in place" {
+  var values = order()
+  expect values.set("items.0.quantity", :empty)
+  expect values.at("items.0.quantity") == :empty and values.at("name") == :text("Ann")
+}
+
+test "a path that leads nowhere finds nothing and changes nothing" {
+  path = each("age", "name.first", "items.1", "items.-1", "items.00", "items.0.price", ".name")
+  var values = order()
+  expect values.at(path) is none
+  expect not values.set(path, :empty)
+  expect values == order()
+}
