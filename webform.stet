@@ -3,6 +3,22 @@
 
 pub module
 
+import ./core/field
+import ./core/paths
 import ./core/value
 
 pub type Value = value.Value
+pub type Field = field.Field
+pub type Keyboard = field.Keyboard
+pub type BadForm = field.BadForm
+pub type Flaw = field.Flaw
+
+// A description that has been checked.
+pub type Form { name: Text, fields: List<Field> }
+
+// `name` starts every name and id in the markup, so give each form on a page its own.
+pub fn Form.new(name: Str, take fields: List<Field>) -> Form fails BadForm uses nothing {
+  if not paths.is_key(name) { fail BadForm { path: name, flaw: :bad_key } }
+  field.check_all(fields, "")
+  Form { name, fields }
+}

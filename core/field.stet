@@ -1,0 +1,72 @@
+// The description of a form: its fields, and the kind of value that each one holds.
+
+import unicode
+import ./paths
+
+pub type Field {
+  internal key: Text,
+  internal label: Text,
+  internal hint: Text,
+  internal kind: Kind,
+}
+
+pub type Kind = single(Single) | group(List<Field>)
+
+// A kind of field that holds one value.
+pub type Single = line(Line)
+
+pub data Line { keyboard: Keyboard, autocomplete: Text? }
+
+// The keys that a phone offers. It doesn't limit what can be typed.
+pub type Keyboard = text | email | tel | url | numeric
+
+// One line of text. `autocomplete` is HTML's word for what it holds, such as "postal-code".
+pub fn Field.text(
+  key: Str,
+  label: Str,
+  hint: Str = "",
+  keyboard: Keyboard = :text,
+  take autocomplete: Text? = none,
+) -> Field {
+  Field { key, label, hint, kind: :single(:line(Line { keyboard, autocomplete })) }
+}
+
+// Fields that belong together. Its value is a `:group` that has each of their keys.
+pub fn Field.group(key: Str, label: Str, take fields: List<Field>, hint: Str = "") -> Field {
+  Field { key, label, hint, kind: :group(fields) }
+}
+
+// A mistake in the description of the field at `path`.
+pub data BadForm { path: Text, flaw: Flaw }
+
+pub table Flaw | words: Str {
+  bad_key      | "needs a key made of ASCII letters, digits, _ and -"
+  repeated_key | "has the same key as another"
+  blank_label  | "needs a label"
+}
+
+BadForm is Shown {
+  fn text(self) -> Text { "\"{@path}\" {@flaw.words}" }
+}
+
+// Checks the fields of the group at `parent`, and all that's inside them.
+pub fn check_all(fields: [Field], parent: Str) {
+  var keys = Set<Text>()
+  for field in fields {
+    path = paths.child(parent, field.key)
+    if not paths.is_key(field.key) { fail BadForm { path, flaw: :bad_key } }
+    if keys.has(field.key) { fail BadForm { path, flaw: :repeated_key } }
+    keys.add(field.key)
+    check(field, path)
+  }
+}
+
+fn check(field: Field, path: Str) {
+  if is_blank(field.label) { fail BadForm { path, flaw: :blank_label } }
+  match field.kind {
+    :single(_) => {}
+    :group(fields) => check_all(fields, path)
+  }
+}
+
+fn is_blank(label: Str) -> Bool { unicode.trim(label).is_empty() }
