@@ -3,7 +3,11 @@
 
 pub module
 
+import markup
+import ./core/draft
+import ./core/entry
 import ./core/field
+import ./core/page
 import ./core/paths
 import ./core/value
 
@@ -12,6 +16,8 @@ pub type Field = field.Field
 pub type Keyboard = field.Keyboard
 pub type BadForm = field.BadForm
 pub type Flaw = field.Flaw
+pub type Mismatch = draft.Mismatch
+pub type Reason = entry.Reason
 
 // A description that has been checked.
 pub type Form { name: Text, fields: List<Field> }
@@ -21,4 +27,10 @@ pub fn Form.new(name: Str, take fields: List<Field>) -> Form fails BadForm uses 
   if not paths.is_key(name) { fail BadForm { path: name, flaw: :bad_key } }
   field.check_all(fields, "")
   Form { name, fields }
+}
+
+// Returns the form's controls, showing `values`. Put them inside your own <form>, with your own
+// submit button. It fails rather than show anything that wouldn't be submitted as it was given.
+pub fn Form.render(self, values: Value) -> Html fails Mismatch uses nothing {
+  page.render(@name, draft.fill_all(@fields, "", values))
 }

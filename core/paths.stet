@@ -11,6 +11,11 @@ pub fn child(parent: Str, key: Str) -> Text {
   if parent.is_empty() { key } else { "{parent}.{key}" }
 }
 
+// Returns the name of the control at `path`, which is also its id.
+pub fn name(form: Str, path: Str) -> Text {
+  if path.is_empty() { form } else { "{form}.{path}" }
+}
+
 // Returns the number of the row that one step of a path stands for.
 pub fn row_number(step: Str) -> Int? {
   number = try step.to_int()

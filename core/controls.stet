@@ -1,0 +1,60 @@
+// Picks the HTML controls for one field, and labels them.
+
+import markup
+import ./entry { Entry }
+import ./field { Line, Single }
+
+// `name` is the field's id too. The ids and names of its other parts add a colon and a word, and
+// can't clash with another field's, since no key has a colon.
+pub data Control { name: Text, label: Str, hint: Str }
+
+pub fn Control.single(self, kind: Single, entry: Entry) -> Html {
+  match kind {
+    :line(line) => @labeled([@line(line, entry.text), @text_companions(entry)])
+  }
+}
+
+pub fn Control.fieldset(self, contents: [Html]) -> Html {
+  """
+    <fieldset class="webform-field" id="{@name}" aria-describedby="{@described_by()}">
+    <legend>{@label}</legend>
+    {@notes()}{contents}</fieldset>\n
+    """
+}
+
+fn Control.labeled(self, contents: [Html]) -> Html {
+  """
+    <div class="webform-field">
+    <label for="{@name}">{@label}</label>
+    {@notes()}{contents}</div>\n
+    """
+}
+
+// It's always type="text", since a browser trims an "email" or a "url", and may refuse to send it.
+fn Control.line(self, line: Line, text: Str) -> Html {
+  keyboard: Str? = if line.keyboard is :text { none } else { line.keyboard.name }
+  """
+    <input type="text" id="{@name}" name="{@name}" value="{text}" inputmode="{keyboard}" autocomplete="{line.autocomplete}" aria-describedby="{@described_by()}">\n
+    """
+}
+
+// Carries what a text control can't hold by itself.
+fn Control.text_companions(self, entry: Entry) -> Html {
+  if entry.is_unset { hidden("{@name}:unset", "") } else { "" }
+}
+
+fn Control.notes(self) -> Html {
+  if @hint.is_empty() {
+    ""
+  } else {
+    "<p class=\"webform-hint\" id=\"{@name}:hint\">{@hint}</p>\n"
+  }
+}
+
+fn Control.described_by(self) -> Text? {
+  if @hint.is_empty() { none } else { "{@name}:hint" }
+}
+
+fn hidden(name: Str, value: Str) -> Html {
+  "<input type=\"hidden\" name=\"{name}\" value=\"{value}\">\n"
+}

@@ -1,0 +1,55 @@
+// A draft is a form as it stands on the page: each field with what its controls hold.
+
+import ./entry { Entry, Reason }
+import ./field { Field, Single }
+import ./paths
+import ./value { Value }
+
+pub data Node { field: read Field, path: Text, state: State }
+
+pub type State = single(read Single, Entry) | group(List<Node>)
+
+// Something that was given for `path`, and that the form can't show.
+pub data Mismatch { path: Text, reason: Reason }
+
+Mismatch is Shown {
+  fn text(self) -> Text { "\"{@path}\" {@reason}" }
+}
+
+// Fills in the fields of the group at `parent`.
+pub fn fill_all(fields: [Field], parent: Str, values: Value) -> List<Node> {
+  from fields
+
+  :group(members) = values else fail Mismatch { path: parent, reason: :wrong_kind }
+
+  // A value that has no field would be lost on the way back.
+  keys = Set.of(fields.map(field => field.key))
+  for key, _ in members {
+    if not keys.has(key) {
+      fail Mismatch { path: paths.child(parent, key), reason: :no_such_field }
+    }
+  }
+
+  var nodes = List<Node>()
+  for field in fields {
+    path = paths.child(parent, field.key)
+    value = members.get(field.key) else fail Mismatch { path, reason: :missing }
+    nodes.push(fill(field, path, value))
+  }
+
+  nodes
+}
+
+fn fill(field: Field, take path: Text, value: Value) -> Node {
+  from field
+
+  state: State = match field.kind {
+    :single(kind) => {
+      held = entry.of_value(kind, value) catch reason { fail Mismatch { path, reason } }
+      :single(kind, held)
+    }
+    :group(fields) => :group(fill_all(fields, path, value))
+  }
+
+  Node { field, path, state }
+}

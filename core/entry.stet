@@ -1,0 +1,35 @@
+// Converts between the value of a single field and the text that its control holds.
+
+import ./field { Single }
+import ./value { Value }
+
+// `is_unset` tells a text field that has no value from one whose value is "".
+pub data Entry { text: Text = "", is_unset: Bool = false }
+
+// Why a form can't show a value.
+pub type Reason = missing | no_such_field | wrong_kind | altered_by_browser
+
+Reason is Shown {
+  fn text(self) -> Text {
+    match self {
+      :missing => "has no value"
+      :no_such_field => "isn't a field of the form"
+      :wrong_kind => "has the wrong kind of value"
+      :altered_by_browser => "has a line break or a null character that a browser would change"
+    }
+  }
+}
+
+pub fn of_value(kind: Single, value: Value) -> Entry fails Reason {
+  match (kind, value) {
+    (:line(_), :empty) => Entry { is_unset: true }
+    (:line(_), :text(text)) => {
+      if not is_one_line(text) { fail :altered_by_browser }
+      Entry { text }
+    }
+    else => fail :wrong_kind
+  }
+}
+
+// A browser drops the line breaks from an <input>, and replaces a null character anywhere.
+fn is_one_line(text: Str) -> Bool { not (text.has('\n') or text.has('\r') or text.has(0)) }
