@@ -1,0 +1,136 @@
+// A model of how a browser reads a form and submits it, written from the HTML standard. It shares
+// no code with the package.
+
+import html
+import markup
+
+pub data Control {
+  kind: Text,  // an input's type, or else the element's name
+  name: Text?,
+  value: Text = "",
+  is_checked: Bool = false,
+  options: List<Text> = [],
+}
+
+pub data Tab { controls: List<Control> }
+
+pub fn open(page: Html) -> Tab {
+  var controls = List<Control>(), is_in_textarea = false
+  for token in html.tokens(page.text().replace("\0", "\u{fffd}")) {
+    match token {
+      :start(tag) => {
+        is_in_textarea = tag.name == "textarea"
+        if tag.name is "input" | "textarea" | "select" | "button" { controls.push(control_of(tag)) }
+        if tag.name == "option" { add_option(edit controls[controls.size - 1], tag) }
+      }
+      :text(text) => if is_in_textarea { controls[controls.size - 1].value.add(text) }
+      :end(_) | :comment(_) => is_in_textarea = false
+    }
+  }
+
+  for edit control in controls { control.value = sanitized(control) }
+
+  Tab { controls }
+}
+
+fn control_of(tag: html.Tag) -> Control {
+  Control {
+    kind: if tag.name == "input" { tag.get("type") else "text" } else { tag.name },
+    name: tag.get("name"),
+    value: tag.get("value") else "",
+    is_checked: tag.get("checked") is not none,
+  }
+}
+
+// If no option is selected, the browser selects the first.
+fn add_option(edit select: Control, tag: html.Tag) {
+  value = tag.get("value") else panic("an option has a value")
+  if select.options.is_empty() or tag.get("selected") is not none { select.value = value }
+  select.options.push(value)
+}
+
+// What's left of a control's value once the page has loaded.
+fn sanitized(control: Control) -> Text {
+  value = control.value
+  match control.kind {
+    "text" => value.replace("\r", "").replace("\n", "")
+    "textarea" => value.trim_prefix("\n")
+    "number" => if is_number(value) { value } else { "" }
+    "date" => if is_date(value) { value } else { "" }
+    "hidden" | "checkbox" | "radio" | "select" | "button" => value
+    else => panic("the model doesn't know this kind of control")
+  }
+}
+
+fn is_number(text: Str) -> Bool {
+  text.to_float() is some(number)
+    and number.is_finite()
+    and not text.starts_with("+")
+    and not text.ends_with(".")
+}
+
+fn is_date(text: Str) -> Bool {
+  [y, m, d] = text.split('-').list() else return false
+  if y.size < 4 or m.size != 2 or d.size != 2 { return false }
+  year = y.to_u64() else return false
+  month = m.to_u64() else return false
+  day = d.to_u64() else return false
+  is_leap = year % 4 == 0 and (year % 100 != 0 or year % 400 == 0)
+  days: [u64; 12] = [31, if is_leap { 29 } else { 28 }, 31, 30, 31, 30, 31, 31, 30, 31, 30, 31]
+  year >= 1 and 1 <= month <= 12 and 1 <= day <= days[month - 1]
+}
+
+// Types into a box, or picks an option of a <select>.
+pub fn Tab.enter(edit self, name: Str, text: Str) {
+  edit control = @controls.first_where(each => each.name == name and each.kind != "hidden")
+    else panic("no such control")
+  expect control.kind != "select" or control.options.has(text)
+  control.value = text
+}
+
+// Clicks a checkbox or a radio button.
+pub fn Tab.click(edit self, name: Str, value: Str) {
+  expect @controls.any(each => each.name == name and each.value == value and each.kind != "hidden")
+  for edit control in @controls {
+    if control.name != name { continue }
+    if control.kind == "radio" { control.is_checked = control.value == value }
+    if control.kind == "checkbox" and control.value == value {
+      control.is_checked = not control.is_checked
+    }
+  }
+}
+
+// Returns what the browser sends when this button is pressed, or else the page's own.
+pub fn Tab.submit(self, button: Str? = none) -> List<(Text, Text)> {
+  expect button is none or @controls.any(each => each.kind == "button" and each.name == button)
+  var pairs = List<(Text, Text)>()
+  for control in @controls {
+    name = control.name else continue
+    is_sent = match control.kind {
+      "checkbox" | "radio" => control.is_checked
+      "select" => not control.options.is_empty()
+      "button" => button == name
+      else => true
+    }
+
+    if is_sent { pairs.push((name, with_crlf(control.value))) }
+  }
+
+  pairs
+}
+
+fn with_crlf(text: Str) -> Text {
+  text.replace("\r\n", "\n").replace("\r", "\n").replace("\n", "\r\n")
+}
+
+test "the model loses and changes what a browser does" {
+  tab = open("""
+    <input name="line" value="a&#10;b"><input type="checkbox" name="box" value="on">
+    <input type="number" name="number" value="1,5"><input type="date" name="date" value="0000-01-01">
+    <select name="pick"><option value="a">A</option><option value="b">B</option></select>
+    <textarea name="lines">\n\na&#13;b</textarea><button name="go" value="">Go</button>
+    """)
+
+  expect tab.submit()
+    == [("line", "ab"), ("number", ""), ("date", ""), ("pick", "a"), ("lines", "\r\na\r\nb")]
+}
