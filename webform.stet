@@ -10,27 +10,33 @@ import ./core/field
 import ./core/page
 import ./core/paths
 import ./core/value
+import ./core/wording
 
 pub type Value = value.Value
 pub type Field = field.Field
 pub type Keyboard = field.Keyboard
 pub type BadForm = field.BadForm
 pub type Flaw = field.Flaw
+pub type Wording = wording.Wording
+pub type FieldError = draft.FieldError
 pub type Mismatch = draft.Mismatch
 pub type Reason = entry.Reason
 
 // A description that has been checked.
-pub type Form { name: Text, fields: List<Field> }
+pub type Form { name: Text, fields: List<Field>, wording: Wording }
 
 // `name` starts every name and id in the markup, so give each form on a page its own.
-pub fn Form.new(name: Str, take fields: List<Field>) -> Form fails BadForm uses nothing {
+pub fn Form.new(name: Str, take fields: List<Field>, take wording: Wording = Wording {}) -> Form
+    fails BadForm uses nothing {
   if not paths.is_key(name) { fail BadForm { path: name, flaw: :bad_key } }
   field.check_all(fields, "")
-  Form { name, fields }
+  Form { name, fields, wording }
 }
 
-// Returns the form's controls, showing `values`. Put them inside your own <form>, with your own
-// submit button. It fails rather than show anything that wouldn't be submitted as it was given.
-pub fn Form.render(self, values: Value) -> Html fails Mismatch uses nothing {
-  page.render(@name, draft.fill_all(@fields, "", values))
+// Returns the form's controls, showing `values` and `errors`. Put them inside your own <form>, with
+// your own submit button. It fails rather than show anything that wouldn't be submitted as it was
+// given.
+pub fn Form.render(self, values: Value, errors: [FieldError] = []) -> Html fails Mismatch
+    uses nothing {
+  page.render(@name, draft.fill_all(@fields, "", values), errors, @wording)
 }

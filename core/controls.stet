@@ -6,7 +6,7 @@ import ./field { Line, Single }
 
 // `name` is the field's id too. The ids and names of its other parts add a colon and a word, and
 // can't clash with another field's, since no key has a colon.
-pub data Control { name: Text, label: Str, hint: Str }
+pub data Control { name: Text, label: Str, hint: Str, messages: List<Text> }
 
 pub fn Control.single(self, kind: Single, entry: Entry) -> Html {
   match kind {
@@ -14,9 +14,10 @@ pub fn Control.single(self, kind: Single, entry: Entry) -> Html {
   }
 }
 
+// The tabindex lets an error's link move the focus here.
 pub fn Control.fieldset(self, contents: [Html]) -> Html {
   """
-    <fieldset class="webform-field" id="{@name}" aria-describedby="{@described_by()}">
+    <fieldset class="webform-field" id="{@name}" tabindex="-1" aria-describedby="{@described_by()}">
     <legend>{@label}</legend>
     {@notes()}{contents}</fieldset>\n
     """
@@ -34,7 +35,7 @@ fn Control.labeled(self, contents: [Html]) -> Html {
 fn Control.line(self, line: Line, text: Str) -> Html {
   keyboard: Str? = if line.keyboard is :text { none } else { line.keyboard.name }
   """
-    <input type="text" id="{@name}" name="{@name}" value="{text}" inputmode="{keyboard}" autocomplete="{line.autocomplete}" aria-describedby="{@described_by()}">\n
+    <input type="text" id="{@name}" name="{@name}" value="{text}" inputmode="{keyboard}" autocomplete="{line.autocomplete}" aria-describedby="{@described_by()}" aria-invalid="{@invalid()}">\n
     """
 }
 
@@ -43,17 +44,33 @@ fn Control.text_companions(self, entry: Entry) -> Html {
   if entry.is_unset { hidden("{@name}:unset", "") } else { "" }
 }
 
-fn Control.notes(self) -> Html {
-  if @hint.is_empty() {
-    ""
-  } else {
-    "<p class=\"webform-hint\" id=\"{@name}:hint\">{@hint}</p>\n"
+fn Control.notes(self) -> List<Html> {
+  var notes = List<Html>()
+  if not @hint.is_empty() {
+    notes.push("<p class=\"webform-hint\" id=\"{@name}:hint\">{@hint}</p>\n")
   }
+
+  if not @messages.is_empty() {
+    lines = @messages.map(paragraph)
+    notes.push("<div class=\"webform-error\" id=\"{@name}:error\">{lines}</div>\n")
+  }
+
+  notes
 }
 
+// The ids of the notes, which a screen reader reads out with the label.
 fn Control.described_by(self) -> Text? {
-  if @hint.is_empty() { none } else { "{@name}:hint" }
+  var ids = List<Text>()
+  if not @hint.is_empty() { ids.push("{@name}:hint") }
+  if not @messages.is_empty() { ids.push("{@name}:error") }
+  if ids.is_empty() { none } else { ids.join(" ") }
 }
+
+fn Control.invalid(self) -> Str? {
+  if @messages.is_empty() { none } else { "true" }
+}
+
+fn paragraph(text: Text) -> Html { "<p>{text}</p>" }
 
 fn hidden(name: Str, value: Str) -> Html {
   "<input type=\"hidden\" name=\"{name}\" value=\"{value}\">\n"

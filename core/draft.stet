@@ -9,6 +9,9 @@ pub data Node { field: read Field, path: Text, state: State }
 
 pub type State = single(read Single, Entry) | group(List<Node>)
 
+// A message for whoever is filling in the field at `path`. The path "" is the whole form.
+pub data FieldError { path: Text, message: Text }
+
 // Something that was given for `path`, and that the form can't show.
 pub data Mismatch { path: Text, reason: Reason }
 

@@ -13,13 +13,13 @@ fn values(take email: Value, take city: Value = :text("Leeds")) -> Value {
 
 test "a control is named by its path, and tied to its label and hint" {
   expect contact().render(values(:text("ann@example.com"))).text() == """
-    <div class="webform" id="contact">
+    <div class="webform" id="contact" tabindex="-1">
     <div class="webform-field">
     <label for="contact.email">Email</label>
     <p class="webform-hint" id="contact.email:hint">For the receipt</p>
     <input type="text" id="contact.email" name="contact.email" value="ann@example.com" inputmode="email" autocomplete="email" aria-describedby="contact.email:hint">
     </div>
-    <fieldset class="webform-field" id="contact.address">
+    <fieldset class="webform-field" id="contact.address" tabindex="-1">
     <legend>Address</legend>
     <div class="webform-field">
     <label for="contact.address.city">City</label>
