@@ -7,6 +7,7 @@ import markup
 import ./core/draft
 import ./core/entry
 import ./core/field
+import ./core/inbox
 import ./core/page
 import ./core/paths
 import ./core/value
@@ -21,6 +22,8 @@ pub type Wording = wording.Wording
 pub type FieldError = draft.FieldError
 pub type Mismatch = draft.Mismatch
 pub type Reason = entry.Reason
+pub type BadSubmission = inbox.BadSubmission
+pub type Fault = inbox.Fault
 
 // A description that has been checked.
 pub type Form { name: Text, fields: List<Field>, wording: Wording }
@@ -39,4 +42,30 @@ pub fn Form.new(name: Str, take fields: List<Field>, take wording: Wording = Wor
 pub fn Form.render(self, values: Value, errors: [FieldError] = []) -> Html fails Mismatch
     uses nothing {
   page.render(@name, draft.fill_all(@fields, "", values), errors, @wording)
+}
+
+pub type Submission = complete(Value) | unfinished(Unfinished)
+
+// A form that has to go back to whoever is filling it in. `html` is its controls, holding what they
+// entered, and already shows `errors`.
+pub data Unfinished { html: Html, errors: List<FieldError> }
+
+// Decodes the names and values that a browser submitted, in the order that it sent them.
+pub fn Form.decode(self, pairs: [(Text, Text)]) -> Submission fails BadSubmission uses nothing {
+  nodes = inbox.receive(@name, @fields, pairs)
+  match draft.read_all(nodes, @wording) {
+    :values(values) => :complete(values)
+    :errors(errors) => {
+      html = page.render(@name, nodes, errors, @wording) catch _ {
+        panic("a draft's own errors have fields")
+      }
+
+      :unfinished(Unfinished { html, errors })
+    }
+  }
+}
+
+// Decodes an application/x-www-form-urlencoded body, or a query without its "?".
+pub fn Form.decode_body(self, body: [u8]) -> Submission fails BadSubmission uses nothing {
+  @decode(inbox.pairs_of(@name, body))
 }

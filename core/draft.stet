@@ -4,6 +4,7 @@ import ./entry { Entry, Reason }
 import ./field { Field, Single }
 import ./paths
 import ./value { Value }
+import ./wording { Wording }
 
 pub data Node { field: read Field, path: Text, state: State }
 
@@ -55,4 +56,34 @@ fn fill(field: Field, take path: Text, value: Value) -> Node {
   }
 
   Node { field, path, state }
+}
+
+// Returns the values in a draft, or else an error for each entry that isn't a value of its field.
+pub fn read_all(nodes: [Node], wording: Wording) -> Reading {
+  var errors = List<FieldError>()
+  values = read_group(nodes, wording, edit errors)
+  if errors.is_empty() { :values(values) } else { :errors(errors) }
+}
+
+pub type Reading = values(Value) | errors(List<FieldError>)
+
+fn read_group(nodes: [Node], wording: Wording, edit errors: List<FieldError>) -> Value {
+  var members = Map<Text, Value>()
+  for node in nodes {
+    members[node.field.key] = read_node(node, wording, edit errors)
+  }
+
+  :group(members)
+}
+
+fn read_node(node: Node, wording: Wording, edit errors: List<FieldError>) -> Value {
+  {
+    match node.state {
+      :single(kind, held) => entry.to_value(kind, held)
+      :group(nodes) => read_group(nodes, wording, edit errors)
+    }
+  } catch mistake {
+    errors.push(FieldError { path: node.path, message: wording.message(mistake) })
+    :empty  // This only holds the place, since no values are returned beside an error.
+  }
 }

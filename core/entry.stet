@@ -31,5 +31,17 @@ pub fn of_value(kind: Single, value: Value) -> Entry fails Reason {
   }
 }
 
+// Why what someone entered isn't a value of its field.
+pub type Mistake = bad_character
+
+pub fn to_value(kind: Single, entry: Entry) -> Value fails Mistake {
+  match kind {
+    :line(_) => {
+      if not is_one_line(entry.text) { fail :bad_character }
+      if entry.is_unset and entry.text.is_empty() { :empty } else { :text(entry.text) }
+    }
+  }
+}
+
 // A browser drops the line breaks from an <input>, and replaces a null character anywhere.
 fn is_one_line(text: Str) -> Bool { not (text.has('\n') or text.has('\r') or text.has(0)) }

@@ -1,4 +1,6 @@
-import webform { Field, Form, Mismatch, Value }
+import webform { BadSubmission, Field, Form, Mismatch, Value }
+import ./browser
+import ./outcomes { completed, unfinished, untouched }
 
 fn contact() -> Form {
   Form.new("contact", [
@@ -51,4 +53,43 @@ test "text that a browser would change is reported" {
     path: "email",
     reason: :altered_by_browser,
   }
+}
+
+test "untouched text comes back as it was, even if it's empty or has no value" {
+  email = each(Value.empty, :text(""), :text("  ann "), :text(`"><b>&amp;+%41`), :text("é\t😀"))
+  expect untouched(contact(), values(email)) == values(email)
+}
+
+test "what's typed comes back in its own field" {
+  var tab = browser.open(contact().render(values(:empty)))
+  tab.enter("contact.email", "bo@example.com")
+  tab.enter("contact.address.city", "")
+  expect completed(contact().decode(tab.submit())) == values(:text("bo@example.com"), :text(""))
+}
+
+test "a body is decoded, and the page's own names are left alone" {
+  body = "csrf=%FF&contact=1&contacts.x=2&contact.address.city=St+Ives&contact.email=a%40b"
+  expect completed(contact().decode_body(body)) == values(:text("a@b"), :text("St Ives"))
+}
+
+test "a line break can't be smuggled into one line of text" {
+  again = unfinished(contact().decode_body("contact.email=a%0D%0ABcc:b&contact.address.city=York"))
+  expect again.errors.map(error => error.path) == ["email"]
+  expect again.html.text().contains(`value="York"`)
+}
+
+fn fault_in(extra: Str) -> BadSubmission? {
+  _ = contact().decode_body("contact.address.city=York&{extra}") catch BadSubmission(bad) {
+    return bad
+  }
+
+  none
+}
+
+test "pairs that the form couldn't have sent are refused" {
+  expect fault_in("") == BadSubmission { name: "contact.email", fault: :missing }
+  expect fault_in("contact.email=%FF") == BadSubmission { name: "contact.email", fault: :not_utf8 }
+  expect fault_in("contact.email=a&contact.email=b")?.fault == :repeated
+  expect fault_in("contact.email=a&contact.is_admin=true")
+    == BadSubmission { name: "contact.is_admin", fault: :unexpected }
 }

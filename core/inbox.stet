@@ -1,0 +1,96 @@
+// Sorts the pairs that a browser submitted into a draft.
+
+import url
+import ./draft { Node, State }
+import ./entry { Entry }
+import ./field { Field, Single }
+import ./paths
+
+// Pairs that the form, as it's described now, couldn't have produced. Either they were forged, or
+// the description has changed since the page was rendered.
+pub data BadSubmission { name: Text, fault: Fault }
+
+pub table Fault | words: Str {
+  missing       | "wasn't submitted"
+  repeated      | "was submitted too many times"
+  unexpected    | "isn't part of the form"
+  not_utf8      | "isn't UTF-8"
+}
+
+BadSubmission is Shown {
+  fn text(self) -> Text { "\"{@name}\" {@fault.words}" }
+}
+
+// Returns the pairs of a urlencoded body that belong to this form.
+pub fn pairs_of(form: Str, body: [u8]) -> List<(Text, Text)> {
+  prefix = "{form}."
+  var pairs = List<(Text, Text)>()
+  for param in url.parse_query_bytes(body, :ampersand) {
+    if not param.name.starts_with(prefix) { continue }
+    name = param.name.utf8_lossy()
+    value = param.value.utf8() else fail BadSubmission { name, fault: :not_utf8 }
+    pairs.push((name, value))
+  }
+
+  pairs
+}
+
+pub fn receive(form: Str, fields: [Field], pairs: [(Text, Text)]) -> List<Node> {
+  from fields
+
+  // Other names belong to the page around the form, as a CSRF token's does.
+  prefix = "{form}."
+  var inbox = Inbox {}
+  for (name, value) in pairs {
+    if name.starts_with(prefix) { inbox.unread.get_or_insert(name, []).push(value) }
+  }
+
+  nodes = inbox.group(fields, form, "")
+
+  // Skipping one of these would lose what someone entered.
+  for name, _ in inbox.unread { fail BadSubmission { name, fault: :unexpected } }
+
+  nodes
+}
+
+// The values that were sent under each name, in order, until a field takes them.
+type Inbox { unread: Map<Text, List<Text>> = Map() }
+
+fn Inbox.group(edit self, fields: [Field], name: Str, path: Str) -> List<Node> {
+  from fields
+
+  var nodes = List<Node>()
+  for field in fields {
+    nodes.push(@node(field, paths.child(name, field.key), paths.child(path, field.key)))
+  }
+
+  nodes
+}
+
+fn Inbox.node(edit self, field: Field, name: Str, take path: Text) -> Node {
+  from field
+
+  state: State = match field.kind {
+    :single(kind) => :single(kind, @entry(kind, name))
+    :group(fields) => :group(@group(fields, name, path))
+  }
+
+  Node { field, path, state }
+}
+
+fn Inbox.entry(edit self, kind: Single, name: Str) -> Entry {
+  match kind {
+    :line(_) => Entry { text: @one(name), is_unset: @at_most_one("{name}:unset") is not none }
+  }
+}
+
+// Every field sends something, so one that didn't is never taken to be false or empty.
+fn Inbox.one(edit self, name: Str) -> Text {
+  @at_most_one(name) else fail BadSubmission { name, fault: :missing }
+}
+
+fn Inbox.at_most_one(edit self, name: Str) -> Text? {
+  var sent = try @unread.swap_remove(name)
+  if sent.size > 1 { fail BadSubmission { name, fault: :repeated } }
+  sent.pop()
+}
