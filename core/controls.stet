@@ -1,7 +1,7 @@
 // Picks the HTML controls for one field, and labels them.
 
 import markup
-import ./entry { Entry }
+import ./entry { Entry, ticked, unticked }
 import ./field { Line, Single }
 
 // `name` is the field's id too. The ids and names of its other parts add a colon and a word, and
@@ -11,6 +11,7 @@ pub data Control { name: Text, label: Str, hint: Str, messages: List<Text> }
 pub fn Control.single(self, kind: Single, entry: Entry) -> Html {
   match kind {
     :line(line) => @labeled([@line(line, entry.text), @text_companions(entry)])
+    :checkbox => @checkbox(entry.text == ticked)
   }
 }
 
@@ -36,6 +37,16 @@ fn Control.line(self, line: Line, text: Str) -> Html {
   keyboard: Str? = if line.keyboard is :text { none } else { line.keyboard.name }
   """
     <input type="text" id="{@name}" name="{@name}" value="{text}" inputmode="{keyboard}" autocomplete="{line.autocomplete}" aria-describedby="{@described_by()}" aria-invalid="{@invalid()}">\n
+    """
+}
+
+// A box that isn't ticked sends nothing, so its companion answers for it.
+fn Control.checkbox(self, is_ticked: Bool) -> Html {
+  """
+    <div class="webform-field">
+    {hidden(@name, unticked)}<input type="checkbox" id="{@name}" name="{@name}" value="{ticked}" checked={is_ticked} aria-describedby="{@described_by()}" aria-invalid="{@invalid()}">
+    <label for="{@name}">{@label}</label>
+    {@notes()}</div>\n
     """
 }
 

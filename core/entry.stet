@@ -6,6 +6,9 @@ import ./value { Value }
 // `is_unset` tells a text field that has no value from one whose value is "".
 pub data Entry { text: Text = "", is_unset: Bool = false }
 
+pub const ticked = "true"
+pub const unticked = "false"
+
 // Why a form can't show a value.
 pub type Reason = missing | no_such_field | wrong_kind | altered_by_browser
 
@@ -27,18 +30,23 @@ pub fn of_value(kind: Single, value: Value) -> Entry fails Reason {
       if not is_one_line(text) { fail :altered_by_browser }
       Entry { text }
     }
+    (:checkbox, :bool(is_ticked)) => Entry { text: if is_ticked { ticked } else { unticked } }
     else => fail :wrong_kind
   }
 }
 
 // Why what someone entered isn't a value of its field.
-pub type Mistake = bad_character
+pub type Mistake = bad_character | not_an_option
 
 pub fn to_value(kind: Single, entry: Entry) -> Value fails Mistake {
   match kind {
     :line(_) => {
       if not is_one_line(entry.text) { fail :bad_character }
       if entry.is_unset and entry.text.is_empty() { :empty } else { :text(entry.text) }
+    }
+    :checkbox => {
+      if entry.text != ticked and entry.text != unticked { fail :not_an_option }
+      :bool(entry.text == ticked)
     }
   }
 }

@@ -81,7 +81,17 @@ fn Inbox.node(edit self, field: Field, name: Str, take path: Text) -> Node {
 fn Inbox.entry(edit self, kind: Single, name: Str) -> Entry {
   match kind {
     :line(_) => Entry { text: @one(name), is_unset: @at_most_one("{name}:unset") is not none }
+    :checkbox => Entry { text: @one_after_companion(name, entry.unticked) }
   }
+}
+
+// Returns what the control sent, or its companion's value if it sent nothing.
+fn Inbox.one_after_companion(edit self, name: Str, companion: Str) -> Text {
+  if edit @unread.get(name) is some(sent) and sent.size == 2 and sent[0] == companion {
+    _ = sent.remove(0)
+  }
+
+  @one(name)
 }
 
 // Every field sends something, so one that didn't is never taken to be false or empty.

@@ -5,10 +5,12 @@ import ./entry { Mistake }
 pub data Wording {
   problems_title: Text = "There is a problem",
   bad_character: Text = "This has a character that isn't allowed",
+  not_an_option: Text = "What you chose is no longer offered",
 }
 
 internal fn Wording.message(self, mistake: Mistake) -> Str {
   match mistake {
     :bad_character => @bad_character
+    :not_an_option => @not_an_option
   }
 }
