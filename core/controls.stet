@@ -1,7 +1,7 @@
 // Picks the HTML controls for one field, and labels them.
 
 import markup
-import ./entry { Entry, ticked, unticked }
+import ./entry { Entry, ticked, unticked, with_line_feeds }
 import ./field { Line, Single }
 
 // `name` is the field's id too. The ids and names of its other parts add a colon and a word, and
@@ -11,6 +11,7 @@ pub data Control { name: Text, label: Str, hint: Str, messages: List<Text> }
 pub fn Control.single(self, kind: Single, entry: Entry) -> Html {
   match kind {
     :line(line) => @labeled([@line(line, entry.text), @text_companions(entry)])
+    :multiline => @labeled([@textarea(entry.text), @text_companions(entry)])
     :checkbox => @checkbox(entry.text == ticked)
   }
 }
@@ -40,6 +41,14 @@ fn Control.line(self, line: Line, text: Str) -> Html {
     """
 }
 
+// A browser drops a line break that comes right after the tag, so this adds one for it to drop.
+fn Control.textarea(self, text: Str) -> Html {
+  """
+    <textarea id="{@name}" name="{@name}" rows="5" aria-describedby="{@described_by()}" aria-invalid="{@invalid()}">
+    {with_line_feeds(text)}</textarea>\n
+    """
+}
+
 // A box that isn't ticked sends nothing, so its companion answers for it.
 fn Control.checkbox(self, is_ticked: Bool) -> Html {
   """
@@ -50,9 +59,12 @@ fn Control.checkbox(self, is_ticked: Bool) -> Html {
     """
 }
 
-// Carries what a text control can't hold by itself.
+// Carries what a text control can't hold by itself: that there's no value, or which kinds of
+// line break it has. A browser sends them all as CR LF, even from a hidden input.
 fn Control.text_companions(self, entry: Entry) -> Html {
-  if entry.is_unset { hidden("{@name}:unset", "") } else { "" }
+  if entry.is_unset { return hidden("{@name}:unset", "") }
+  if entry.text.has('\r') { return hidden("{@name}:exact", entry.text.percent_encode()) }
+  ""
 }
 
 fn Control.notes(self) -> List<Html> {

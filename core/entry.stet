@@ -25,9 +25,9 @@ Reason is Shown {
 
 pub fn of_value(kind: Single, value: Value) -> Entry fails Reason {
   match (kind, value) {
-    (:line(_), :empty) => Entry { is_unset: true }
-    (:line(_), :text(text)) => {
-      if not is_one_line(text) { fail :altered_by_browser }
+    (:line(_) | :multiline, :empty) => Entry { is_unset: true }
+    (:line(_) | :multiline, :text(text)) => {
+      if not can_hold(kind, text) { fail :altered_by_browser }
       Entry { text }
     }
     (:checkbox, :bool(is_ticked)) => Entry { text: if is_ticked { ticked } else { unticked } }
@@ -40,8 +40,8 @@ pub type Mistake = bad_character | not_an_option
 
 pub fn to_value(kind: Single, entry: Entry) -> Value fails Mistake {
   match kind {
-    :line(_) => {
-      if not is_one_line(entry.text) { fail :bad_character }
+    :line(_) | :multiline => {
+      if not can_hold(kind, entry.text) { fail :bad_character }
       if entry.is_unset and entry.text.is_empty() { :empty } else { :text(entry.text) }
     }
     :checkbox => {
@@ -51,5 +51,10 @@ pub fn to_value(kind: Single, entry: Entry) -> Value fails Mistake {
   }
 }
 
-// A browser drops the line breaks from an <input>, and replaces a null character anywhere.
-fn is_one_line(text: Str) -> Bool { not (text.has('\n') or text.has('\r') or text.has(0)) }
+// A browser replaces a null character anywhere, and drops the line breaks from an <input>.
+fn can_hold(kind: Single, text: Str) -> Bool {
+  not text.has(0) and (kind is :multiline or not (text.has('\n') or text.has('\r')))
+}
+
+// Returns the text with each of its line breaks as a "\n".
+pub fn with_line_feeds(text: Str) -> Text { text.replace("\r\n", "\n").replace("\r", "\n") }

@@ -13,7 +13,7 @@ pub type Field {
 pub type Kind = single(Single) | group(List<Field>)
 
 // A kind of field that holds one value.
-pub type Single = line(Line) | checkbox
+pub type Single = line(Line) | multiline | checkbox
 
 pub data Line { keyboard: Keyboard, autocomplete: Text? }
 
@@ -29,6 +29,11 @@ pub fn Field.text(
   take autocomplete: Text? = none,
 ) -> Field {
   Field { key, label, hint, kind: :single(:line(Line { keyboard, autocomplete })) }
+}
+
+// Text that may have line breaks. Once it's been edited, each of them is a "\n".
+pub fn Field.multiline(key: Str, label: Str, hint: Str = "") -> Field {
+  Field { key, label, hint, kind: :single(:multiline) }
 }
 
 // A box to tick. Its value is a `:bool`.

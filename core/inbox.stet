@@ -80,10 +80,23 @@ fn Inbox.node(edit self, field: Field, name: Str, take path: Text) -> Node {
 
 fn Inbox.entry(edit self, kind: Single, name: Str) -> Entry {
   match kind {
-    :line(_) => Entry { text: @one(name), is_unset: @at_most_one("{name}:unset") is not none }
+    :line(_) => Entry { text: @one(name), is_unset: @has("{name}:unset") }
+    :multiline => Entry { text: @lines(name), is_unset: @has("{name}:unset") }
     :checkbox => Entry { text: @one_after_companion(name, entry.unticked) }
   }
 }
+
+// Text that hasn't been edited gets back the line breaks that it was given with.
+fn Inbox.lines(edit self, name: Str) -> Text {
+  text = entry.with_line_feeds(@one(name))
+  encoded = @at_most_one("{name}:exact") else return text
+  exact = encoded.percent_decode()
+    else fail BadSubmission { name: "{name}:exact", fault: :not_utf8 }
+
+  if entry.with_line_feeds(exact) == text { exact } else { text }
+}
+
+fn Inbox.has(edit self, name: Str) -> Bool { @at_most_one(name) is not none }
 
 // Returns what the control sent, or its companion's value if it sent nothing.
 fn Inbox.one_after_companion(edit self, name: Str, companion: Str) -> Text {
