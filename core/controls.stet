@@ -1,6 +1,8 @@
 // Picks the HTML controls for one field, and labels them.
 
 import markup
+import time
+import ./decimals
 import ./entry { Entry, ticked, unticked, with_line_feeds }
 import ./field { Line, Single }
 
@@ -12,6 +14,9 @@ pub fn Control.single(self, kind: Single, entry: Entry) -> Html {
   match kind {
     :line(line) => @labeled([@line(line, entry.text), @text_companions(entry)])
     :multiline => @labeled([@textarea(entry.text), @text_companions(entry)])
+    :integer => @labeled([@number(entry.text, has_places: false)])
+    :decimal => @labeled([@number(entry.text, has_places: true)])
+    :date => @labeled([@date(entry.text)])
     :checkbox => @checkbox(entry.text == ticked)
   }
 }
@@ -38,6 +43,25 @@ fn Control.line(self, line: Line, text: Str) -> Html {
   keyboard: Str? = if line.keyboard is :text { none } else { line.keyboard.name }
   """
     <input type="text" id="{@name}" name="{@name}" value="{text}" inputmode="{keyboard}" autocomplete="{line.autocomplete}" aria-describedby="{@described_by()}" aria-invalid="{@invalid()}">\n
+    """
+}
+
+// A number input empties or rounds what it can't hold, so that goes in a text input.
+fn Control.number(self, text: Str, has_places: Bool) -> Html {
+  fits = decimals.fits_a_float(text) and (has_places or not text.has('.'))
+  if not (text.is_empty() or fits) { return @line(Line {}, text) }
+  step: Str? = if has_places { "any" } else { none }
+  """
+    <input type="number" id="{@name}" name="{@name}" value="{text}" step="{step}" aria-describedby="{@described_by()}" aria-invalid="{@invalid()}">\n
+    """
+}
+
+// A date input empties what it can't hold too, and it has no year 0.
+fn Control.date(self, text: Str) -> Html {
+  fits = time.Date.parse(text) is some(date) and date.year >= 1
+  if not (text.is_empty() or fits) { return @line(Line {}, text) }
+  """
+    <input type="date" id="{@name}" name="{@name}" value="{text}" aria-describedby="{@described_by()}" aria-invalid="{@invalid()}">\n
     """
 }
 

@@ -1,5 +1,7 @@
 // Converts between the value of a single field and the text that its control holds.
 
+import time
+import ./decimals
 import ./field { Single }
 import ./value { Value }
 
@@ -10,7 +12,7 @@ pub const ticked = "true"
 pub const unticked = "false"
 
 // Why a form can't show a value.
-pub type Reason = missing | no_such_field | wrong_kind | altered_by_browser
+pub type Reason = missing | no_such_field | wrong_kind | altered_by_browser | not_a_decimal
 
 Reason is Shown {
   fn text(self) -> Text {
@@ -19,6 +21,7 @@ Reason is Shown {
       :no_such_field => "isn't a field of the form"
       :wrong_kind => "has the wrong kind of value"
       :altered_by_browser => "has a line break or a null character that a browser would change"
+      :not_a_decimal => "isn't a decimal number, such as 0.5"
     }
   }
 }
@@ -30,13 +33,20 @@ pub fn of_value(kind: Single, value: Value) -> Entry fails Reason {
       if not can_hold(kind, text) { fail :altered_by_browser }
       Entry { text }
     }
+    (:integer | :decimal | :date, :empty) => Entry {}
+    (:integer, :int(number)) => Entry { text: "{number}" }
+    (:decimal, :decimal(digits)) => {
+      if not decimals.is_decimal(digits) { fail :not_a_decimal }
+      Entry { text: digits }
+    }
+    (:date, :date(date)) => Entry { text: "{date}" }
     (:checkbox, :bool(is_ticked)) => Entry { text: if is_ticked { ticked } else { unticked } }
     else => fail :wrong_kind
   }
 }
 
 // Why what someone entered isn't a value of its field.
-pub type Mistake = bad_character | not_an_option
+pub type Mistake = bad_character | not_an_integer | not_a_number | not_a_date | not_an_option
 
 pub fn to_value(kind: Single, entry: Entry) -> Value fails Mistake {
   match kind {
@@ -44,6 +54,10 @@ pub fn to_value(kind: Single, entry: Entry) -> Value fails Mistake {
       if not can_hold(kind, entry.text) { fail :bad_character }
       if entry.is_unset and entry.text.is_empty() { :empty } else { :text(entry.text) }
     }
+    :integer | :decimal | :date if entry.text.is_blank() => :empty
+    :integer => :int(entry.text.trim().to_int() else fail :not_an_integer)
+    :decimal => :decimal(decimals.parse(entry.text.trim()) else fail :not_a_number)
+    :date => :date(time.Date.parse(entry.text.trim()) else fail :not_a_date)
     :checkbox => {
       if entry.text != ticked and entry.text != unticked { fail :not_an_option }
       :bool(entry.text == ticked)

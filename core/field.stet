@@ -13,9 +13,9 @@ pub type Field {
 pub type Kind = single(Single) | group(List<Field>)
 
 // A kind of field that holds one value.
-pub type Single = line(Line) | multiline | checkbox
+pub type Single = line(Line) | multiline | integer | decimal | date | checkbox
 
-pub data Line { keyboard: Keyboard, autocomplete: Text? }
+pub data Line { keyboard: Keyboard = :text, autocomplete: Text? = none }
 
 // The keys that a phone offers. It doesn't limit what can be typed.
 pub type Keyboard = text | email | tel | url | numeric
@@ -34,6 +34,21 @@ pub fn Field.text(
 // Text that may have line breaks. Once it's been edited, each of them is a "\n".
 pub fn Field.multiline(key: Str, label: Str, hint: Str = "") -> Field {
   Field { key, label, hint, kind: :single(:multiline) }
+}
+
+// A whole number. Its value is an `:int`, or `:empty`.
+pub fn Field.integer(key: Str, label: Str, hint: Str = "") -> Field {
+  Field { key, label, hint, kind: :single(:integer) }
+}
+
+// A number with any count of places. Its value is a `:decimal`, or `:empty`.
+pub fn Field.decimal(key: Str, label: Str, hint: Str = "") -> Field {
+  Field { key, label, hint, kind: :single(:decimal) }
+}
+
+// A day in the calendar. Its value is a `:date`, or `:empty`.
+pub fn Field.date(key: Str, label: Str, hint: Str = "") -> Field {
+  Field { key, label, hint, kind: :single(:date) }
 }
 
 // A box to tick. Its value is a `:bool`.

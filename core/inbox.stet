@@ -82,6 +82,7 @@ fn Inbox.entry(edit self, kind: Single, name: Str) -> Entry {
   match kind {
     :line(_) => Entry { text: @one(name), is_unset: @has("{name}:unset") }
     :multiline => Entry { text: @lines(name), is_unset: @has("{name}:unset") }
+    :integer | :decimal | :date => Entry { text: @one(name) }
     :checkbox => Entry { text: @one_after_companion(name, entry.unticked) }
   }
 }

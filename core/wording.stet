@@ -5,12 +5,18 @@ import ./entry { Mistake }
 pub data Wording {
   problems_title: Text = "There is a problem",
   bad_character: Text = "This has a character that isn't allowed",
+  not_an_integer: Text = "Enter a whole number of up to 18 digits",
+  not_a_number: Text = "Enter a number, such as 12.5",
+  not_a_date: Text = "Enter a date, such as 2030-12-31",
   not_an_option: Text = "What you chose is no longer offered",
 }
 
 internal fn Wording.message(self, mistake: Mistake) -> Str {
   match mistake {
     :bad_character => @bad_character
+    :not_an_integer => @not_an_integer
+    :not_a_number => @not_a_number
+    :not_a_date => @not_a_date
     :not_an_option => @not_an_option
   }
 }
