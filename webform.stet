@@ -8,6 +8,7 @@ import ./core/draft
 import ./core/entry
 import ./core/field
 import ./core/inbox
+import ./core/option
 import ./core/page
 import ./core/paths
 import ./core/value
@@ -15,6 +16,7 @@ import ./core/wording
 
 pub type Value = value.Value
 pub type Field = field.Field
+pub type Option = option.Option
 pub type Keyboard = field.Keyboard
 pub type BadForm = field.BadForm
 pub type Flaw = field.Flaw

@@ -5,12 +5,17 @@ import time
 import ./decimals
 import ./entry { Entry, ticked, unticked, with_line_feeds }
 import ./field { Line, Single }
+import ./option { Option }
+import ./wording { Wording }
+
+// A choice with more options than this gets a menu.
+const max_radio_buttons = 5
 
 // `name` is the field's id too. The ids and names of its other parts add a colon and a word, and
 // can't clash with another field's, since no key has a colon.
 pub data Control { name: Text, label: Str, hint: Str, messages: List<Text> }
 
-pub fn Control.single(self, kind: Single, entry: Entry) -> Html {
+pub fn Control.single(self, kind: Single, entry: Entry, wording: Wording) -> Html {
   match kind {
     :line(line) => @labeled([@line(line, entry.text), @text_companions(entry)])
     :multiline => @labeled([@textarea(entry.text), @text_companions(entry)])
@@ -18,6 +23,8 @@ pub fn Control.single(self, kind: Single, entry: Entry) -> Html {
     :decimal => @labeled([@number(entry.text, has_places: true)])
     :date => @labeled([@date(entry.text)])
     :checkbox => @checkbox(entry.text == ticked)
+    :choice(options) if options.size <= max_radio_buttons => @radio_buttons(options, entry.text)
+    :choice(options) => @labeled([@menu(options, entry.text, wording)])
   }
 }
 
@@ -81,6 +88,48 @@ fn Control.checkbox(self, is_ticked: Bool) -> Html {
     <label for="{@name}">{@label}</label>
     {@notes()}</div>\n
     """
+}
+
+// Radio buttons send nothing until one is chosen, so they need a companion too.
+fn Control.radio_buttons(self, options: [Option], chosen: Str) -> Html {
+  var buttons: List<Html> = [hidden(@name, "")]
+  for index, option in options {
+    buttons.push(@option("radio", index, option, is_chosen: option.code() == chosen))
+  }
+
+  @fieldset(buttons)
+}
+
+fn Control.option(self, kind: Str, index: Int, option: Option, is_chosen: Bool) -> Html {
+  id = "{@name}:{index}"
+  """
+    <div class="webform-option">
+    <input type="{kind}" id="{id}" name="{@name}" value="{option.code()}" checked={is_chosen}>
+    <label for="{id}">{option.label}</label>
+    </div>\n
+    """
+}
+
+fn Control.menu(self, options: [Option], chosen: Str, wording: Wording) -> Html {
+  var items = List<Html>()
+
+  // Without this, the browser would choose the first option.
+  if options.all(option => option.code() != chosen) {
+    items.push(menu_item("", wording.nothing_chosen, is_chosen: true))
+  }
+
+  for option in options {
+    items.push(menu_item(option.code(), option.label, is_chosen: option.code() == chosen))
+  }
+
+  """
+    <select id="{@name}" name="{@name}" aria-describedby="{@described_by()}" aria-invalid="{@invalid()}">
+    {items}</select>\n
+    """
+}
+
+fn menu_item(code: Str, label: Str, is_chosen: Bool) -> Html {
+  "<option value=\"{code}\" selected={is_chosen}>{label}</option>\n"
 }
 
 // Carries what a text control can't hold by itself: that there's no value, or which kinds of

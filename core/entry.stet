@@ -3,6 +3,7 @@
 import time
 import ./decimals
 import ./field { Single }
+import ./option { Option }
 import ./value { Value }
 
 // `is_unset` tells a text field that has no value from one whose value is "".
@@ -12,7 +13,13 @@ pub const ticked = "true"
 pub const unticked = "false"
 
 // Why a form can't show a value.
-pub type Reason = missing | no_such_field | wrong_kind | altered_by_browser | not_a_decimal
+pub type Reason =
+  | missing
+  | no_such_field
+  | wrong_kind
+  | altered_by_browser
+  | not_a_decimal
+  | not_an_option(Value)
 
 Reason is Shown {
   fn text(self) -> Text {
@@ -22,6 +29,7 @@ Reason is Shown {
       :wrong_kind => "has the wrong kind of value"
       :altered_by_browser => "has a line break or a null character that a browser would change"
       :not_a_decimal => "isn't a decimal number, such as 0.5"
+      :not_an_option(value) => "is {value}, which isn't one of its options"
     }
   }
 }
@@ -41,8 +49,17 @@ pub fn of_value(kind: Single, value: Value) -> Entry fails Reason {
     }
     (:date, :date(date)) => Entry { text: "{date}" }
     (:checkbox, :bool(is_ticked)) => Entry { text: if is_ticked { ticked } else { unticked } }
+    (:choice(options), _) => Entry { text: code_of(options, value) }
     else => fail :wrong_kind
   }
+}
+
+fn code_of(options: [Option], value: Value) -> Text fails Reason {
+  if options.first_where(option => option.value == value) is some(chosen) { return chosen.code() }
+
+  // Choosing nothing sends "", so it can't be told from an option that does the same.
+  if value is :empty and options.all(option => option.code() != "") { return "" }
+  fail :not_an_option(value)
 }
 
 // Why what someone entered isn't a value of its field.
@@ -62,7 +79,13 @@ pub fn to_value(kind: Single, entry: Entry) -> Value fails Mistake {
       if entry.text != ticked and entry.text != unticked { fail :not_an_option }
       :bool(entry.text == ticked)
     }
+    :choice(options) => value_of(options, entry.text)
   }
+}
+
+fn value_of(options: [Option], code: Str) -> Value fails Mistake {
+  if options.first_where(option => option.code() == code) is some(chosen) { return chosen.value }
+  if code.is_empty() { :empty } else { fail :not_an_option }
 }
 
 // A browser replaces a null character anywhere, and drops the line breaks from an <input>.

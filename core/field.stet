@@ -1,6 +1,7 @@
 // The description of a form: its fields, and the kind of value that each one holds.
 
 import unicode
+import ./option { Option }
 import ./paths
 
 pub type Field {
@@ -13,7 +14,14 @@ pub type Field {
 pub type Kind = single(Single) | group(List<Field>)
 
 // A kind of field that holds one value.
-pub type Single = line(Line) | multiline | integer | decimal | date | checkbox
+pub type Single =
+  | line(Line)
+  | multiline
+  | integer
+  | decimal
+  | date
+  | checkbox
+  | choice(List<Option>)
 
 pub data Line { keyboard: Keyboard = :text, autocomplete: Text? = none }
 
@@ -56,6 +64,13 @@ pub fn Field.checkbox(key: Str, label: Str, hint: Str = "") -> Field {
   Field { key, label, hint, kind: :single(:checkbox) }
 }
 
+// One of `options`, as radio buttons if there are few, or else as a menu. Its value is an option's,
+// or `:empty` if nothing is chosen. To let a choice be undone, add an option whose value is
+// `:empty`.
+pub fn Field.choice(key: Str, label: Str, take options: List<Option>, hint: Str = "") -> Field {
+  Field { key, label, hint, kind: :single(:choice(options)) }
+}
+
 // Fields that belong together. Its value is a `:group` that has each of their keys.
 pub fn Field.group(key: Str, label: Str, take fields: List<Field>, hint: Str = "") -> Field {
   Field { key, label, hint, kind: :group(fields) }
@@ -64,10 +79,12 @@ pub fn Field.group(key: Str, label: Str, take fields: List<Field>, hint: Str = "
 // A mistake in the description of the field at `path`.
 pub data BadForm { path: Text, flaw: Flaw }
 
-pub table Flaw | words: Str {
-  bad_key      | "needs a key made of ASCII letters, digits, _ and -"
-  repeated_key | "has the same key as another"
-  blank_label  | "needs a label"
+pub table Flaw    | words: Str {
+  bad_key         | "needs a key made of ASCII letters, digits, _ and -"
+  repeated_key    | "has the same key as another"
+  blank_label     | "needs a label"
+  bad_option      | "has an option whose value can't be submitted"
+  repeated_option | "has two options that would be submitted as the same text"
 }
 
 BadForm is Shown {
@@ -89,8 +106,19 @@ pub fn check_all(fields: [Field], parent: Str) {
 fn check(field: Field, path: Str) {
   if is_blank(field.label) { fail BadForm { path, flaw: :blank_label } }
   match field.kind {
+    :single(:choice(options)) => check_options(options, path)
     :single(_) => {}
     :group(fields) => check_all(fields, path)
+  }
+}
+
+fn check_options(options: [Option], path: Str) {
+  var codes = Set<Text>()
+  for option in options {
+    if is_blank(option.label) { fail BadForm { path, flaw: :blank_label } }
+    if not option.can_be_submitted() { fail BadForm { path, flaw: :bad_option } }
+    if codes.has(option.code()) { fail BadForm { path, flaw: :repeated_option } }
+    codes.add(option.code())
   }
 }
 

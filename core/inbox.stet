@@ -84,6 +84,7 @@ fn Inbox.entry(edit self, kind: Single, name: Str) -> Entry {
     :multiline => Entry { text: @lines(name), is_unset: @has("{name}:unset") }
     :integer | :decimal | :date => Entry { text: @one(name) }
     :checkbox => Entry { text: @one_after_companion(name, entry.unticked) }
+    :choice(_) => Entry { text: @one_after_companion(name, "") }
   }
 }
 

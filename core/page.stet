@@ -7,7 +7,7 @@ import ./paths
 import ./wording { Wording }
 
 pub fn render(form: Str, nodes: [Node], errors: [FieldError], wording: Wording) -> Html {
-  var page = Page { form }
+  var page = Page { form, wording }
   for error in errors {
     page.unplaced.get_or_insert(error.path, []).push(error.message)
   }
@@ -22,7 +22,12 @@ pub fn render(form: Str, nodes: [Node], errors: [FieldError], wording: Wording) 
 }
 
 // An error leaves `unplaced` for `links` when its field is rendered, so no link can dangle.
-type Page { form: Str, unplaced: Map<Text, List<Text>> = Map(), links: List<Html> = [] }
+type Page {
+  form: Str,
+  wording: read Wording,
+  unplaced: Map<Text, List<Text>> = Map(),
+  links: List<Html> = [],
+}
 
 // `trail` has the labels of the groups around these nodes, as in "Address, ". The summary needs it
 // to tell apart fields that have the same label.
@@ -43,7 +48,7 @@ fn Page.node(edit self, node: Node, label: Str, trail: Str) -> Html {
   for message in control.messages { @links.push(link(control.name, "{trail}{label}: {message}")) }
 
   match node.state {
-    :single(kind, entry) => control.single(kind, entry)
+    :single(kind, entry) => control.single(kind, entry, @wording)
     :group(nodes) => control.fieldset(@group(nodes, "{trail}{label}, "))
   }
 }

@@ -4,6 +4,7 @@ import ./entry { Mistake }
 
 pub data Wording {
   problems_title: Text = "There is a problem",
+  nothing_chosen: Text = "Choose one",
   bad_character: Text = "This has a character that isn't allowed",
   not_an_integer: Text = "Enter a whole number of up to 18 digits",
   not_a_number: Text = "Enter a number, such as 12.5",
