@@ -28,6 +28,21 @@ pub fn Control.single(self, kind: Single, entry: Entry, wording: Wording) -> Htm
   }
 }
 
+// The companion says that the list was on the page, even if nothing is ticked.
+pub fn Control.checkboxes(self, options: [Option], chosen: Set<Text>) -> Html {
+  var boxes: List<Html> = [hidden(@name, "")]
+  for index, option in options {
+    boxes.push(@option("checkbox", index, option, is_chosen: chosen.has(option.code())))
+  }
+
+  // A browser sends the boxes in the order of the page, so any other order needs companions too.
+  if chosen.keys() != options.map(option => option.code()).filter(code => chosen.has(code)) {
+    for code in chosen { boxes.push(hidden("{@name}:order", code)) }
+  }
+
+  @fieldset(boxes)
+}
+
 // The tabindex lets an error's link move the focus here.
 pub fn Control.fieldset(self, contents: [Html]) -> Html {
   """

@@ -2,13 +2,14 @@
 
 import ./entry { Entry, Reason }
 import ./field { Field, Single }
+import ./option { Option }
 import ./paths
 import ./value { Value }
 import ./wording { Wording }
 
 pub data Node { field: read Field, path: Text, state: State }
 
-pub type State = single(read Single, Entry) | group(List<Node>)
+pub type State = single(read Single, Entry) | choices([Option], Set<Text>) | group(List<Node>)
 
 // A message for whoever is filling in the field at `path`. The path "" is the whole form.
 pub data FieldError { path: Text, message: Text }
@@ -47,12 +48,14 @@ pub fn fill_all(fields: [Field], parent: Str, values: Value) -> List<Node> {
 fn fill(field: Field, take path: Text, value: Value) -> Node {
   from field
 
-  state: State = match field.kind {
-    :single(kind) => {
-      held = entry.of_value(kind, value) catch reason { fail Mismatch { path, reason } }
-      :single(kind, held)
+  state: State = {
+    match field.kind {
+      :single(kind) => :single(kind, entry.of_value(kind, value))
+      :choices(options) => :choices(options, entry.codes_of(options, value))
+      :group(fields) => :group(fill_all(fields, path, value))
     }
-    :group(fields) => :group(fill_all(fields, path, value))
+  } catch Reason(reason) {
+    fail Mismatch { path, reason }
   }
 
   Node { field, path, state }
@@ -80,6 +83,7 @@ fn read_node(node: Node, wording: Wording, edit errors: List<FieldError>) -> Val
   {
     match node.state {
       :single(kind, held) => entry.to_value(kind, held)
+      :choices(options, codes) => entry.values_of(options, codes)
       :group(nodes) => read_group(nodes, wording, edit errors)
     }
   } catch mistake {

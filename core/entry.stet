@@ -1,4 +1,4 @@
-// Converts between the value of a single field and the text that its control holds.
+// Converts between the value of a field and the text that its controls hold.
 
 import time
 import ./decimals
@@ -20,6 +20,7 @@ pub type Reason =
   | altered_by_browser
   | not_a_decimal
   | not_an_option(Value)
+  | chosen_twice(Value)
 
 Reason is Shown {
   fn text(self) -> Text {
@@ -30,6 +31,7 @@ Reason is Shown {
       :altered_by_browser => "has a line break or a null character that a browser would change"
       :not_a_decimal => "isn't a decimal number, such as 0.5"
       :not_an_option(value) => "is {value}, which isn't one of its options"
+      :chosen_twice(value) => "has {value} twice"
     }
   }
 }
@@ -62,6 +64,19 @@ fn code_of(options: [Option], value: Value) -> Text fails Reason {
   fail :not_an_option(value)
 }
 
+// Returns the codes of the options in a list of choices, in the list's order.
+pub fn codes_of(options: [Option], value: Value) -> Set<Text> fails Reason {
+  :list(choices) = value else fail :wrong_kind
+  var codes = Set<Text>()
+  for choice in choices {
+    option = options.first_where(each => each.value == choice) else fail :not_an_option(choice)
+    if codes.has(option.code()) { fail :chosen_twice(choice) }
+    codes.add(option.code())
+  }
+
+  codes
+}
+
 // Why what someone entered isn't a value of its field.
 pub type Mistake = bad_character | not_an_integer | not_a_number | not_a_date | not_an_option
 
@@ -86,6 +101,10 @@ pub fn to_value(kind: Single, entry: Entry) -> Value fails Mistake {
 fn value_of(options: [Option], code: Str) -> Value fails Mistake {
   if options.first_where(option => option.code() == code) is some(chosen) { return chosen.value }
   if code.is_empty() { :empty } else { fail :not_an_option }
+}
+
+pub fn values_of(options: [Option], codes: Set<Text>) -> Value fails Mistake {
+  :list(codes.keys().map(code => value_of(options, code)))
 }
 
 // A browser replaces a null character anywhere, and drops the line breaks from an <input>.

@@ -11,7 +11,7 @@ pub type Field {
   internal kind: Kind,
 }
 
-pub type Kind = single(Single) | group(List<Field>)
+pub type Kind = single(Single) | choices(List<Option>) | group(List<Field>)
 
 // A kind of field that holds one value.
 pub type Single =
@@ -71,6 +71,12 @@ pub fn Field.choice(key: Str, label: Str, take options: List<Option>, hint: Str 
   Field { key, label, hint, kind: :single(:choice(options)) }
 }
 
+// Any number of `options`, as checkboxes. Its value is a `:list` of theirs. Those that were ticked
+// already keep their order, and new ones follow them.
+pub fn Field.choices(key: Str, label: Str, take options: List<Option>, hint: Str = "") -> Field {
+  Field { key, label, hint, kind: :choices(options) }
+}
+
 // Fields that belong together. Its value is a `:group` that has each of their keys.
 pub fn Field.group(key: Str, label: Str, take fields: List<Field>, hint: Str = "") -> Field {
   Field { key, label, hint, kind: :group(fields) }
@@ -108,6 +114,12 @@ fn check(field: Field, path: Str) {
   match field.kind {
     :single(:choice(options)) => check_options(options, path)
     :single(_) => {}
+    :choices(options) => {
+      check_options(options, path)
+
+      // That's what the list's companion sends.
+      if options.any(option => option.code() == "") { fail BadForm { path, flaw: :bad_option } }
+    }
     :group(fields) => check_all(fields, path)
   }
 }

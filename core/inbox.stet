@@ -72,6 +72,7 @@ fn Inbox.node(edit self, field: Field, name: Str, take path: Text) -> Node {
 
   state: State = match field.kind {
     :single(kind) => :single(kind, @entry(kind, name))
+    :choices(options) => :choices(options, @choices(name))
     :group(fields) => :group(@group(fields, name, path))
   }
 
@@ -86,6 +87,23 @@ fn Inbox.entry(edit self, kind: Single, name: Str) -> Entry {
     :checkbox => Entry { text: @one_after_companion(name, entry.unticked) }
     :choice(_) => Entry { text: @one_after_companion(name, "") }
   }
+}
+
+fn Inbox.choices(edit self, name: Str) -> Set<Text> {
+  ticked = @list(name)
+  order = @unread.swap_remove("{name}:order") else []
+  var codes = Set.of(order.filter(code => ticked.has(code)))
+  codes.add_all(ticked)
+  codes
+}
+
+// Returns what was sent for a list, apart from its companion's "".
+fn Inbox.list(edit self, name: Str) -> Set<Text> {
+  sent = @unread.swap_remove(name) else fail BadSubmission { name, fault: :missing }
+  var items = Set.of(sent)
+  if items.size < sent.size { fail BadSubmission { name, fault: :repeated } }
+  items.retain(item => not item.is_empty())
+  items
 }
 
 // Text that hasn't been edited gets back the line breaks that it was given with.

@@ -49,6 +49,7 @@ fn Page.node(edit self, node: Node, label: Str, trail: Str) -> Html {
 
   match node.state {
     :single(kind, entry) => control.single(kind, entry, @wording)
+    :choices(options, codes) => control.checkboxes(options, codes)
     :group(nodes) => control.fieldset(@group(nodes, "{trail}{label}, "))
   }
 }
