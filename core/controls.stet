@@ -43,6 +43,17 @@ pub fn Control.checkboxes(self, options: [Option], chosen: Set<Text>) -> Html {
   @fieldset(boxes)
 }
 
+// The list has a companion, as a list of choices does, and each row sends its key. So a row counts
+// even if it has no controls, and one that a script removes leaves no gap.
+pub fn Control.rows(self, rows: [Html]) -> Html {
+  var contents: List<Html> = [hidden(@name, "")]
+  for index, row in rows {
+    contents.push("<div class=\"webform-row\">\n{hidden(@name, "{index}")}{row}</div>\n")
+  }
+
+  @fieldset(contents)
+}
+
 // The tabindex lets an error's link move the focus here.
 pub fn Control.fieldset(self, contents: [Html]) -> Html {
   """

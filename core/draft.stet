@@ -1,7 +1,7 @@
 // A draft is a form as it stands on the page: each field with what its controls hold.
 
 import ./entry { Entry, Reason }
-import ./field { Field, Single }
+import ./field { Field, Rows, Single }
 import ./option { Option }
 import ./paths
 import ./value { Value }
@@ -9,7 +9,11 @@ import ./wording { Wording }
 
 pub data Node { field: read Field, path: Text, state: State }
 
-pub type State = single(read Single, Entry) | choices([Option], Set<Text>) | group(List<Node>)
+pub type State =
+  | single(read Single, Entry)
+  | choices([Option], Set<Text>)
+  | group(List<Node>)
+  | rows(List<Node>)
 
 // A message for whoever is filling in the field at `path`. The path "" is the whole form.
 pub data FieldError { path: Text, message: Text }
@@ -53,12 +57,26 @@ fn fill(field: Field, take path: Text, value: Value) -> Node {
       :single(kind) => :single(kind, entry.of_value(kind, value))
       :choices(options) => :choices(options, entry.codes_of(options, value))
       :group(fields) => :group(fill_all(fields, path, value))
+      :rows(rows) => :rows(fill_rows(rows, path, value))
     }
   } catch Reason(reason) {
     fail Mismatch { path, reason }
   }
 
   Node { field, path, state }
+}
+
+fn fill_rows(rows: Rows, path: Str, value: Value) -> List<Node> {
+  from rows
+
+  :list(items) = value else fail Mismatch { path, reason: :wrong_kind }
+  if not rows.allows(items.size) { fail Mismatch { path, reason: :too_many_rows } }
+  var nodes = List<Node>()
+  for index, item in items {
+    nodes.push(fill(rows.row.value, paths.row(path, index), item))
+  }
+
+  nodes
 }
 
 // Returns the values in a draft, or else an error for each entry that isn't a value of its field.
@@ -85,6 +103,7 @@ fn read_node(node: Node, wording: Wording, edit errors: List<FieldError>) -> Val
       :single(kind, held) => entry.to_value(kind, held)
       :choices(options, codes) => entry.values_of(options, codes)
       :group(nodes) => read_group(nodes, wording, edit errors)
+      :rows(nodes) => :list(nodes.map(row => read_node(row, wording, edit errors)))
     }
   } catch mistake {
     errors.push(FieldError { path: node.path, message: wording.message(mistake) })

@@ -21,6 +21,7 @@ pub type Reason =
   | not_a_decimal
   | not_an_option(Value)
   | chosen_twice(Value)
+  | too_many_rows
 
 Reason is Shown {
   fn text(self) -> Text {
@@ -32,6 +33,7 @@ Reason is Shown {
       :not_a_decimal => "isn't a decimal number, such as 0.5"
       :not_an_option(value) => "is {value}, which isn't one of its options"
       :chosen_twice(value) => "has {value} twice"
+      :too_many_rows => "has more than `max_rows` rows"
     }
   }
 }

@@ -11,7 +11,13 @@ pub type Field {
   internal kind: Kind,
 }
 
-pub type Kind = single(Single) | choices(List<Option>) | group(List<Field>)
+pub type Kind = single(Single) | choices(List<Option>) | group(List<Field>) | rows(Rows)
+
+pub data Rows { row: Box<Field>, max_rows: Size? }
+
+internal fn Rows.allows(self, count: Int) -> Bool {
+  if @max_rows is some(most) { count <= most } else { true }
+}
 
 // A kind of field that holds one value.
 pub type Single =
@@ -82,6 +88,16 @@ pub fn Field.group(key: Str, label: Str, take fields: List<Field>, hint: Str = "
   Field { key, label, hint, kind: :group(fields) }
 }
 
+// Makes a list in which each row is this field, with a number after its label. The list takes over
+// the key, and its value is a `:list` of the rows' values.
+//
+// Set `max_rows` if strangers can submit the form. A row can take a few bytes to send and many to
+// show again.
+pub fn Field.repeated(take self, label: Str, hint: Str = "", max_rows: Size? = none) -> Field {
+  key = @key
+  Field { key, label, hint, kind: :rows(Rows { row: Box.of(self), max_rows }) }
+}
+
 // A mistake in the description of the field at `path`.
 pub data BadForm { path: Text, flaw: Flaw }
 
@@ -121,6 +137,7 @@ fn check(field: Field, path: Str) {
       if options.any(option => option.code() == "") { fail BadForm { path, flaw: :bad_option } }
     }
     :group(fields) => check_all(fields, path)
+    :rows(rows) => check(rows.row.value, paths.row(path, 0))
   }
 }
 

@@ -3,7 +3,7 @@
 import url
 import ./draft { Node, State }
 import ./entry { Entry }
-import ./field { Field, Single }
+import ./field { Field, Rows, Single }
 import ./paths
 
 // Pairs that the form, as it's described now, couldn't have produced. Either they were forged, or
@@ -15,6 +15,7 @@ pub table Fault | words: Str {
   repeated      | "was submitted too many times"
   unexpected    | "isn't part of the form"
   not_utf8      | "isn't UTF-8"
+  too_many_rows | "has more than `max_rows` rows"
 }
 
 BadSubmission is Shown {
@@ -74,9 +75,26 @@ fn Inbox.node(edit self, field: Field, name: Str, take path: Text) -> Node {
     :single(kind) => :single(kind, @entry(kind, name))
     :choices(options) => :choices(options, @choices(name))
     :group(fields) => :group(@group(fields, name, path))
+    :rows(rows) => :rows(@rows(rows, name, path))
   }
 
   Node { field, path, state }
+}
+
+// A row may have been sent under any key, but its path has its position.
+fn Inbox.rows(edit self, rows: Rows, name: Str, path: Str) -> List<Node> {
+  from rows
+
+  keys = @list(name)
+  if not rows.allows(keys.size) { fail BadSubmission { name, fault: :too_many_rows } }
+  var nodes = List<Node>()
+  for key in keys {
+    row_name = paths.child(name, key)
+    if not paths.is_key(key) { fail BadSubmission { name: row_name, fault: :unexpected } }
+    nodes.push(@node(rows.row.value, row_name, paths.row(path, nodes.size)))
+  }
+
+  nodes
 }
 
 fn Inbox.entry(edit self, kind: Single, name: Str) -> Entry {

@@ -51,7 +51,17 @@ fn Page.node(edit self, node: Node, label: Str, trail: Str) -> Html {
     :single(kind, entry) => control.single(kind, entry, @wording)
     :choices(options, codes) => control.checkboxes(options, codes)
     :group(nodes) => control.fieldset(@group(nodes, "{trail}{label}, "))
+    :rows(nodes) => control.rows(@rows(nodes, trail))
   }
+}
+
+fn Page.rows(edit self, nodes: [Node], trail: Str) -> List<Html> {
+  var rows = List<Html>()
+  for index, node in nodes {
+    rows.push(@node(node, "{node.field.label} {index + 1}", trail))
+  }
+
+  rows
 }
 
 fn Page.take_messages(edit self, path: Str) -> List<Text> { @unplaced.swap_remove(path) else [] }

@@ -11,6 +11,8 @@ pub fn child(parent: Str, key: Str) -> Text {
   if parent.is_empty() { key } else { "{parent}.{key}" }
 }
 
+pub fn row(list: Str, index: Int) -> Text { "{list}.{index}" }
+
 // Returns the name of the control at `path`, which is also its id.
 pub fn name(form: Str, path: Str) -> Text {
   if path.is_empty() { form } else { "{form}.{path}" }
