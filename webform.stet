@@ -38,6 +38,14 @@ pub fn Form.new(name: Str, take fields: List<Field>, take wording: Wording = Wor
   Form { name, fields, wording }
 }
 
+// Returns the values of a form in which nothing has been filled in.
+pub fn Form.blank(self) -> Value uses nothing {
+  :values(values) =
+    draft.read_all(draft.blank_all(@fields, ""), @wording) else panic("any field may be blank")
+
+  values
+}
+
 // Returns the form's controls, showing `values` and `errors`. Put them inside your own <form>, with
 // your own submit button. It fails rather than show anything that wouldn't be submitted as it was
 // given.

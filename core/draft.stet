@@ -79,6 +79,28 @@ fn fill_rows(rows: Rows, path: Str, value: Value) -> List<Node> {
   nodes
 }
 
+// Returns a field with nothing entered, ticked or chosen, and no rows.
+pub fn blank(field: Field, take path: Text) -> Node {
+  from field
+
+  state: State = match field.kind {
+    :single(kind) => :single(kind, entry.blank(kind))
+    :choices(options) => :choices(options, Set())
+    :group(fields) => :group(blank_all(fields, path))
+    :rows(_) => :rows([])
+  }
+
+  Node { field, path, state }
+}
+
+pub fn blank_all(fields: [Field], parent: Str) -> List<Node> {
+  from fields
+
+  var nodes = List<Node>()
+  for field in fields { nodes.push(blank(field, paths.child(parent, field.key))) }
+  nodes
+}
+
 // Returns the values in a draft, or else an error for each entry that isn't a value of its field.
 pub fn read_all(nodes: [Node], wording: Wording) -> Reading {
   var errors = List<FieldError>()

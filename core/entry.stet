@@ -38,6 +38,10 @@ Reason is Shown {
   }
 }
 
+pub fn blank(kind: Single) -> Entry {
+  Entry { text: if kind is :checkbox { unticked } else { "" } }
+}
+
 pub fn of_value(kind: Single, value: Value) -> Entry fails Reason {
   match (kind, value) {
     (:line(_) | :multiline, :empty) => Entry { is_unset: true }
