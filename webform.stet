@@ -56,23 +56,25 @@ pub fn Form.render(self, values: Value, errors: [FieldError] = []) -> Html fails
 
 pub type Submission = complete(Value) | unfinished(Unfinished)
 
-// A form that has to go back to whoever is filling it in. `html` is its controls, holding what they
-// entered, and already shows `errors`.
+// A form that has to go back to whoever is filling it in, because they made a mistake, or only
+// asked to add or remove a row. `html` is its controls, holding what they entered and showing
+// `errors`.
 pub data Unfinished { html: Html, errors: List<FieldError> }
 
 // Decodes the names and values that a browser submitted, in the order that it sent them.
 pub fn Form.decode(self, pairs: [(Text, Text)]) -> Submission fails BadSubmission uses nothing {
-  nodes = inbox.receive(@name, @fields, pairs)
-  match draft.read_all(nodes, @wording) {
-    :values(values) => :complete(values)
-    :errors(errors) => {
-      html = page.render(@name, nodes, errors, @wording) catch _ {
-        panic("a draft's own errors have fields")
-      }
-
-      :unfinished(Unfinished { html, errors })
-    }
+  received = inbox.receive(@name, @fields, pairs)
+  errors: List<FieldError> = match draft.read_all(received.nodes, @wording) {
+    :values(values) if not received.changed_rows => return :complete(values)
+    :values(_) => []
+    :errors(errors) => errors
   }
+
+  html = page.render(@name, received.nodes, errors, @wording) catch _ {
+    panic("a draft's own errors have fields")
+  }
+
+  :unfinished(Unfinished { html, errors })
 }
 
 // Decodes an application/x-www-form-urlencoded body, or a query without its "?".

@@ -43,15 +43,23 @@ pub fn Control.checkboxes(self, options: [Option], chosen: Set<Text>) -> Html {
   @fieldset(boxes)
 }
 
-// The list has a companion, as a list of choices does, and each row sends its key. So a row counts
-// even if it has no controls, and one that a script removes leaves no gap.
-pub fn Control.rows(self, rows: [Html]) -> Html {
-  var contents: List<Html> = [hidden(@name, "")]
-  for index, row in rows {
-    contents.push("<div class=\"webform-row\">\n{hidden(@name, "{index}")}{row}</div>\n")
-  }
+// The list has a companion, as a list of choices does.
+pub fn Control.rows(self, rows: [Html], add_button: Html) -> Html {
+  @fieldset([hidden(@name, ""), "{rows}", add_button])
+}
 
-  @fieldset(contents)
+// Each row sends its key under the list's name. So a row counts even if it has no controls, and one
+// that a script removes leaves no gap.
+pub fn Control.row(self, index: Int, contents: [Html], has_focus: Bool) -> Html {
+  """
+    <div class="webform-row" tabindex="-1" autofocus={has_focus}>
+    {hidden(@name, "{index}")}{contents}</div>\n
+    """
+}
+
+// A row can be added or removed while other fields are still wrong.
+pub fn row_button(name: Str, words: Str, has_focus: Bool = false) -> Html {
+  "<button type=\"submit\" name=\"{name}\" value=\"\" formnovalidate autofocus={has_focus}>{words}</button>\n"
 }
 
 // The tabindex lets an error's link move the focus here.

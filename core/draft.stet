@@ -13,7 +13,10 @@ pub type State =
   | single(read Single, Entry)
   | choices([Option], Set<Text>)
   | group(List<Node>)
-  | rows(List<Node>)
+  | rows(read Rows, List<Node>, Pressed?)
+
+// The button of a list that submitted the form.
+pub type Pressed = add | remove
 
 // A message for whoever is filling in the field at `path`. The path "" is the whole form.
 pub data FieldError { path: Text, message: Text }
@@ -57,7 +60,7 @@ fn fill(field: Field, take path: Text, value: Value) -> Node {
       :single(kind) => :single(kind, entry.of_value(kind, value))
       :choices(options) => :choices(options, entry.codes_of(options, value))
       :group(fields) => :group(fill_all(fields, path, value))
-      :rows(rows) => :rows(fill_rows(rows, path, value))
+      :rows(rows) => :rows(rows, fill_rows(rows, path, value), none)
     }
   } catch Reason(reason) {
     fail Mismatch { path, reason }
@@ -87,7 +90,7 @@ pub fn blank(field: Field, take path: Text) -> Node {
     :single(kind) => :single(kind, entry.blank(kind))
     :choices(options) => :choices(options, Set())
     :group(fields) => :group(blank_all(fields, path))
-    :rows(_) => :rows([])
+    :rows(rows) => :rows(rows, [], none)
   }
 
   Node { field, path, state }
@@ -125,7 +128,7 @@ fn read_node(node: Node, wording: Wording, edit errors: List<FieldError>) -> Val
       :single(kind, held) => entry.to_value(kind, held)
       :choices(options, codes) => entry.values_of(options, codes)
       :group(nodes) => read_group(nodes, wording, edit errors)
-      :rows(nodes) => :list(nodes.map(row => read_node(row, wording, edit errors)))
+      :rows(_, nodes, _) => :list(nodes.map(row => read_node(row, wording, edit errors)))
     }
   } catch mistake {
     errors.push(FieldError { path: node.path, message: wording.message(mistake) })

@@ -13,7 +13,7 @@ pub type Field {
 
 pub type Kind = single(Single) | choices(List<Option>) | group(List<Field>) | rows(Rows)
 
-pub data Rows { row: Box<Field>, max_rows: Size? }
+pub data Rows { row: Box<Field>, max_rows: Size?, has_buttons: Bool }
 
 internal fn Rows.allows(self, count: Int) -> Bool {
   if @max_rows is some(most) { count <= most } else { true }
@@ -89,13 +89,20 @@ pub fn Field.group(key: Str, label: Str, take fields: List<Field>, hint: Str = "
 }
 
 // Makes a list in which each row is this field, with a number after its label. The list takes over
-// the key, and its value is a `:list` of the rows' values.
+// the key, and its value is a `:list` of the rows' values. Its buttons add and remove rows by
+// submitting the form, so they need no script.
 //
 // Set `max_rows` if strangers can submit the form. A row can take a few bytes to send and many to
 // show again.
-pub fn Field.repeated(take self, label: Str, hint: Str = "", max_rows: Size? = none) -> Field {
+pub fn Field.repeated(
+  take self,
+  label: Str,
+  hint: Str = "",
+  max_rows: Size? = none,
+  has_buttons: Bool = true,
+) -> Field {
   key = @key
-  Field { key, label, hint, kind: :rows(Rows { row: Box.of(self), max_rows }) }
+  Field { key, label, hint, kind: :rows(Rows { row: Box.of(self), max_rows, has_buttons }) }
 }
 
 // A mistake in the description of the field at `path`.

@@ -1,7 +1,7 @@
 // Sorts the pairs that a browser submitted into a draft.
 
 import url
-import ./draft { Node, State }
+import ./draft { Node, Pressed, State }
 import ./entry { Entry }
 import ./field { Field, Rows, Single }
 import ./paths
@@ -36,7 +36,10 @@ pub fn pairs_of(form: Str, body: [u8]) -> List<(Text, Text)> {
   pairs
 }
 
-pub fn receive(form: Str, fields: [Field], pairs: [(Text, Text)]) -> List<Node> {
+// `changed_rows` says that the form was submitted to add or remove a row, which has been done.
+pub data Received { nodes: List<Node>, changed_rows: Bool }
+
+pub fn receive(form: Str, fields: [Field], pairs: [(Text, Text)]) -> Received {
   from fields
 
   // Other names belong to the page around the form, as a CSRF token's does.
@@ -51,11 +54,11 @@ pub fn receive(form: Str, fields: [Field], pairs: [(Text, Text)]) -> List<Node> 
   // Skipping one of these would lose what someone entered.
   for name, _ in inbox.unread { fail BadSubmission { name, fault: :unexpected } }
 
-  nodes
+  Received { nodes, changed_rows: inbox.changed_rows }
 }
 
 // The values that were sent under each name, in order, until a field takes them.
-type Inbox { unread: Map<Text, List<Text>> = Map() }
+type Inbox { unread: Map<Text, List<Text>> = Map(), changed_rows: Bool = false }
 
 fn Inbox.group(edit self, fields: [Field], name: Str, path: Str) -> List<Node> {
   from fields
@@ -75,26 +78,32 @@ fn Inbox.node(edit self, field: Field, name: Str, take path: Text) -> Node {
     :single(kind) => :single(kind, @entry(kind, name))
     :choices(options) => :choices(options, @choices(name))
     :group(fields) => :group(@group(fields, name, path))
-    :rows(rows) => :rows(@rows(rows, name, path))
+    :rows(rows) => @rows(rows, name, path)
   }
 
   Node { field, path, state }
 }
 
 // A row may have been sent under any key, but its path has its position.
-fn Inbox.rows(edit self, rows: Rows, name: Str, path: Str) -> List<Node> {
+fn Inbox.rows(edit self, rows: Rows, name: Str, path: Str) -> State {
   from rows
 
-  keys = @list(name)
-  if not rows.allows(keys.size) { fail BadSubmission { name, fault: :too_many_rows } }
-  var nodes = List<Node>()
-  for key in keys {
+  var nodes = List<Node>(), pressed: Pressed? = none
+  for key in @list(name) {
     row_name = paths.child(name, key)
     if not paths.is_key(key) { fail BadSubmission { name: row_name, fault: :unexpected } }
-    nodes.push(@node(rows.row.value, row_name, paths.row(path, nodes.size)))
+    row = @node(rows.row.value, row_name, paths.row(path, nodes.size))
+    if rows.has_buttons and @has("{row_name}:remove") { pressed = :remove } else { nodes.push(row) }
   }
 
-  nodes
+  if rows.has_buttons and @has("{name}:add") {
+    nodes.push(draft.blank(rows.row.value, paths.row(path, nodes.size)))
+    pressed = :add
+  }
+
+  if not rows.allows(nodes.size) { fail BadSubmission { name, fault: :too_many_rows } }
+  if pressed is not none { @changed_rows = true }
+  :rows(rows, nodes, pressed)
 }
 
 fn Inbox.entry(edit self, kind: Single, name: Str) -> Entry {

@@ -2,7 +2,8 @@
 
 import markup
 import ./controls { Control }
-import ./draft { FieldError, Mismatch, Node }
+import ./draft { FieldError, Mismatch, Node, Pressed }
+import ./field { Rows }
 import ./paths
 import ./wording { Wording }
 
@@ -18,7 +19,17 @@ pub fn render(form: Str, nodes: [Node], errors: [FieldError], wording: Wording) 
     fail Mismatch { path: stray.path, reason: :no_such_field }
   }
 
-  "{summary(page.links, wording)}<div class=\"webform\" id=\"{form}\" tabindex=\"-1\">\n{fields}</div>\n"
+  // Enter presses a form's first button, which mustn't be one that removes a row.
+  default_button: Html = if page.has_buttons {
+    "<button type=\"submit\" hidden>{wording.submit}</button>\n"
+  } else {
+    ""
+  }
+
+  """
+    {summary(page.links, wording)}<div class="webform" id="{form}" tabindex="-1">
+    {default_button}{fields}</div>\n
+    """
 }
 
 // An error leaves `unplaced` for `links` when its field is rendered, so no link can dangle.
@@ -27,6 +38,7 @@ type Page {
   wording: read Wording,
   unplaced: Map<Text, List<Text>> = Map(),
   links: List<Html> = [],
+  has_buttons: Bool = false,
 }
 
 // `trail` has the labels of the groups around these nodes, as in "Address, ". The summary needs it
@@ -51,17 +63,40 @@ fn Page.node(edit self, node: Node, label: Str, trail: Str) -> Html {
     :single(kind, entry) => control.single(kind, entry, @wording)
     :choices(options, codes) => control.checkboxes(options, codes)
     :group(nodes) => control.fieldset(@group(nodes, "{trail}{label}, "))
-    :rows(nodes) => control.rows(@rows(nodes, trail))
+    :rows(rows, nodes, pressed) => @rows(control, rows, nodes, pressed, trail)
   }
 }
 
-fn Page.rows(edit self, nodes: [Node], trail: Str) -> List<Html> {
-  var rows = List<Html>()
+// After a button has been pressed, the focus brings the new page back to the same place.
+fn Page.rows(
+  edit self,
+  list: Control,
+  rows: Rows,
+  nodes: [Node],
+  pressed: Pressed?,
+  trail: Str,
+) -> Html {
+  row_label = rows.row.value.label
+  var shown = List<Html>()
   for index, node in nodes {
-    rows.push(@node(node, "{node.field.label} {index + 1}", trail))
+    label = "{row_label} {index + 1}"
+    var contents: List<Html> = [@node(node, label, trail)]
+    if rows.has_buttons {
+      name = "{paths.name(@form, node.path)}:remove"
+      contents.push(controls.row_button(name, @wording.remove_row.replace("%s", label)))
+    }
+
+    shown.push(list.row(index, contents, has_focus: pressed == :add and index == nodes.size - 1))
   }
 
-  rows
+  var add_button: Html = ""
+  if rows.has_buttons and rows.allows(nodes.size + 1) {
+    words = @wording.add_row.replace("%s", row_label)
+    add_button = controls.row_button("{list.name}:add", words, has_focus: pressed == :remove)
+  }
+
+  if rows.has_buttons { @has_buttons = true }
+  list.rows(shown, add_button)
 }
 
 fn Page.take_messages(edit self, path: Str) -> List<Text> { @unplaced.swap_remove(path) else [] }

@@ -5,6 +5,9 @@ import ./entry { Mistake }
 pub data Wording {
   problems_title: Text = "There is a problem",
   nothing_chosen: Text = "Choose one",
+  add_row: Text = "Add %s",  // In these two, %s stands for the row's label.
+  remove_row: Text = "Remove %s",
+  submit: Text = "Submit",  // This is on a hidden button, which a style sheet might reveal.
   bad_character: Text = "This has a character that isn't allowed",
   not_an_integer: Text = "Enter a whole number of up to 18 digits",
   not_a_number: Text = "Enter a number, such as 12.5",

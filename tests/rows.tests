@@ -67,13 +67,65 @@ test "max_rows holds both ways" {
     reason: :too_many_rows,
   }
 
-  expect fault_in("party.guests=0&party.guests=1&party.guests=2&party.guests=3")?.fault
-    == :too_many_rows
+  var pairs = browser.open(party().render(guests(List.filled(3, guest(7))))).submit()
+  pairs.extend([("party.guests", "3"), ("party.guests.3.age", ""), ("party.guests.3.pets", "")])
+  expect party().decode(pairs) fails BadSubmission { name: "party.guests", fault: :too_many_rows }
 }
 
 test "a row's description is checked" {
   expect Form.new("party", [Field.text("pets", "").repeated("Pets")]) fails BadForm {
     path: "pets.0",
     flaw: :blank_label,
+  }
+}
+
+fn after_pressing(button: Str, values: Value) -> Value {
+  again = unfinished(party().decode(browser.open(party().render(values)).submit(button)))
+  expect again.errors.is_empty() and again.html.text().count("autofocus") == 1
+  completed(party().decode(browser.open(again.html).submit()))
+}
+
+test "a button adds a blank row, and the form isn't complete yet" {
+  blank = Value.of([("age", :empty), ("pets", :list([]))])
+  expect after_pressing("party.guests:add", guests([])) == guests([blank])
+  expect after_pressing("party.guests:add", guests([guest(7)])) == guests([guest(7), blank])
+  expect after_pressing("party.guests.0.pets:add", guests([guest(7, "Rex")])).at("guests.0.pets")
+    == :list([:text("Rex"), :text("")])
+}
+
+test "a button removes its own row" {
+  values = guests([guest(7), guest(8, "Rex Tom"), guest(9)])
+  expect after_pressing("party.guests.0:remove", values) == guests([guest(8, "Rex Tom"), guest(9)])
+  expect after_pressing("party.guests.1.pets.0:remove", values)
+    == guests([guest(7), guest(8, "Tom"), guest(9)])
+}
+
+test "a mistake follows its row when an earlier one is removed" {
+  var tab = browser.open(party().render(guests([guest(7), guest(8)])))
+  tab.enter("party.guests.1.age", "8.5")
+  again = unfinished(party().decode(tab.submit("party.guests.0:remove")))
+  expect again.errors.map(error => error.path) == ["guests.0.age"]
+  expect browser.open(again.html).submit().has(("party.guests.0.age", "8.5"))
+}
+
+test "Enter submits the form, and doesn't remove a row" {
+  tab = browser.open(party().render(guests([guest(7)])))
+  expect tab.controls.first_where(control => control.kind == "button") is some(default)
+    and default.name is none
+}
+
+test "a full list can't be added to" {
+  page = party().render(guests(List.filled(3, guest(7))))
+  expect not page.text().contains("party.guests:add")
+  pairs = browser.open(page).submit() + [("party.guests:add", "")]
+  expect party().decode(pairs) fails BadSubmission { name: "party.guests", fault: :too_many_rows }
+}
+
+test "a list may go without buttons" {
+  form = Form.new("party", [Field.text("pets", "Pet").repeated("Pets", has_buttons: false)])
+  expect not form.render(Value.of([("pets", :list([:text("Rex")]))])).text().contains("<button")
+  expect form.decode_body("party.pets=&party.pets:add=") fails BadSubmission {
+    name: "party.pets:add",
+    fault: :unexpected,
   }
 }
