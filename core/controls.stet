@@ -28,6 +28,13 @@ pub fn Control.single(self, kind: Single, entry: Entry, wording: Wording) -> Htm
   }
 }
 
+// A hidden input can't be linked to, so its errors get an element of their own.
+pub fn Control.unseen(self, entry: Entry) -> Html {
+  inputs: Html = "{hidden(@name, entry.text)}{@text_companions(entry)}"
+  if @messages.is_empty() { return inputs }
+  "<div class=\"webform-field\" id=\"{@name}\" tabindex=\"-1\">\n{@notes()}{inputs}</div>\n"
+}
+
 // The companion says that the list was on the page, even if nothing is ticked.
 pub fn Control.checkboxes(self, options: [Option], chosen: Set<Text>) -> Html {
   var boxes: List<Html> = [hidden(@name, "")]

@@ -9,6 +9,7 @@ pub type Field {
   internal label: Text,
   internal hint: Text,
   internal kind: Kind,
+  internal is_hidden: Bool = false,
 }
 
 pub type Kind = single(Single) | choices(List<Option>) | group(List<Field>) | rows(Rows)
@@ -105,15 +106,20 @@ pub fn Field.repeated(
   Field { key, label, hint, kind: :rows(Rows { row: Box.of(self), max_rows, has_buttons }) }
 }
 
+// Makes a field of one value, such as a row's id, go to the browser and back without being shown.
+// Whoever submits the form can still change it.
+pub fn Field.hidden(take self) -> Field { Field { ..self, is_hidden: true } }
+
 // A mistake in the description of the field at `path`.
 pub data BadForm { path: Text, flaw: Flaw }
 
-pub table Flaw    | words: Str {
-  bad_key         | "needs a key made of ASCII letters, digits, _ and -"
-  repeated_key    | "has the same key as another"
-  blank_label     | "needs a label"
-  bad_option      | "has an option whose value can't be submitted"
-  repeated_option | "has two options that would be submitted as the same text"
+pub table Flaw     | words: Str {
+  bad_key          | "needs a key made of ASCII letters, digits, _ and -"
+  repeated_key     | "has the same key as another"
+  blank_label      | "needs a label"
+  bad_option       | "has an option whose value can't be submitted"
+  repeated_option  | "has two options that would be submitted as the same text"
+  cannot_be_hidden | "is a group or a list, so it can't be hidden"
 }
 
 BadForm is Shown {
@@ -134,6 +140,10 @@ pub fn check_all(fields: [Field], parent: Str) {
 
 fn check(field: Field, path: Str) {
   if is_blank(field.label) { fail BadForm { path, flaw: :blank_label } }
+  if field.is_hidden and field.kind is not :single(_) {
+    fail BadForm { path, flaw: :cannot_be_hidden }
+  }
+
   match field.kind {
     :single(:choice(options)) => check_options(options, path)
     :single(_) => {}
