@@ -3,6 +3,7 @@
 
 pub module
 
+import json { Json }
 import markup
 import ./core/draft
 import ./core/entry
@@ -11,6 +12,7 @@ import ./core/inbox
 import ./core/option
 import ./core/page
 import ./core/paths
+import ./core/records
 import ./core/value
 import ./core/wording
 
@@ -80,4 +82,17 @@ pub fn Form.decode(self, pairs: [(Text, Text)]) -> Submission fails BadSubmissio
 // Decodes an application/x-www-form-urlencoded body, or a query without its "?".
 pub fn Form.decode_body(self, body: [u8]) -> Submission fails BadSubmission uses nothing {
   @decode(inbox.pairs_of(@name, body))
+}
+
+// Returns the values of a record whose JSON has the form's keys. A none becomes `:empty`.
+pub fn Form.values_of<T: Json>(self, record: T) -> Value uses nothing {
+  records.values_of(@fields, record)
+}
+
+// Makes a record from the values. If they break one of its type's rules, such as a `where`, this
+// fails with the first such error, which is ready for `render`. It fails with a Mismatch if the
+// record needs a field that the form doesn't have.
+pub fn Form.to_record<T: Json + Owned>(self, values: Value) -> T fails FieldError | Mismatch
+    uses nothing {
+  records.to_record<T>(@fields, values, @wording)
 }

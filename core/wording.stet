@@ -13,6 +13,7 @@ pub data Wording {
   not_a_number: Text = "Enter a number, such as 12.5",
   not_a_date: Text = "Enter a date, such as 2030-12-31",
   not_an_option: Text = "What you chose is no longer offered",
+  needed: Text = "Fill this in",
 }
 
 internal fn Wording.message(self, mistake: Mistake) -> Str {

@@ -1,0 +1,117 @@
+// Converts between a form's values and a program's own records, by way of their JSON.
+
+import json { Json, Tree }
+import time
+import ./draft { FieldError, Mismatch }
+import ./field { Field, Kind }
+import ./option { Option }
+import ./paths
+import ./value { Value }
+import ./wording { Wording }
+
+// What doesn't fit the fields is kept as it is, for rendering to report.
+pub fn values_of<T: Json>(fields: [Field], record: T) -> Value {
+  tree = Tree.read_json(json.encode(record)) else panic("JSON reads back")
+  group_of(fields, tree)
+}
+
+pub fn to_record<T: Json + Owned>(fields: [Field], values: Value, wording: Wording) -> T {
+  json.decode_strict<T>(tree_of(values).json()) catch error {
+    // JSON writes a path as items[0].quantity.
+    place = error.path.replace("[", ".").replace("]", "")
+    path = field_at(fields, "", place) else fail Mismatch { path: place, reason: :no_such_field }
+    message = if values.at(path) == :empty { wording.needed } else { "{error.reason}" }
+    fail FieldError { path, message }
+  }
+}
+
+// Returns the path of the field whose value holds `place`, which is a path below `parent`.
+fn field_at(fields: [Field], parent: Str, place: Str) -> Text? {
+  if place.is_empty() { return parent }
+  (key, below) = place.cut('.')
+  field = try fields.first_where(each => each.key == key)
+  field_inside(field.kind, paths.child(parent, key), below else "")
+}
+
+fn field_inside(kind: Kind, path: Str, place: Str) -> Text? {
+  match kind {
+    :group(fields) => field_at(fields, path, place)
+    :rows(rows) if not place.is_empty() => {
+      (number, below) = place.cut('.')
+      field_inside(rows.row.value.kind, paths.child(path, number), below else "")
+    }
+    :single(_) | :choices(_) | :rows(_) => path
+  }
+}
+
+fn group_of(fields: [Field], tree: Tree) -> Value {
+  :object(object) = tree else return plain(tree)
+  var members = Map<Text, Value>()
+
+  // JSON leaves out a member that's none.
+  for field in fields {
+    members[field.key] = if tree.get(field.key) is some(inner) {
+      value_of(field.kind, inner)
+    } else {
+      :empty
+    }
+  }
+
+  for index, name in object.value.names {
+    if not members.has(name) { members[name] = plain(object.value.values[index]) }
+  }
+
+  :group(members)
+}
+
+fn value_of(kind: Kind, tree: Tree) -> Value {
+  match (kind, tree) {
+    (:single(:decimal), :number(number)) => :decimal(number.source)
+    (:single(:date), :text(text)) if time.Date.parse(text) is some(date) => :date(date)
+    (:single(:choice(options)), _) => choice_of(options, tree)
+    (:choices(options), :list(items)) => :list(items.map(item => choice_of(options, item)))
+    (:group(fields), _) => group_of(fields, tree)
+    (:rows(rows), :list(items)) => :list(items.map(item => value_of(rows.row.value.kind, item)))
+    else => plain(tree)
+  }
+}
+
+fn choice_of(options: [Option], tree: Tree) -> Value {
+  options.first_where(option => tree_of(option.value) == tree)?.value else plain(tree)
+}
+
+fn plain(tree: Tree) -> Value {
+  match tree {
+    :null => :empty
+    :bool(answer) => :bool(answer)
+    :number(number) => if number.source.to_int() is some(whole) {
+      :int(whole)
+    } else {
+      :decimal(number.source)
+    }
+    :text(text) => :text(text)
+    :list(items) => :list(items.map(plain))
+    :object(_) => group_of([], tree)
+  }
+}
+
+fn tree_of(value: Value) -> Tree {
+  match value {
+    :empty => :null
+    :bool(answer) => :bool(answer)
+    :int(number) => json.from_int(number)
+    :decimal(digits) => if json.Number.of(digits) is some(number) {
+      :number(number)
+    } else {
+      :text(digits)
+    }
+    :date(date) => :text("{date}")
+    :text(text) => :text(text)
+    :list(items) => :list(items.map(tree_of))
+    :group(members) => {
+      var object = json.from_members([])
+      for key, member in members { _ = object.put(key, tree_of(member)) }
+      object
+    }
+  }
+}
