@@ -17,8 +17,8 @@ pub data Control { name: Text, label: Str, hint: Str, messages: List<Text> }
 
 pub fn Control.single(self, kind: Single, entry: Entry, wording: Wording) -> Html {
   match kind {
-    :line(line) => @labeled([@line(line, entry.text), @text_companions(entry)])
-    :multiline => @labeled([@textarea(entry.text), @text_companions(entry)])
+    :line(line) => @labeled([@line(line, entry.text), @text_companions(kind, entry)])
+    :multiline => @labeled([@textarea(entry.text), @text_companions(kind, entry)])
     :integer => @labeled([@number(entry.text, has_places: false)])
     :decimal => @labeled([@number(entry.text, has_places: true)])
     :date => @labeled([@date(entry.text)])
@@ -29,8 +29,8 @@ pub fn Control.single(self, kind: Single, entry: Entry, wording: Wording) -> Htm
 }
 
 // A hidden input can't be linked to, so its errors get an element of their own.
-pub fn Control.unseen(self, entry: Entry) -> Html {
-  inputs: Html = "{hidden(@name, entry.text)}{@text_companions(entry)}"
+pub fn Control.unseen(self, kind: Single, entry: Entry) -> Html {
+  inputs: Html = "{hidden(@name, entry.text)}{@text_companions(kind, entry)}"
   if @messages.is_empty() { return inputs }
   "<div class=\"webform-field\" id=\"{@name}\" tabindex=\"-1\">\n{@notes()}{inputs}</div>\n"
 }
@@ -175,9 +175,12 @@ fn menu_item(code: Str, label: Str, is_chosen: Bool) -> Html {
 
 // Carries what a text control can't hold by itself: that there's no value, or which kinds of
 // line break it has. A browser sends them all as CR LF, even from a hidden input.
-fn Control.text_companions(self, entry: Entry) -> Html {
+fn Control.text_companions(self, kind: Single, entry: Entry) -> Html {
   if entry.is_unset { return hidden("{@name}:unset", "") }
-  if entry.text.has('\r') { return hidden("{@name}:exact", entry.text.percent_encode()) }
+  if kind is :multiline and entry.text.has('\r') {
+    return hidden("{@name}:exact", entry.text.percent_encode())
+  }
+
   ""
 }
 

@@ -60,7 +60,7 @@ fn Page.node(edit self, node: Node, label: Str, trail: Str) -> Html {
   for message in control.messages { @links.push(link(control.name, "{trail}{label}: {message}")) }
 
   match node.state {
-    :single(_, entry) if node.field.is_hidden => control.unseen(entry)
+    :single(kind, entry) if node.field.is_hidden => control.unseen(kind, entry)
     :single(kind, entry) => control.single(kind, entry, @wording)
     :choices(options, codes) => control.checkboxes(options, codes)
     :group(nodes) => control.fieldset(@group(nodes, "{trail}{label}, "))

@@ -76,6 +76,10 @@ test "a line break can't be smuggled into one line of text" {
   again = unfinished(contact().decode_body("contact.email=a%0D%0ABcc:b&contact.address.city=York"))
   expect again.errors.map(error => error.path) == ["email"]
   expect again.html.text().contains(`value="York"`)
+
+  // The browser drops the line break, so the page can be submitted again.
+  expect completed(contact().decode(browser.open(again.html).submit()))
+    == values(:text("aBcc:b"), :text("York"))
 }
 
 fn fault_in(extra: Str) -> BadSubmission? {
