@@ -1,0 +1,101 @@
+// Reads generated pages as an accessibility checker would.
+
+import html { Tag }
+import markup
+import webform { FieldError }
+import ./browser
+import ./outcomes { unfinished }
+import ./samples { hostile, sample }
+
+// `text` is the text in an element and in its children.
+data Element { tag: Tag, text: Text = "" }
+
+fn elements_of(page: Html) -> List<Element> {
+  var elements = List<Element>(), open = List<Int>()
+  for token in html.tokens(page.text()) {
+    match token {
+      :start(tag) => {
+        elements.push(Element { tag })
+        if not html.is_void(tag.name) { open.push(elements.size - 1) }
+      }
+      :end(name) => expect open.pop() is some(at) and elements[at].tag.name == name
+      :text(text) => for at in open.last_items(2) { elements[at].text.add(text) }
+      :comment(_) => panic("a page has no comments")
+    }
+  }
+
+  expect open.is_empty()
+  elements
+}
+
+// Returns each element that has an id, having checked the rules that hold for any page.
+fn audit(elements: [Element]) -> Map<Text, Element> {
+  var by_id = Map<Text, Element>(), labels = Map<Text, Int>()
+  for element in elements {
+    expect element.tag.name != "b"
+    if element.tag.name is "label" | "legend" | "button" | "option" {
+      expect not element.text.is_blank()
+    }
+
+    if element.tag.get("for") is some(id) { labels.increment(id) }
+    id = element.tag.get("id") else continue
+    expect not by_id.has(id)
+    by_id[id] = element
+  }
+
+  for at, element in elements {
+    tag = element.tag
+    if tag.name is "input" | "select" | "textarea" and tag.get("type") != "hidden" {
+      expect tag.get("id") is some(id) and labels.get(id) == 1
+    }
+
+    if tag.name == "fieldset" { expect elements[at + 1].tag.name == "legend" }
+    for id in (tag.get("aria-describedby") else "").words() { expect by_id.has(id) }
+    if tag.get("for") is some(id) { expect by_id.has(id) }
+    if tag.get("href") is some(link) { expect by_id.has(link.trim_prefix("#")) }
+  }
+
+  by_id
+}
+
+test "every control has a label, and every error links to its field" (
+  seed: u64,
+  scraps: List<Text>,
+) {
+  given = sample(seed, scraps)
+  _ = audit(elements_of(given.form.render(given.values)))
+
+  errors = given.paths.map(path => FieldError { path, message: "[{path}]{hostile}" })
+  elements = elements_of(given.form.render(given.values, errors))
+  by_id = audit(elements)
+  links = elements.filter(element => element.tag.name == "a")
+  expect links.size == errors.size
+  for error in errors {
+    id = if error.path == "" { "f" } else { "f.{error.path}" }
+    link = links.first_where(each => each.text.ends_with(error.message)) else panic("no link")
+    expect link.tag.get("href") == "#{id}"
+
+    // The link leads to the field's own control, or else to something that can take the focus.
+    target = by_id.get(id) else panic("no target")
+    expect target.tag.get("name") == id or target.tag.get("tabindex") == "-1"
+    if error.path == "" { continue }
+
+    expect by_id.get("{id}:error")?.text == error.message
+    expect target.tag.name == "div"
+      or (target.tag.get("aria-describedby") else "").words().has("{id}:error")
+  }
+}
+
+test "a page that's sent back links to each mistake" (seed: u64) {
+  given = sample(seed)
+  var tab = browser.open(given.form.render(given.values))
+  names = tab.controls
+    .filter(control => control.kind is "number" | "date")
+    .filter_map(control => control.name)
+  if names.is_empty() { return }
+  for name in names { tab.enter(name, hostile) }
+
+  elements = elements_of(unfinished(given.form.decode(tab.submit())).html)
+  _ = audit(elements)
+  expect elements.filter_map(element => element.tag.get("href")).join("") == "#{names.join("#")}"
+}
