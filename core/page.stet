@@ -51,7 +51,7 @@ fn Page.group(edit self, nodes: [Node], trail: Str) -> List<Html> {
 
 fn Page.node(edit self, node: Node, label: Str, trail: Str) -> Html {
   control = Control {
-    name: paths.name(@form, node.path),
+    name: paths.child(@form, node.path),
     label,
     hint: node.field.hint,
     messages: @take_messages(node.path),
@@ -83,7 +83,7 @@ fn Page.rows(
     label = "{row_label} {index + 1}"
     var contents: List<Html> = [@node(node, label, trail)]
     if rows.has_buttons {
-      name = "{paths.name(@form, node.path)}:remove"
+      name = "{paths.child(@form, node.path)}:remove"
       contents.push(controls.row_button(name, @wording.remove_row.replace("%s", label)))
     }
 

@@ -1,5 +1,6 @@
 // A path says where a field is in its form, as in "items.0.quantity". It's the keys and row numbers
-// that lead there, joined by dots. The form itself has the empty path.
+// that lead there, joined by dots. The form itself has the empty path. A control's name, which is
+// also its id, is its path below the form's name.
 
 // A key can't hold a dot, so a path can only be read one way. It can't hold anything that would
 // need escaping in an id or a link either.
@@ -12,11 +13,6 @@ pub fn child(parent: Str, key: Str) -> Text {
 }
 
 pub fn row(list: Str, index: Int) -> Text { "{list}.{index}" }
-
-// Returns the name of the control at `path`, which is also its id.
-pub fn name(form: Str, path: Str) -> Text {
-  if path.is_empty() { form } else { "{form}.{path}" }
-}
 
 // Returns the number of the row that one step of a path stands for.
 pub fn row_number(step: Str) -> Int? {

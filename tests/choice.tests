@@ -1,3 +1,4 @@
+import time
 import webform { BadForm, Field, Form, Mismatch, Option, Value }
 import ./browser
 import ./outcomes { completed, unfinished, untouched }
@@ -27,7 +28,14 @@ test "an untouched choice comes back, even if nothing is chosen" {
 }
 
 test "an option's value keeps its kind" {
-  value = each(Value.empty, :bool(false), :text(""), :text(" a&b "), :decimal("9.50"))
+  value = each(
+    Value.empty,
+    :bool(false),
+    :text(""),
+    :text(" a&b "),
+    :decimal("9.50"),
+    :date(time.Date { year: 2027, month: 3, day: 1 }),
+  )
   form = offering(sizes(each(1, 9)) + [Option { value, label: "Other" }])
   expect untouched(form, size(value)) == size(value)
 }

@@ -1,7 +1,7 @@
 import json { Json }
 import time
 import webform { Field, FieldError, Form, Mismatch, Option, Value }
-import ./outcomes { untouched }
+import ./outcomes { completed, untouched }
 
 type Usd = Decimal(2)
 type Quantity = Int where 1 <= it <= 99
@@ -103,5 +103,33 @@ test "a record's field that the form lacks is reported, and not lost" {
   expect form.to_record<Item>(Value.of([("quantity", :int(1))])) fails Mismatch {
     path: "price",
     reason: :no_such_field,
+  }
+}
+
+data Stay is Json { from: time.Date, to: time.Date } where from < to, "Leave after you arrive"
+
+test "a rule about a whole record is an error on the whole form" {
+  form = Form.new("stay", [Field.date("from", "From"), Field.date("to", "To")])
+  values = completed(form.decode_body("stay.from=2027-03-02&stay.to=2027-03-01"))
+  expect form.to_record<Stay>(values) fails FieldError {
+    path: "",
+    message: "Leave after you arrive",
+  }
+}
+
+data Counts is Json { counts: List<Quantity> }
+
+test "a row of one value gets its own error" {
+  form = Form.new("tally", [Field.integer("counts", "Count").repeated("Counts")])
+  values = Value.of([("counts", :list([:int(1), :int(0)]))])
+  expect form.to_record<Counts>(values) fails FieldError { path: "counts.1", .. }
+}
+
+test "a record that has the wrong shape for the form is reported" {
+  counts = Field.group("counts", "Counts", [])
+  form = Form.new("tally", [each(counts, Field.integer("counts", "Counts"))])
+  expect form.render(form.values_of(Counts { counts: [1] })) fails Mismatch {
+    path: "counts",
+    reason: :wrong_kind,
   }
 }

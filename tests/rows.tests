@@ -129,3 +129,8 @@ test "a list may go without buttons" {
     fault: :unexpected,
   }
 }
+
+expect party().render(Value.of([("guests", :empty)])) fails Mismatch {
+  path: "guests",
+  reason: :wrong_kind,
+}
