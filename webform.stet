@@ -3,6 +3,9 @@
 
 pub module
 
+// A submission comes from a stranger, so every index and sum has to be proved safe.
+must only panic explicitly
+
 import json { Json }
 import markup
 import ./core/draft

@@ -9,8 +9,6 @@ pub fn is_decimal(text: Str) -> Bool { json.Number.of(text) is not none }
 
 // Reads a number as someone might type it, which may have a plus, extra zeros or a bare point.
 pub fn parse(typed: Str) -> Text? {
-  if is_decimal(typed) { return typed }
-
   sign = if typed.starts_with("-") { "-" } else { "" }
   unsigned = typed.strip_prefix("-") else typed.trim_prefix("+")
   if not (unsigned.trim_prefix(".").get(0) is some(first) and first.is_digit()) { return none }

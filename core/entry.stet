@@ -43,6 +43,27 @@ pub fn blank(kind: Single) -> Entry {
 }
 
 pub fn of_value(kind: Single, value: Value) -> Entry fails Reason {
+  // No ordinary value is refused, however false or empty it is.
+  claim if (kind, value) is (:checkbox, :bool(_)) | (:integer, :int(_)) | (:date, :date(_)) {
+    succeeds
+  }
+
+  claim if kind is :line(_) | :multiline | :integer | :decimal | :date and value is :empty {
+    succeeds
+  }
+
+  claim if kind is :multiline and value is :text(text) { fails == text.has(0) }
+  claim if kind is :line(_) and value is :text(text) {
+    fails == (text.has(0) or text.has('\n') or text.has('\r'))
+  }
+
+  // A choice is reported exactly when it's missing from the options. No option can be a list or a
+  // group.
+  claim if kind is :choice(options) and value is not :empty {
+    is_offered = options.any(option => option.value == value)
+    if is_offered { succeeds or value is :list(_) | :group(_) } else { fails }
+  }
+
   match (kind, value) {
     (:line(_) | :multiline, :empty) => Entry { is_unset: true }
     (:line(_) | :multiline, :text(text)) => {
@@ -72,6 +93,10 @@ fn code_of(options: [Option], value: Value) -> Text fails Reason {
 
 // Returns the codes of the options in a list of choices, in the list's order.
 pub fn codes_of(options: [Option], value: Value) -> Set<Text> fails Reason {
+  claim if succeeds and value is :list(items) {
+    every item in items { options.any(option => option.value == item) }
+  }
+
   :list(choices) = value else fail :wrong_kind
   var codes = Set<Text>()
   for choice in choices {
@@ -87,11 +112,21 @@ pub fn codes_of(options: [Option], value: Value) -> Set<Text> fails Reason {
 pub type Mistake = bad_character | not_an_integer | not_a_number | not_a_date | not_an_option
 
 pub fn to_value(kind: Single, entry: Entry) -> Value fails Mistake {
+  // Whatever was submitted, it can't put a line break in one line, or choose what isn't offered.
+  claim if succeeds and kind is :line(_) {
+    result is :empty or (result is :text(text) and not text.has('\n') and not text.has('\r'))
+  }
+
+  claim if succeeds and kind is :choice(options) {
+    result is :empty or options.any(option => option.value == result)
+  }
+
   match kind {
     :line(_) | :multiline => {
       if not can_hold(kind, entry.text) { fail :bad_character }
       if entry.is_unset and entry.text.is_empty() { :empty } else { :text(entry.text) }
     }
+    :decimal if decimals.is_decimal(entry.text) => :decimal(entry.text)
     :integer | :decimal | :date if entry.text.is_blank() => :empty
     :integer => :int(entry.text.trim().to_int() else fail :not_an_integer)
     :decimal => :decimal(decimals.parse(entry.text.trim()) else fail :not_a_number)

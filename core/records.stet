@@ -91,7 +91,14 @@ fn plain(tree: Tree) -> Value {
     }
     :text(text) => :text(text)
     :list(items) => :list(items.map(plain))
-    :object(_) => group_of([], tree)
+    :object(object) => {
+      var members = Map<Text, Value>()
+      for index, member in object.value.values {
+        members[object.value.names[index]] = plain(member)
+      }
+
+      :group(members)
+    }
   }
 }
 
