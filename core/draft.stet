@@ -25,7 +25,7 @@ pub data FieldError { path: Text, message: Text }
 pub data Mismatch { path: Text, reason: Reason }
 
 Mismatch is Shown {
-  fn text(self) -> Text { "\"{@path}\" {@reason}" }
+  fn text(self) -> Text { "'{@path}' {@reason}" }
 }
 
 // Fills in the fields of the group at `parent`.

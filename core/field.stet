@@ -123,7 +123,7 @@ pub table Flaw     | words: Str {
 }
 
 BadForm is Shown {
-  fn text(self) -> Text { "\"{@path}\" {@flaw.words}" }
+  fn text(self) -> Text { "'{@path}' {@flaw.words}" }
 }
 
 // Checks the fields of the group at `parent`, and all that's inside them.

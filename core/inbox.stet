@@ -19,7 +19,7 @@ pub table Fault | words: Str {
 }
 
 BadSubmission is Shown {
-  fn text(self) -> Text { "\"{@name}\" {@fault.words}" }
+  fn text(self) -> Text { "'{@name}' {@fault.words}" }
 }
 
 // Returns the pairs of a urlencoded body that belong to this form.

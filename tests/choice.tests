@@ -63,7 +63,7 @@ test "a current choice that's missing from the options is reported" {
 }
 
 expect "{Mismatch { path: "size", reason: :not_an_option(:int(12)) }}"
-  == `"size" is int(12), which isn't one of its options`
+  == `'size' is int(12), which isn't one of its options`
 
 test "no choice isn't shown as an option whose value is empty text" {
   expect offering([Option.text("", "Any")]).render(size(:empty)) fails Mismatch {

@@ -27,4 +27,4 @@ test "a label can't be blank" {
   expect with_address([Field.group("town", label, [])]) fails BadForm { flaw: :blank_label, .. }
 }
 
-expect "{BadForm { path: "address.city", flaw: :blank_label }}" == `"address.city" needs a label`
+expect "{BadForm { path: "address.city", flaw: :blank_label }}" == `'address.city' needs a label`

@@ -97,3 +97,6 @@ test "pairs that the form couldn't have sent are refused" {
   expect fault_in("contact.email=a&contact.is_admin=true")
     == BadSubmission { name: "contact.is_admin", fault: :unexpected }
 }
+
+expect "{BadSubmission { name: "contact.email", fault: :missing }}"
+  == "'contact.email' wasn't submitted"
