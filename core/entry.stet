@@ -22,6 +22,7 @@ pub type Reason =
   | not_an_option(Value)
   | chosen_twice(Value)
   | too_many_rows
+  | not_in_record
 
 Reason is Shown {
   fn text(self) -> Text {
@@ -34,6 +35,7 @@ Reason is Shown {
       :not_an_option(value) => "is {value}, which isn't one of its options"
       :chosen_twice(value) => "has {value} twice"
       :too_many_rows => "has more than `max_rows` rows"
+      :not_in_record => "isn't a field of the record"
     }
   }
 }

@@ -16,14 +16,24 @@ pub fn values_of<T: Json>(fields: [Field], record: T) -> Value {
 }
 
 pub fn to_record<T: Json + Owned>(fields: [Field], values: Value, wording: Wording) -> T {
-  json.decode_strict<T>(tree_of(values).json()) catch error {
-    // JSON writes a path as items[0].quantity.
-    place = error.path.replace("[", ".").replace("]", "")
+  source = tree_of(values).json()
+  record = json.decode_strict<T>(source, ignores_unknown_names: true) catch error {
+    place = place_of(error)
     path = field_at(fields, "", place) else fail Mismatch { path: place, reason: :no_such_field }
     message = if values.at(path) == :empty { wording.needed } else { "{error.reason}" }
     fail FieldError { path, message }
   }
+
+  // The record would lose such a value, and whoever is filling in the form can't mend that.
+  _ = json.decode_strict<T>(source) catch error {
+    fail Mismatch { path: place_of(error), reason: :not_in_record }
+  }
+
+  record
 }
+
+// JSON writes a path as items[0].quantity.
+fn place_of(error: json.Error) -> Text { error.path.replace("[", ".").replace("]", "") }
 
 // Returns the path of the field whose value holds `place`, which is a path below `parent`.
 fn field_at(fields: [Field], parent: Str, place: Str) -> Text? {

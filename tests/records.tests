@@ -133,3 +133,9 @@ test "a record that has the wrong shape for the form is reported" {
     reason: :wrong_kind,
   }
 }
+
+test "a form's field that the record lacks is the program's mistake, and not the visitor's" {
+  form =
+    Form.new("tally", [Field.integer("counts", "Count").repeated("Counts"), Field.text("by", "By")])
+  expect form.to_record<Counts>(form.blank()) fails Mismatch { path: "by", reason: :not_in_record }
+}
