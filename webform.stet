@@ -39,6 +39,10 @@ pub type Form { name: Text, fields: List<Field>, wording: Wording }
 pub fn Form.new(name: Str, take fields: List<Field>, take wording: Wording = Wording {}) -> Form
     fails BadForm uses nothing {
   if not paths.is_key(name) { fail BadForm { path: name, flaw: :bad_key } }
+  if [wording.add_row, wording.remove_row, wording.submit].any(words => field.is_blank(words)) {
+    fail BadForm { path: "", flaw: :blank_label }
+  }
+
   field.check_all(fields, "")
   Form { name, fields, wording }
 }

@@ -168,4 +168,4 @@ fn check_options(options: [Option], path: Str) {
   }
 }
 
-fn is_blank(label: Str) -> Bool { unicode.trim(label).is_empty() }
+pub fn is_blank(label: Str) -> Bool { unicode.trim(label).is_empty() }

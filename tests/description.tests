@@ -1,4 +1,4 @@
-import webform { BadForm, Field, Form }
+import webform { BadForm, Field, Form, Wording }
 
 fn with_address(take fields: List<Field>) -> Form {
   Form.new("order", [Field.text("name", "Name"), Field.group("address", "Address", fields)])
@@ -25,6 +25,11 @@ test "a label can't be blank" {
   label = each("", " \n", "\u{a0}")
   expect with_address([Field.text("city", label)]) fails BadForm { flaw: :blank_label, .. }
   expect with_address([Field.group("town", label, [])]) fails BadForm { flaw: :blank_label, .. }
+}
+
+test "a button's label can't be blank" {
+  wording = each(Wording { add_row: "" }, Wording { remove_row: " " }, Wording { submit: "" })
+  expect Form.new("order", [], wording) fails BadForm { path: "", flaw: :blank_label }
 }
 
 expect "{BadForm { path: "address.city", flaw: :blank_label }}" == `'address.city' needs a label`
