@@ -3,6 +3,7 @@
 ## Open questions
 - **What does "reported" mean for a current choice that's missing from the options?** Here `render` fails, and names the field and the value. A warning beside the markup would be easy to ignore, and the next save would then change the choice.
 - **Does the decoder have to come out of `render`?** A submission arrives in a later request, often at another process. So here the `Form` is the decoder, and it needs nothing from the call that rendered it.
+- **Should the package enforce rules such as "required"?** The spec has the developer pass errors in, and wants an untouched form to decode even if it's empty. So it doesn't, and the markup has no `required`, `min` or `max` that would stop a browser from submitting.
 
 ## Rules that must always hold
 1. If I submit a form without touching it, I get back exactly the values that it was given, including false and empty ones.
@@ -12,3 +13,18 @@
 5. A value that the form can't show, such as a choice that isn't among the options, is reported, and never swapped for another.
 6. No submission can crash my server, or give me a value that the form doesn't allow.
 7. No value, label or message can add markup to my page.
+
+## Other rules
+- A key, and a form's name, is made of ASCII letters, digits, `_` and `-`.
+- `render` needs a value for every field, and refuses a value or an error that has no field. It reports the first mismatch that it finds.
+- Multiline text that hasn't been edited keeps its own line breaks. Edited text has `\n`.
+- Text is never trimmed. Numbers and dates are, and a typed decimal loses a plus sign and leading zeros.
+- A decimal is written as in JSON, so `:decimal(".5")` is refused.
+- In a list of choices, those that stay ticked keep their order, and new ones follow in the page's order. No option of such a list can be `:empty` or `""`.
+- If a choice has an option whose value is `:text("")`, then choosing nothing means that option, and `:empty` is reported as missing from the options.
+- A choice whose option was withdrawn while the page was open comes back with an error, and is no longer chosen.
+- The error summary is in the order of the page. Errors on the whole form come first, and appear only there.
+- Adding or removing a row never completes a submission. A new row is blank, and a list that has `max_rows` rows has no Add button.
+- In a form with row buttons, Enter presses a hidden button that has no name, so it never removes a row, and doesn't send the name of a later button of the page's own.
+- A script may add rows under any keys. They're decoded in the order that their keys were sent.
+- A record's `Text?` stays none if it's left blank, but text that's cleared becomes `""`. A group or a list in a record can't be none.
