@@ -2,15 +2,17 @@ import webform { BadForm, BadSubmission, Field, Form, Mismatch, Option, Value }
 import ./browser
 import ./outcomes { completed, unfinished, untouched }
 
-fn pizza() -> Form {
-  options = ["ham", "egg", "kale"].map(name => Option.text(name, name.upper_ascii()))
-  Form.new("pizza", [Field.choices("toppings", "Toppings", options)])
+fn toppings_field() -> Field {
+  options = ["ham", "egg", "kale", "leek"].map(name => Option.text(name, name.upper_ascii()))
+  Field.choices("toppings", "Toppings", options)
 }
 
+fn pizza() -> Form { Form.new("pizza", [toppings_field()]) }
+
 // The names are separated by spaces.
-fn toppings(names: Str) -> Value {
-  Value.of([("toppings", :list(names.words().map(name => Value.text(name))))])
-}
+fn list_of(names: Str) -> Value { :list(names.words().map(name => Value.text(name))) }
+
+fn toppings(names: Str) -> Value { Value.of([("toppings", list_of(names))]) }
 
 test "an untouched list comes back in its own order, even if it's empty" {
   values = toppings(each("", "egg", "ham egg kale", "kale ham", "egg kale ham"))
@@ -26,6 +28,45 @@ test "what's still ticked keeps its order, and what's new follows" {
   tab.click("pizza.toppings", "egg")
   tab.click("pizza.toppings", "ham")
   expect completed(pizza().decode(tab.submit())) == toppings("")
+}
+
+fn after_clicking(given: Str, clicks: Str) -> Value {
+  var tab = browser.open(pizza().render(toppings(given)))
+  for name in clicks.words() { tab.click("pizza.toppings", name) }
+  completed(pizza().decode(tab.submit()))
+}
+
+test after_clicking {
+  "egg", "ham"           => toppings("egg ham")
+  "egg leek", "kale"     => toppings("egg leek kale")
+  "egg leek", "kale ham" => toppings("egg leek ham kale")
+  "egg leek", "egg ham"  => toppings("leek ham")
+  "leek egg", "ham"      => toppings("leek egg ham")
+  "", "kale ham"         => toppings("ham kale")
+}
+
+test "a page that's sent back for a typo keeps the order that it had reached" {
+  form = Form.new("pizza", [toppings_field(), Field.integer("count", "Count")])
+  var tab = browser.open(form.render(Value.of([("toppings", list_of("kale")), ("count", :empty)])))
+  tab.click("pizza.toppings", "egg")
+  tab.enter("pizza.count", "1.5")
+
+  tab = browser.open(unfinished(form.decode(tab.submit())).html)
+  tab.enter("pizza.count", "2")
+  tab.click("pizza.toppings", "ham")
+  expect completed(form.decode(tab.submit()))
+    == Value.of([("toppings", list_of("kale egg ham")), ("count", :int(2))])
+}
+
+test "a list's order follows its row when an earlier one is removed" {
+  form = Form.new("pizza", [toppings_field().repeated("Slices")])
+  given = Value.of([("toppings", :list([list_of("ham"), list_of("leek")]))])
+  var tab = browser.open(form.render(given))
+  tab.click("pizza.toppings.1", "kale")
+
+  tab = browser.open(unfinished(form.decode(tab.submit("pizza.toppings.0:remove"))).html)
+  tab.click("pizza.toppings.0", "egg")
+  expect completed(form.decode(tab.submit())).at("toppings") == :list([list_of("leek kale egg")])
 }
 
 test "a list that the boxes can't show is reported" {
