@@ -1,10 +1,10 @@
 // The rules in NOTES.md, tried on generated forms.
 
 import url
-import webform { BadSubmission }
+import webform { BadSubmission, Value }
 import ./browser
 import ./outcomes { completed, untouched }
-import ./samples { sample }
+import ./samples { option_value, sample }
 
 test "an untouched form decodes to the values that it was given" (seed: u64, scraps: List<Text>) {
   given = sample(seed, scraps)
@@ -14,6 +14,14 @@ test "an untouched form decodes to the values that it was given" (seed: u64, scr
   pairs = browser.open(given.form.render(given.values)).submit()
   body = url.build_query(pairs.map(((name, value)) => url.Param { name, value }))
   expect completed(given.form.decode_body(body)) == given.values
+}
+
+// A box that's unticked leaves its list, and one that's ticked joins the end.
+fn toggled(list: read Value?, choice: Value) -> Value {
+  some(:list(chosen)) = list else panic("the box is in a list of choices")
+  :list(
+    if chosen.has(choice) { chosen.filter(other => other != choice) } else { chosen + [choice] }
+  )
 }
 
 test "what's entered in one field changes that value and no other" (seed: u64) {
@@ -32,6 +40,9 @@ test "what's entered in one field changes that value and no other" (seed: u64) {
     } else if control.kind == "checkbox" and control.value == "true" {
       tab.click(name, "true")
       expect expected.set(path, :bool(not control.is_checked))
+    } else if control.kind == "checkbox" {
+      tab.click(name, control.value)
+      expect expected.set(path, toggled(given.values.at(path), option_value(control.value)))
     } else {
       continue
     }

@@ -81,6 +81,11 @@ fn Maker.options(edit self) -> List<Option> {
   })
 }
 
+// Returns the value of the generated option whose box sends this text.
+pub fn option_value(sent: Str) -> Value {
+  if sent.to_int() is some(number) { :int(number) } else { :text(sent) }
+}
+
 fn Maker.value(edit self, shape: Shape, path: Str) -> Value {
   @paths.push_unique(path)
   if shape is :line | :multiline | :integer | :decimal | :date | :choice(_) and @rng.below(4) == 0 {
