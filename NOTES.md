@@ -13,6 +13,7 @@
 5. A value that the form can't show, such as a choice that isn't among the options, is reported, and never swapped for another.
 6. No submission can crash my server, or give me a value that the form doesn't allow.
 7. No value, label or message can add markup to my page.
+8. In a list of choices, whatever I tick and untick, those that stay ticked come first, in the order that they had, and the new ones follow in the page's order.
 
 ## Other rules
 - A key, and a form's name, is made of ASCII letters, digits, `_` and `-`.
@@ -20,7 +21,8 @@
 - Multiline text that hasn't been edited keeps its own line breaks. Edited text has `\n`.
 - Text is never trimmed. Numbers and dates are, and a typed decimal loses a plus sign and leading zeros.
 - A decimal is written as in JSON, so `:decimal(".5")` is refused.
-- In a list of choices, those that stay ticked keep their order, and new ones follow in the page's order. No option of such a list can be `:empty` or `""`.
+- When a page is sent back, for a typo or a row's button, what it shows as ticked counts as already chosen, in the order that it had reached. A box that's unticked and ticked again on one page keeps its place.
+- No option of a list of choices can be `:empty` or `""`.
 - If a choice has an option whose value is `:text("")`, then choosing nothing means that option, and `:empty` is reported as missing from the options.
 - A choice whose option was withdrawn while the page was open comes back with an error, and is no longer chosen.
 - The error summary is in the order of the page. Errors on the whole form come first, and appear only there.

@@ -51,7 +51,7 @@ Run `stet add PATH/TO/webform acme/webform`, with any scope that you like, and w
 | `Field.integer`, `Field.decimal`, `Field.date` | A number or date input, or a text input for a value that those would lose | `:int`, `:decimal`, `:date` or `:empty` |
 | `Field.checkbox` | A checkbox | `:bool` |
 | `Field.choice` | Radio buttons for up to five options, or else a menu | An option's value, or `:empty` |
-| `Field.choices` | Checkboxes | A `:list` of options' values |
+| `Field.choices` | Checkboxes | A `:list` of options' values. Those that stay ticked keep their order, and new ones follow in the page's order |
 | `Field.group` | A fieldset | A `:group`, which `Value.of` builds |
 | `field.repeated(label)` | Rows, with buttons to add and remove them | A `:list` |
 | `field.hidden()` | A hidden input | The field's own |
@@ -77,4 +77,4 @@ These are about one field's value and the text in its control.
 It's also proved that a group's name and a key are never joined into the same name as another group's name or another key, and that no index or sum can fail. Four panics for the package's own bugs, and the stack's depth, are checked at run time. The depth follows the description, whatever is submitted. Stet's `Html` type does the escaping.
 
 ## What's only tested
-The rest is tested, by examples and on generated forms: the whole trip through markup and back, including the hidden inputs, rows and the order of lists; rows' names; that each control has a label and each error a link; forged submissions; and records. The tests use a model of a browser that follows the HTML standard (tests/browser.tests). No real browser has been tried.
+The rest is tested, by examples and on generated forms: the whole trip through markup and back, including the hidden inputs and rows; the order of a list of choices, through clicks and pages that are sent back; rows' names; that each control has a label and each error a link; forged submissions; and records. The tests use a model of a browser that follows the HTML standard (tests/browser.tests). No real browser has been tried.

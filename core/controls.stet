@@ -42,10 +42,9 @@ pub fn Control.checkboxes(self, options: [Option], chosen: Set<Text>) -> Html {
     boxes.push(@option("checkbox", index, option, is_chosen: chosen.has(option.code())))
   }
 
-  // A browser sends the boxes in the order of the page, so any other order needs companions too.
-  if chosen.keys() != options.map(option => option.code()).filter(code => chosen.has(code)) {
-    for code in chosen { boxes.push(hidden("{@name}:order", code)) }
-  }
+  // A browser sends the boxes in the order of the page, and doesn't say which are newly ticked. So
+  // these say what was chosen already, and in what order.
+  for code in chosen { boxes.push(hidden("{@name}:order", code)) }
 
   @fieldset(boxes)
 }
