@@ -1,9 +1,7 @@
 # Notes
 
 ## Open questions
-- **What does "reported" mean for a current choice that's missing from the options?** Here `render` fails, and names the field and the value. A warning beside the markup would be easy to ignore, and the next save would then change the choice.
-- **Does the decoder have to come out of `render`?** A submission arrives in a later request, often at another process. So here the `Form` is the decoder, and it needs nothing from the call that rendered it.
-- **Should the package enforce rules such as "required"?** The spec has the developer pass errors in, and wants an untouched form to decode even if it's empty. So it doesn't, and the markup has no `required`, `min` or `max` that would stop a browser from submitting.
+None.
 
 ## Rules that must always hold
 1. If I submit a form without touching it, I get back exactly the values that it was given, including false and empty ones.
@@ -16,6 +14,9 @@
 8. In a list of choices, whatever I tick and untick, those that stay ticked come first, in the order that they had, and the new ones follow in the page's order.
 
 ## Other rules
+- **Decided:** A current choice that's missing from the options is reported by a failure to render, which names the field and the value.
+- **Decided:** The form itself is the decoder, and needs nothing from the call that rendered it.
+- **Decided:** Decoding enforces no rule such as "required", so an untouched empty form still decodes. The markup has no `required`, `min` or `max` that would stop a browser from submitting.
 - A key, and a form's name, is made of ASCII letters, digits, `_` and `-`.
 - `render` needs a value for every field, and refuses a value or an error that has no field. It reports the first mismatch that it finds.
 - Multiline text that hasn't been edited keeps its own line breaks. Edited text has `\n`.
