@@ -25,7 +25,7 @@ None.
 - When a page is sent back, for a typo or a row's button, what it shows as ticked counts as already chosen, in the order that it had reached. A box that's unticked and ticked again on one page keeps its place.
 - No option of a list of choices can be `:empty` or `""`.
 - If a choice has an option whose value is `:text("")`, then choosing nothing means that option, and `:empty` is reported as missing from the options.
-- A choice whose option was withdrawn while the page was open comes back with an error, and is no longer chosen.
+- A choice whose option was withdrawn while the page was open comes back with an error, and is no longer chosen, even if it's hidden. Any other hidden value that can't be read keeps its error.
 - The error summary is in the order of the page. Errors on the whole form come first, and appear only there.
 - Adding or removing a row never completes a submission. A new row is blank, and a list that has `max_rows` rows has no Add button.
 - In a form with row buttons, Enter presses a hidden button that has no name, so it never removes a row, and doesn't send the name of a later button of the page's own.

@@ -30,7 +30,10 @@ pub fn Control.single(self, kind: Single, entry: Entry, wording: Wording) -> Htm
 
 // A hidden input can't be linked to, so its errors get an element of their own.
 pub fn Control.unseen(self, kind: Single, entry: Entry) -> Html {
-  inputs: Html = "{hidden(@name, entry.text)}{@text_companions(kind, entry)}"
+  // Nobody can clear a hidden choice, so a withdrawn option would be sent back forever.
+  is_withdrawn = kind is :choice(options) and options.all(option => option.code() != entry.text)
+  text: Str = if is_withdrawn { "" } else { entry.text }
+  inputs: Html = "{hidden(@name, text)}{@text_companions(kind, entry)}"
   if @messages.is_empty() { return inputs }
   "<div class=\"webform-field\" id=\"{@name}\" tabindex=\"-1\">\n{@notes()}{inputs}</div>\n"
 }
