@@ -1,19 +1,55 @@
 // The rules in NOTES.md, tried on generated forms.
 
 import url
-import webform { BadSubmission, Value }
+import webform { BadSubmission, Mismatch, Reason, Value }
 import ./browser
 import ./outcomes { completed, untouched }
-import ./samples { option_value, sample }
+import ./samples { Shape, places, sample }
 
 test "an untouched form decodes to the values that it was given" (seed: u64, scraps: List<Text>) {
   given = sample(seed, scraps)
   expect untouched(given.form, given.values) == given.values
+  expect given.form.blank() == given.shape.blank()
   expect untouched(given.form, given.form.blank()) == given.form.blank()
 
   pairs = browser.open(given.form.render(given.values)).submit()
   body = url.build_query(pairs.map(((name, value)) => url.Param { name, value }))
   expect completed(given.form.decode_body(body)) == given.values
+}
+
+// Values that a field can't show, each with the reason.
+fn misfits(shape: Shape) -> List<(Value, Reason)> {
+  stranger = Value.int(99)
+  match shape {
+    :line => [(:text("a\nb"), :altered_by_browser), (stranger, :wrong_kind)]
+    :multiline => [(:text("a\0"), :altered_by_browser), (stranger, :wrong_kind)]
+    :integer | :date => [(:text(""), :wrong_kind)]
+    :decimal => [(:decimal(".5"), :not_a_decimal), (stranger, :wrong_kind)]
+    :checkbox | :group(_) => [(:empty, :wrong_kind)]
+    :choice(_) if shape.may_be_empty() => [(stranger, :not_an_option(stranger))]
+    :choice(_) => [(stranger, :not_an_option(stranger)), (:empty, :not_an_option(:empty))]
+    :choices(options) if options.first() is some(first) => [
+      (:list([first.value, stranger]), :not_an_option(stranger)),
+      (:list([first.value, first.value]), :chosen_twice(first.value)),
+    ]
+    :choices(_) => [(:list([:empty]), :not_an_option(:empty))]
+    :hidden(inner) => misfits(inner)
+    :rows(inner, limits) if limits.max_rows is some(most) => [
+      (:list(List.filled(most + 1, inner.blank())), :too_many_rows),
+    ]
+    :rows(_, _) => [(:empty, :wrong_kind)]
+  }
+}
+
+test "a value that a field can't show is reported, wherever it is" (seed: u64) {
+  given = sample(seed)
+  for place in places(given.shape, given.values) {
+    for (misfit, reason) in misfits(place.shape) {
+      var values = copy given.values
+      expect values.set(place.path, misfit)
+      expect given.form.render(values) fails Mismatch { path: place.path, reason }
+    }
+  }
 }
 
 // A box that's unticked leaves its list, and one that's ticked joins the end.
@@ -27,9 +63,11 @@ fn toggled(list: read Value?, choice: Value) -> Value {
 test "what's entered in one field changes that value and no other" (seed: u64) {
   given = sample(seed)
   page = browser.open(given.form.render(given.values))
-  for control in page.controls {
+  fields = places(given.shape, given.values)
+  for at, control in page.controls {
     name = control.name else continue
     path = name.trim_prefix("f.")
+    shape = fields.first_where(place => place.path == path)?.shape else continue
     var tab = copy page, expected = copy given.values
     if control.kind == "textarea" {
       tab.enter(name, "new\ntext")
@@ -37,12 +75,13 @@ test "what's entered in one field changes that value and no other" (seed: u64) {
     } else if control.kind == "date" or control.kind == "number" {
       tab.enter(name, "")
       expect expected.set(path, :empty)
-    } else if control.kind == "checkbox" and control.value == "true" {
+    } else if control.kind == "checkbox" and shape is :checkbox {
       tab.click(name, "true")
       expect expected.set(path, :bool(not control.is_checked))
-    } else if control.kind == "checkbox" {
+    } else if control.kind == "checkbox" and shape is :choices(options) {
+      index = page.controls[..at].count(other => other.kind == "checkbox" and other.name == name)
       tab.click(name, control.value)
-      expect expected.set(path, toggled(given.values.at(path), option_value(control.value)))
+      expect expected.set(path, toggled(given.values.at(path), options[index].value))
     } else {
       continue
     }

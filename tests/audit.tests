@@ -5,7 +5,7 @@ import markup
 import webform { FieldError }
 import ./browser
 import ./outcomes { unfinished }
-import ./samples { hostile, sample }
+import ./samples { hostile, places, sample }
 
 // `text` is the text in an element and in its children.
 data Element { tag: Tag, text: Text = "" }
@@ -65,7 +65,8 @@ test "every control has a label, and every error links to its field" (
   given = sample(seed, scraps)
   _ = audit(elements_of(given.form.render(given.values)))
 
-  errors = given.paths.map(path => FieldError { path, message: "[{path}]{hostile}" })
+  errors = places(given.shape, given.values)
+    .map(place => FieldError { path: place.path, message: "[{place.path}]{hostile}" })
   elements = elements_of(given.form.render(given.values, errors))
   by_id = audit(elements)
   links = elements.filter(element => element.tag.name == "a")

@@ -4,7 +4,7 @@ import random
 import time
 import webform { Field, Form, Option, Value }
 
-type Shape =
+pub type Shape =
   | line
   | multiline
   | integer
@@ -15,10 +15,35 @@ type Shape =
   | choices(List<Option>)
   | hidden(Shape)
   | group(List<Shape>)
-  | rows(Shape)
+  | rows(Shape, Limits)
 
-// `paths` has the path of the form, and of each field and row that `values` fills.
-pub data Sample { form: Form, values: Value, paths: List<Text> }
+// If an option is "", then choosing nothing means that option.
+pub fn Shape.may_be_empty(self) -> Bool {
+  match self {
+    :line | :multiline | :integer | :decimal | :date => true
+    :choice(options) => options.all(option => option.value != :text(""))
+    :hidden(inner) => inner.may_be_empty()
+    :checkbox | :choices(_) | :group(_) | :rows(_, _) => false
+  }
+}
+
+// The value of a field in which nothing has been filled in.
+pub fn Shape.blank(self) -> Value {
+  match self {
+    :line | :multiline => :text("")
+    :integer | :decimal | :date => :empty
+    :checkbox => :bool(false)
+    :choice(_) => if @may_be_empty() { :empty } else { :text("") }
+    :hidden(inner) => inner.blank()
+    :group(shapes) => Value.of(List.filled_by(shapes.size, i => (keys[i], shapes[i].blank())))
+    :choices(_) | :rows(_, _) => :list([])
+  }
+}
+
+pub data Limits { max_rows: Size?, has_buttons: Bool }
+
+// `shape` is the whole form's, as a group.
+pub data Sample { form: Form, shape: Shape, values: Value }
 
 // No form has a <b>, so a page that has one let some text through as markup.
 pub const hostile = `"'></textarea></select><b>&amp;`
@@ -31,8 +56,26 @@ const keys: List<Text> = ["a", "0", "a-0", "add", "1"]
 pub fn sample(seed: u64, own_scraps: [Text] = []) -> Sample {
   var maker = Maker { rng: random.new(seed), scraps: scraps + own_scraps }
   shapes = List.filled_by(1 + maker.rng.below(keys.size), _ => maker.shape(depth: 3))
-  values = maker.value(:group(shapes), "")
-  Sample { form: Form.new("f", fields_of(shapes)), values, paths: maker.paths }
+  values = maker.value(:group(shapes))
+  Sample { form: Form.new("f", fields_of(shapes)), shape: :group(shapes), values }
+}
+
+pub data Place { path: Text, shape: Shape, value: Value }
+
+// Returns the form itself, and each field and row that `value` fills, in the order of the page.
+pub fn places(shape: Shape, value: Value, path: Str = "") -> List<Place> {
+  var found: List<Place> = [Place { path, shape, value }]
+  match (shape, value) {
+    (:group(shapes), :group(members)) => for i, inner in shapes {
+      found += places(inner, members[keys[i]], "{path}.{keys[i]}".trim_prefix("."))
+    }
+    (:rows(inner, _), :list(rows)) => for i, row in rows {
+      found += places(inner, row, "{path}.{i}")
+    }
+    else => {}
+  }
+
+  found
 }
 
 fn fields_of(shapes: [Shape]) -> List<Field> {
@@ -53,44 +96,68 @@ fn field_of(shape: Shape, key: Str) -> Field {
     :choices(options) => Field.choices(key, label, options, hint)
     :hidden(inner) => field_of(inner, key).hidden()
     :group(shapes) => Field.group(key, label, fields_of(shapes), hint)
-    :rows(inner) => field_of(inner, key).repeated(label, hint)
+    :rows(inner, limits) => {
+      field_of(inner, key).repeated(label, hint, limits.max_rows, limits.has_buttons)
+    }
   }
 }
 
-type Maker { rng: random.Rng, scraps: List<Text>, paths: List<Text> = [] }
+type Maker { rng: random.Rng, scraps: List<Text> }
 
 fn Maker.shape(edit self, depth: Int) -> Shape {
   match @rng.below(if depth == 0 { 5 } else { 9 }) {
-    0 => :choices(@options())
+    0 => :choices(@options(may_be_empty: false))
     1 => :hidden(@single())
     2..=4 => @single()
     5 | 6 => :group(List.filled_by(@rng.below(keys.size), _ => @shape(depth - 1)))
-    else => :rows(@shape(depth - 1))
+    else => :rows(@shape(depth - 1), @limits())
+  }
+}
+
+fn Maker.limits(edit self) -> Limits {
+  Limits {
+    max_rows: if @rng.below(2) == 0 { @rng.below(4) } else { none },
+    has_buttons: @rng.below(4) != 0,
   }
 }
 
 fn Maker.single(edit self) -> Shape {
   singles: List<Shape> = [:line, :multiline, :integer, :decimal, :date, :checkbox]
-  if @rng.below(4) == 0 { :choice(@options()) } else { singles[@rng.below(singles.size)] }
-}
-
-fn Maker.options(edit self) -> List<Option> {
-  List.filled_by(@rng.below(9), i => {
-    value: Value = if @rng.below(2) == 0 { :int(i) } else { :text("{@line()}#{i}") }
-    Option { value, label: "Option {hostile}" }
-  })
-}
-
-// Returns the value of the generated option whose box sends this text.
-pub fn option_value(sent: Str) -> Value {
-  if sent.to_int() is some(number) { :int(number) } else { :text(sent) }
-}
-
-fn Maker.value(edit self, shape: Shape, path: Str) -> Value {
-  @paths.push_unique(path)
-  if shape is :line | :multiline | :integer | :decimal | :date | :choice(_) and @rng.below(4) == 0 {
-    return :empty
+  if @rng.below(4) == 0 {
+    :choice(@options(may_be_empty: true))
+  } else {
+    singles[@rng.below(singles.size)]
   }
+}
+
+// Between them, these have every kind of value, and the texts that companions send. The two in each
+// pair would be submitted as the same text, so a field gets at most one of them.
+fn odd_pairs(may_be_empty: Bool) -> List<[Value; 2]> {
+  var pairs: List<[Value; 2]> = [
+    [:bool(false), :text("false")],
+    [:bool(true), :text("true")],
+    [:int(-1), :decimal("-1")],
+    [:decimal("1.0"), :text("1.0")],
+    [:date(time.Date { year: 2027, month: 3, day: 1 }), :text("2027-03-01")],
+    [:text(" "), :decimal(" ")],
+  ]
+
+  if may_be_empty { pairs.push([:empty, :text("")]) }
+  pairs
+}
+
+fn Maker.options(edit self, may_be_empty: Bool) -> List<Option> {
+  var values = odd_pairs(may_be_empty).map(pair => pair[@rng.below(2)])
+  for i in 0..4 {
+    values.push(if @rng.below(2) == 0 { :int(i) } else { :text("{@line()}#{i}") })
+  }
+
+  @rng.shuffle(edit values)
+  List.filled_by(@rng.below(9), i => Option { value: values[i], label: "Option {i} {hostile}" })
+}
+
+fn Maker.value(edit self, shape: Shape) -> Value {
+  if shape.may_be_empty() and @rng.below(4) == 0 { return :empty }
 
   match shape {
     :line => :text(@line())
@@ -106,11 +173,11 @@ fn Maker.value(edit self, shape: Shape, path: Str) -> Value {
       chosen.truncate(@rng.below(chosen.size + 1))
       :list(chosen)
     }
-    :hidden(inner) => @value(inner, path)
-    :group(shapes) => Value.of(List.filled_by(shapes.size, i => {
-      (keys[i], @value(shapes[i], "{path}.{keys[i]}".trim_prefix(".")))
-    }))
-    :rows(inner) => :list(List.filled_by(@rng.below(4), i => @value(inner, "{path}.{i}")))
+    :hidden(inner) => @value(inner)
+    :group(shapes) => Value.of(List.filled_by(shapes.size, i => (keys[i], @value(shapes[i]))))
+    :rows(inner, limits) => {
+      :list(List.filled_by(@rng.below(1 + (limits.max_rows else 3)), _ => @value(inner)))
+    }
   }
 }
 
