@@ -20,6 +20,7 @@ None.
 - A key, and a form's name, is made of ASCII letters, digits, `_` and `-`.
 - `render` needs a value for every field, and refuses a value or an error that has no field. It reports the first mismatch that it finds.
 - Multiline text that hasn't been edited keeps its own line breaks. Edited text has `\n`.
+- A text field that was given `:empty` comes back as that whenever it's blank, even if it held text on a page that was sent back.
 - Text is never trimmed. Numbers and dates are, and a typed decimal loses a plus sign and leading zeros.
 - A decimal is written as in JSON, so `:decimal(".5")` is refused.
 - When a page is sent back, for a typo or a row's button, what it shows as ticked counts as already chosen, in the order that it had reached. A box that's unticked and ticked again on one page keeps its place.

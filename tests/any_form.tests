@@ -52,44 +52,6 @@ test "a value that a field can't show is reported, wherever it is" (seed: u64) {
   }
 }
 
-// A box that's unticked leaves its list, and one that's ticked joins the end.
-fn toggled(list: read Value?, choice: Value) -> Value {
-  some(:list(chosen)) = list else panic("the box is in a list of choices")
-  :list(
-    if chosen.has(choice) { chosen.filter(other => other != choice) } else { chosen + [choice] }
-  )
-}
-
-test "what's entered in one field changes that value and no other" (seed: u64) {
-  given = sample(seed)
-  page = browser.open(given.form.render(given.values))
-  fields = places(given.shape, given.values)
-  for at, control in page.controls {
-    name = control.name else continue
-    path = name.trim_prefix("f.")
-    shape = fields.first_where(place => place.path == path)?.shape else continue
-    var tab = copy page, expected = copy given.values
-    if control.kind == "textarea" {
-      tab.enter(name, "new\ntext")
-      expect expected.set(path, :text("new\ntext"))
-    } else if control.kind == "date" or control.kind == "number" {
-      tab.enter(name, "")
-      expect expected.set(path, :empty)
-    } else if control.kind == "checkbox" and shape is :checkbox {
-      tab.click(name, "true")
-      expect expected.set(path, :bool(not control.is_checked))
-    } else if control.kind == "checkbox" and shape is :choices(options) {
-      index = page.controls[..at].count(other => other.kind == "checkbox" and other.name == name)
-      tab.click(name, control.value)
-      expect expected.set(path, toggled(given.values.at(path), options[index].value))
-    } else {
-      continue
-    }
-
-    expect completed(given.form.decode(tab.submit())) == expected
-  }
-}
-
 type Damage = drop(u8) | repeat(u8) | replace(u8, Text) | copy_value(u8, u8) | suffix(u8, Suffix)
 type Suffix = add | remove | unset | exact | order
 

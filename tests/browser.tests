@@ -7,36 +7,52 @@ import markup
 pub data Control {
   kind: Text,  // an input's type, or else the element's name
   name: Text?,
+  id: Text?,
   value: Text = "",
   is_checked: Bool = false,
-  options: List<Text> = [],
+  options: List<MenuItem> = [],
 }
 
-pub data Tab { controls: List<Control> }
+pub data MenuItem { value: Text, label: Text = "" }
+
+// `labels` has the words of each <label>, by the id that it's for.
+pub data Tab { controls: List<Control>, labels: Map<Text, Text> }
 
 pub fn open(page: Html) -> Tab {
-  var controls = List<Control>(), is_in_textarea = false
+  var controls = List<Control>(), labels = Map<Text, Text>(), inside: html.Tag? = none
   for token in html.tokens(page.text().replace("\0", "\u{fffd}")) {
     match token {
       :start(tag) => {
-        is_in_textarea = tag.name == "textarea"
+        inside = tag
         if tag.name is "input" | "textarea" | "select" | "button" { controls.push(control_of(tag)) }
         if tag.name == "option" { add_option(edit controls[controls.size - 1], tag) }
       }
-      :text(text) => if is_in_textarea { controls[controls.size - 1].value.add(text) }
-      :end(_) | :comment(_) => is_in_textarea = false
+      :text(text) => if inside is some(tag) {
+        if tag.name is "textarea" | "option" { add_text(edit controls[controls.size - 1], text) }
+        if tag.get("for") is some(id) { labels.get_or_insert(id, "").add(text) }
+      }
+      :end(_) | :comment(_) => inside = none
     }
   }
 
   for edit control in controls { control.value = sanitized(control) }
 
-  Tab { controls }
+  Tab { controls, labels }
+}
+
+fn add_text(edit control: Control, text: Str) {
+  if edit control.options.last() is some(item) {
+    item.label.add(text)
+  } else {
+    control.value.add(text)
+  }
 }
 
 fn control_of(tag: html.Tag) -> Control {
   Control {
     kind: if tag.name == "input" { tag.get("type") else "text" } else { tag.name },
     name: tag.get("name"),
+    id: tag.get("id"),
     value: tag.get("value") else "",
     is_checked: tag.get("checked") is not none,
   }
@@ -46,7 +62,7 @@ fn control_of(tag: html.Tag) -> Control {
 fn add_option(edit select: Control, tag: html.Tag) {
   value = tag.get("value") else panic("an option has a value")
   if select.options.is_empty() or tag.get("selected") is not none { select.value = value }
-  select.options.push(value)
+  select.options.push(MenuItem { value })
 }
 
 // What's left of a control's value once the page has loaded.
@@ -84,7 +100,7 @@ fn is_date(text: Str) -> Bool {
 pub fn Tab.enter(edit self, name: Str, text: Str) {
   edit control = @controls.first_where(each => each.name == name and each.kind != "hidden")
     else panic("no such control")
-  expect control.kind != "select" or control.options.has(text)
+  expect control.kind != "select" or control.options.any(item => item.value == text)
   control.value = text
 }
 
@@ -98,6 +114,20 @@ pub fn Tab.click(edit self, name: Str, value: Str) {
       control.is_checked = not control.is_checked
     }
   }
+}
+
+// Picks an item of a menu, or clicks a checkbox or a radio button, by the words that a person sees.
+pub fn Tab.pick(edit self, name: Str, label: Str) {
+  if @controls.first_where(each => each.name == name and each.kind == "select") is some(menu) {
+    item = menu.options.first_where(each => each.label == label) else panic("no such item")
+    return @enter(name, item.value)
+  }
+
+  box = @controls.first_where(each => {
+    each.name == name and each.id is some(id) and @labels.get(id) == label
+  }) else panic("no such label")
+
+  @click(name, box.value)
 }
 
 // Returns what the browser sends when this button is pressed, or else the page's own.
