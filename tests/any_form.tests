@@ -2,6 +2,7 @@
 
 import url
 import webform { BadSubmission, Mismatch, Reason, Value }
+import ./audit
 import ./browser
 import ./outcomes { completed, untouched }
 import ./samples { Shape, places, sample }
@@ -81,7 +82,10 @@ test "a forged submission is refused, sent back or fits the form" (
     for pairs in [once_damaged, all_damaged] {
       match given.form.decode(pairs) catch BadSubmission(_) { continue } {
         :complete(values) => expect untouched(given.form, values) == values
-        :unfinished(again) => expect given.form.decode(browser.open(again.html).submit()) succeeds
+        :unfinished(again) => {
+          audit.check(again.html)
+          expect given.form.decode(browser.open(again.html).submit()) succeeds
+        }
       }
     }
   }

@@ -28,6 +28,13 @@ fn elements_of(page: Html) -> List<Element> {
   elements
 }
 
+pub fn check(page: Html) { _ = audit(elements_of(page)) }
+
+// Each of these would make a browser hold back a form or a value. The model doesn't know them.
+const obstacles: List<Text> = [
+  "required", "min", "max", "minlength", "maxlength", "pattern", "disabled", "form",
+]
+
 // Returns each element that has an id, having checked the rules that hold for any page.
 fn audit(elements: [Element]) -> Map<Text, Element> {
   var by_id = Map<Text, Element>(), labels = Map<Text, Int>()
@@ -35,6 +42,11 @@ fn audit(elements: [Element]) -> Map<Text, Element> {
     expect element.tag.name != "b"
     if element.tag.name is "label" | "legend" | "button" | "option" {
       expect not element.text.is_blank()
+    }
+
+    expect obstacles.all(name => element.tag.get(name) is none)
+    if element.tag.name == "button" and element.tag.get("name") is not none {
+      expect element.tag.get("formnovalidate") is not none
     }
 
     if element.tag.get("for") is some(id) { labels.increment(id) }
@@ -63,18 +75,17 @@ test "every control has a label, and every error links to its field" (
   scraps: List<Text>,
 ) {
   given = sample(seed, scraps)
-  _ = audit(elements_of(given.form.render(given.values)))
+  check(given.form.render(given.values))
 
   errors = places(given.shape, given.values)
     .map(place => FieldError { path: place.path, message: "[{place.path}]{hostile}" })
-  elements = elements_of(given.form.render(given.values, errors))
+  elements = elements_of(given.form.render(given.values, errors.reversed()))
   by_id = audit(elements)
   links = elements.filter(element => element.tag.name == "a")
   expect links.size == errors.size
-  for error in errors {
+  for at, error in errors {
     id = if error.path == "" { "f" } else { "f.{error.path}" }
-    link = links.first_where(each => each.text.ends_with(error.message)) else panic("no link")
-    expect link.tag.get("href") == "#{id}"
+    expect links[at].text.ends_with(error.message) and links[at].tag.get("href") == "#{id}"
 
     // The link leads to the field's own control, or else to something that can take the focus.
     target = by_id.get(id) else panic("no target")
@@ -84,6 +95,30 @@ test "every control has a label, and every error links to its field" (
     expect by_id.get("{id}:error")?.text == error.message
     expect target.tag.name == "div"
       or (target.tag.get("aria-describedby") else "").words().has("{id}:error")
+  }
+}
+
+test "each field has its own label, and each row's button names its row" (seed: u64) {
+  given = sample(seed)
+  elements = elements_of(given.form.render(given.values))
+  for place in places(given.shape, given.values)[1..] {
+    id = "f.{place.path}"
+    if elements.first_where(each => each.tag.get("name") == "{id}:remove") is some(button) {
+      expect button.text == "Remove {place.label} {hostile}"
+    }
+
+    if place.shape is :hidden(_) { continue }
+    at = elements.find_where(each => each.tag.get("id") == id) else panic("no control")
+    if elements[at].tag.name == "fieldset" {
+      expect elements[at + 1].text == place.label
+    } else {
+      expect elements.first_where(each => each.tag.get("for") == id)?.text == place.label
+    }
+
+    // Without this, a browser refuses to submit a number that has places.
+    if place.shape is :decimal and elements[at].tag.get("type") == "number" {
+      expect elements[at].tag.get("step") == "any"
+    }
   }
 }
 

@@ -2,7 +2,7 @@
 
 import random
 import time
-import webform { Field, Form, Option, Value }
+import webform { Field, Form, Option, Value, Wording }
 
 pub type Shape =
   | line
@@ -53,24 +53,35 @@ const scraps: List<Text> = ["a", " ", "\n", "\r", "\r\n", "%0D", "+", "é😀", 
 // Keys that start alike, or look like row numbers or the names of companions.
 const keys: List<Text> = ["a", "0", "a-0", "add", "1"]
 
+const wording = Wording {
+  problems_title: "Problems {hostile}",
+  nothing_chosen: "Nothing {hostile}",
+  add_row: "Add %s {hostile}",
+  remove_row: "Remove %s {hostile}",
+  submit: "Submit {hostile}",
+}
+
 pub fn sample(seed: u64, own_scraps: [Text] = []) -> Sample {
   var maker = Maker { rng: random.new(seed), scraps: scraps + own_scraps }
   shapes = List.filled_by(1 + maker.rng.below(keys.size), _ => maker.shape(depth: 3))
   values = maker.value(:group(shapes))
-  Sample { form: Form.new("f", fields_of(shapes)), shape: :group(shapes), values }
+  Sample { form: Form.new("f", fields_of(shapes), wording), shape: :group(shapes), values }
 }
 
-pub data Place { path: Text, shape: Shape, value: Value }
+pub data Place { path: Text, label: Text, shape: Shape, value: Value }
 
 // Returns the form itself, and each field and row that `value` fills, in the order of the page.
-pub fn places(shape: Shape, value: Value, path: Str = "") -> List<Place> {
-  var found: List<Place> = [Place { path, shape, value }]
+pub fn places(shape: Shape, value: Value) -> List<Place> { places_in(shape, value, "", "", "") }
+
+// `number` follows a row's label.
+fn places_in(shape: Shape, value: Value, path: Str, key: Str, number: Str) -> List<Place> {
+  var found: List<Place> = [Place { path, label: label_of(shape, key) + number, shape, value }]
   match (shape, value) {
     (:group(shapes), :group(members)) => for i, inner in shapes {
-      found += places(inner, members[keys[i]], "{path}.{keys[i]}".trim_prefix("."))
+      found += places_in(inner, members[keys[i]], "{path}.{keys[i]}".trim_prefix("."), keys[i], "")
     }
     (:rows(inner, _), :list(rows)) => for i, row in rows {
-      found += places(inner, row, "{path}.{i}")
+      found += places_in(inner, row, "{path}.{i}", key, " {i + 1}")
     }
     else => {}
   }
@@ -82,8 +93,12 @@ fn fields_of(shapes: [Shape]) -> List<Field> {
   List.filled_by(shapes.size, i => field_of(shapes[i], keys[i]))
 }
 
+fn label_of(shape: Shape, key: Str) -> Text {
+  if shape is :rows(inner, _) { "List of {label_of(inner, key)}" } else { "Label {key} {hostile}" }
+}
+
 fn field_of(shape: Shape, key: Str) -> Field {
-  label = "Label {hostile}"
+  label = label_of(shape, key)
   hint = if key == "a" { hostile } else { "" }
   match shape {
     :line => Field.text(key, label, hint, autocomplete: hostile)

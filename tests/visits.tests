@@ -3,6 +3,7 @@
 import markup
 import time
 import webform { FieldError, Form, Option, Value }
+import ./audit
 import ./browser
 import ./outcomes { completed, unfinished }
 import ./samples { Place, Sample, Shape, hostile, places, sample }
@@ -141,6 +142,7 @@ fn Visit.submit(edit self) {
 }
 
 fn Visit.open(edit self, page: Html) {
+  audit.check(page)
   @tab = browser.open(page)
   @shown = @values
 }
