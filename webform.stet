@@ -16,6 +16,7 @@ import ./core/option
 import ./core/page
 import ./core/paths
 import ./core/records
+import ./core/rules
 import ./core/value
 import ./core/wording
 
@@ -34,10 +35,15 @@ pub type Fault = inbox.Fault
 
 // A description that has been checked.
 pub type Form { name: Text, fields: List<Field>, wording: Wording }
+  claim paths.is_key(@name) and rules.are_valid(@fields)
 
 // `name` starts every name and id in the markup, so give each form on a page its own.
 pub fn Form.new(name: Str, take fields: List<Field>, take wording: Wording = Wording {}) -> Form
     fails BadForm uses nothing {
+  // A description is refused exactly when it has a flaw.
+  claim succeeds
+    == (paths.is_key(name) and rules.are_valid(old fields) and rules.labels_buttons(old wording))
+
   if not paths.is_key(name) { fail BadForm { path: name, flaw: :bad_key } }
   if [wording.add_row, wording.remove_row, wording.submit].any(words => field.is_blank(words)) {
     fail BadForm { path: "", flaw: :blank_label }

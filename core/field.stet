@@ -3,6 +3,7 @@
 import unicode
 import ./option { Option }
 import ./paths
+import ./rules
 
 pub type Field {
   internal key: Text,
@@ -128,8 +129,12 @@ BadForm is Shown {
 
 // Checks the fields of the group at `parent`, and all that's inside them.
 pub fn check_all(fields: [Field], parent: Str) {
+  claim succeeds == rules.are_valid(fields)
+
   var keys = Set<Text>()
-  for field in fields {
+  for at, field in fields {
+    invariant every key in keys { fields[..at].any(each => each.key == key) }
+
     path = paths.child(parent, field.key)
     if not paths.is_key(field.key) { fail BadForm { path, flaw: :bad_key } }
     if keys.has(field.key) { fail BadForm { path, flaw: :repeated_key } }
@@ -139,6 +144,8 @@ pub fn check_all(fields: [Field], parent: Str) {
 }
 
 fn check(field: Field, path: Str) {
+  claim succeeds == rules.is_valid(field)
+
   if is_blank(field.label) { fail BadForm { path, flaw: :blank_label } }
   if field.is_hidden and field.kind is not :single(_) {
     fail BadForm { path, flaw: :cannot_be_hidden }
@@ -159,8 +166,12 @@ fn check(field: Field, path: Str) {
 }
 
 fn check_options(options: [Option], path: Str) {
+  claim succeeds == rules.are_valid_options(options)
+
   var codes = Set<Text>()
-  for option in options {
+  for at, option in options {
+    invariant every code in codes { options[..at].any(each => each.code() == code) }
+
     if is_blank(option.label) { fail BadForm { path, flaw: :blank_label } }
     if not option.can_be_submitted() { fail BadForm { path, flaw: :bad_option } }
     if codes.has(option.code()) { fail BadForm { path, flaw: :repeated_option } }

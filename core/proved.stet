@@ -3,16 +3,13 @@
 import ./entry
 import ./field { Single }
 import ./paths
+import ./rules
 import ./value { Value }
 
 // Whatever a control is given to hold reads back as the same value.
 pub fn reads_back(kind: Single, value: Value) -> Bool {
-  // `Form.new` refuses options that break this.
-  require if kind is :choice(options) {
-    every i in 0..options.size {
-      every j in 0..i { options[i].code() != options[j].code() }
-    }
-  }
+  // That's proved of each field of a Form.
+  proved require rules.is_valid_single(kind)
 
   claim result
 
