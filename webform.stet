@@ -66,6 +66,10 @@ pub fn Form.blank(self) -> Value uses nothing {
 // given.
 pub fn Form.render(self, values: Value, errors: [FieldError] = []) -> Html fails Mismatch
     uses nothing {
+  // A value that the form can't show is always reported, and no other value is.
+  claim if succeeds { rules.fit(@fields, values) }
+  claim if errors.is_empty() and rules.fit(@fields, values) { succeeds }
+
   page.render(@name, draft.fill_all(@fields, "", values), errors, @wording)
 }
 

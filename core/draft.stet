@@ -4,6 +4,7 @@ import ./entry { Entry, Reason }
 import ./field { Field, Rows, Single }
 import ./option { Option }
 import ./paths
+import ./rules
 import ./value { Value }
 import ./wording { Wording }
 
@@ -31,6 +32,7 @@ Mismatch is Shown {
 // Fills in the fields of the group at `parent`.
 pub fn fill_all(fields: [Field], parent: Str, values: Value) -> List<Node> {
   from fields
+  claim if rules.are_valid(fields) { succeeds == rules.fit(fields, values) }
 
   :group(members) = values else fail Mismatch { path: parent, reason: :wrong_kind }
 
@@ -54,6 +56,7 @@ pub fn fill_all(fields: [Field], parent: Str, values: Value) -> List<Node> {
 
 fn fill(field: Field, take path: Text, value: Value) -> Node {
   from field
+  claim if rules.is_valid(field) { succeeds == rules.fits(field, value) }
 
   state: State = {
     match field.kind {
@@ -71,6 +74,7 @@ fn fill(field: Field, take path: Text, value: Value) -> Node {
 
 fn fill_rows(rows: Rows, path: Str, value: Value) -> List<Node> {
   from rows
+  claim if rules.is_valid(rows.row.value) { succeeds == rules.fits_rows(rows, value) }
 
   :list(items) = value else fail Mismatch { path, reason: :wrong_kind }
   if not rows.allows(items.size) { fail Mismatch { path, reason: :too_many_rows } }

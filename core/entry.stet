@@ -4,6 +4,7 @@ import time
 import ./decimals
 import ./field { Single }
 import ./option { Option }
+import ./rules
 import ./value { Value }
 
 // `is_unset` tells a text field that has no value from one whose value is "".
@@ -45,6 +46,8 @@ pub fn blank(kind: Single) -> Entry {
 }
 
 pub fn of_value(kind: Single, value: Value) -> Entry fails Reason {
+  claim if rules.is_valid_single(kind) { succeeds == rules.fits_single(kind, value) }
+
   // No ordinary value is refused, however false or empty it is.
   claim if (kind, value) is (:checkbox, :bool(_)) | (:integer, :int(_)) | (:date, :date(_)) {
     succeeds
@@ -95,13 +98,19 @@ fn code_of(options: [Option], value: Value) -> Text fails Reason {
 
 // Returns the codes of the options in a list of choices, in the list's order.
 pub fn codes_of(options: [Option], value: Value) -> Set<Text> fails Reason {
+  claim if rules.are_valid_options(options) { succeeds == rules.fits_choices(options, value) }
   claim if succeeds and value is :list(items) {
     every item in items { options.any(option => option.value == item) }
   }
 
   :list(choices) = value else fail :wrong_kind
   var codes = Set<Text>()
-  for choice in choices {
+  for at, choice in choices {
+    invariant codes.size == at
+    invariant every i in 0..at {
+      any each in options { each.value == choices[i] and each.code() == codes.key_at(i) }
+    }
+
     option = options.first_where(each => each.value == choice) else fail :not_an_option(choice)
     if codes.has(option.code()) { fail :chosen_twice(choice) }
     codes.add(option.code())
