@@ -70,6 +70,10 @@ pub fn Form.render(self, values: Value, errors: [FieldError] = []) -> Html fails
   claim if succeeds { rules.fit(@fields, values) }
   claim if errors.is_empty() and rules.fit(@fields, values) { succeeds }
 
+  // The page is laid out from a draft that stands for those very values.
+  claim before page.render(_, nodes, _, _) { rules.hold(nodes, values) }
+  claim if succeeds { page.render returned _ }
+
   page.render(@name, draft.fill_all(@fields, "", values), errors, @wording)
 }
 

@@ -33,6 +33,9 @@ Mismatch is Shown {
 pub fn fill_all(fields: [Field], parent: Str, values: Value) -> List<Node> {
   from fields
   claim if rules.are_valid(fields) { succeeds == rules.fit(fields, values) }
+  claim if rules.are_valid(fields) and succeeds {
+    rules.are_sound(result) and rules.hold(result, values)
+  }
 
   :group(members) = values else fail Mismatch { path: parent, reason: :wrong_kind }
 
@@ -45,7 +48,19 @@ pub fn fill_all(fields: [Field], parent: Str, values: Value) -> List<Node> {
   }
 
   var nodes = List<Node>()
-  for field in fields {
+  for at, field in fields {
+    invariant nodes.size == at
+    invariant if rules.are_valid(fields) {
+      every node in nodes { rules.is_sound(node) }
+    }
+
+    invariant every i in 0..at { nodes[i].field.key == fields[i].key }
+    invariant if rules.are_valid(fields) {
+      every node in nodes {
+        members.get(node.field.key) is some(given) and rules.holds(node, given)
+      }
+    }
+
     path = paths.child(parent, field.key)
     value = members.get(field.key) else fail Mismatch { path, reason: :missing }
     nodes.push(fill(field, path, value))
@@ -57,6 +72,11 @@ pub fn fill_all(fields: [Field], parent: Str, values: Value) -> List<Node> {
 fn fill(field: Field, take path: Text, value: Value) -> Node {
   from field
   claim if rules.is_valid(field) { succeeds == rules.fits(field, value) }
+  claim if rules.is_valid(field) and succeeds {
+    rules.is_sound(result) and rules.holds(result, value)
+  }
+
+  claim if succeeds { result.field.key == field.key }
 
   state: State = {
     match field.kind {
@@ -75,6 +95,9 @@ fn fill(field: Field, take path: Text, value: Value) -> Node {
 fn fill_rows(rows: Rows, path: Str, value: Value) -> List<Node> {
   from rows
   claim if rules.is_valid(rows.row.value) { succeeds == rules.fits_rows(rows, value) }
+  claim if rules.is_valid(rows.row.value) and succeeds {
+    rules.hold_rows(result, value) and every node in result { rules.is_sound(node) }
+  }
 
   :list(items) = value else fail Mismatch { path, reason: :wrong_kind }
   if not rows.allows(items.size) { fail Mismatch { path, reason: :too_many_rows } }
@@ -118,21 +141,75 @@ pub fn read_all(nodes: [Node], wording: Wording) -> Reading {
 pub type Reading = values(Value) | errors(List<FieldError>)
 
 fn read_group(nodes: [Node], wording: Wording, edit errors: List<FieldError>) -> Value {
+  claim errors.size >= old errors.size
+  claim if rules.are_sound(nodes) and errors.size == old errors.size { rules.hold(nodes, result) }
+  claim every values: Value {
+    if rules.are_sound(nodes) and rules.hold(nodes, values) { errors.size == old errors.size }
+  }
+
   var members = Map<Text, Value>()
-  for node in nodes {
+  for at, node in nodes {
+    invariant errors.size >= old errors.size
+    invariant every key, _ in members {
+      any done in nodes { done.field.key == key }
+    }
+
+    invariant if rules.are_sound(nodes) and errors.size == old errors.size {
+      every i in 0..at {
+        members.get(nodes[i].field.key) is some(held) and rules.holds(nodes[i], held)
+      }
+    }
+
+    invariant every values: Value {
+      if rules.are_sound(nodes) and rules.hold(nodes, values) { errors.size == old errors.size }
+    }
+
     members[node.field.key] = read_node(node, wording, edit errors)
   }
 
   :group(members)
 }
 
+fn read_rows(nodes: [Node], wording: Wording, edit errors: List<FieldError>) -> Value {
+  spec are_sound = every node in nodes { rules.is_sound(node) }
+
+  claim errors.size >= old errors.size
+  claim if are_sound and errors.size == old errors.size { rules.hold_rows(nodes, result) }
+  claim every value: Value {
+    if are_sound and rules.hold_rows(nodes, value) { errors.size == old errors.size }
+  }
+
+  var items = List<Value>()
+  items.reserve(nodes.size)
+  for at, node in nodes {
+    invariant items.size == at and errors.size >= old errors.size
+    invariant if are_sound and errors.size == old errors.size {
+      every i in 0..at { rules.holds(nodes[i], items[i]) }
+    }
+
+    invariant every value: Value {
+      if are_sound and rules.hold_rows(nodes, value) { errors.size == old errors.size }
+    }
+
+    items.push(read_node(node, wording, edit errors))
+  }
+
+  :list(items)
+}
+
 fn read_node(node: Node, wording: Wording, edit errors: List<FieldError>) -> Value {
+  claim errors.size >= old errors.size
+  claim if rules.is_sound(node) and errors.size == old errors.size { rules.holds(node, result) }
+  claim every value: Value {
+    if rules.is_sound(node) and rules.holds(node, value) { errors.size == old errors.size }
+  }
+
   {
     match node.state {
       :single(kind, held) => entry.to_value(kind, held)
       :choices(options, codes) => entry.values_of(options, codes)
       :group(nodes) => read_group(nodes, wording, edit errors)
-      :rows(_, nodes, _) => :list(nodes.map(row => read_node(row, wording, edit errors)))
+      :rows(_, nodes, _) => read_rows(nodes, wording, edit errors)
     }
   } catch mistake {
     errors.push(FieldError { path: node.path, message: wording.message(mistake) })

@@ -47,6 +47,9 @@ pub fn blank(kind: Single) -> Entry {
 
 pub fn of_value(kind: Single, value: Value) -> Entry fails Reason {
   claim if rules.is_valid_single(kind) { succeeds == rules.fits_single(kind, value) }
+  claim if rules.is_valid_single(kind) and succeeds {
+    rules.means(kind, result.text, result.is_unset, value)
+  }
 
   // No ordinary value is refused, however false or empty it is.
   claim if (kind, value) is (:checkbox, :bool(_)) | (:integer, :int(_)) | (:date, :date(_)) {
@@ -99,6 +102,7 @@ fn code_of(options: [Option], value: Value) -> Text fails Reason {
 // Returns the codes of the options in a list of choices, in the list's order.
 pub fn codes_of(options: [Option], value: Value) -> Set<Text> fails Reason {
   claim if rules.are_valid_options(options) { succeeds == rules.fits_choices(options, value) }
+  claim if succeeds { rules.are_codes_of(options, result.keys(), value) }
   claim if succeeds and value is :list(items) {
     every item in items { options.any(option => option.value == item) }
   }
@@ -123,6 +127,17 @@ pub fn codes_of(options: [Option], value: Value) -> Set<Text> fails Reason {
 pub type Mistake = bad_character | not_an_integer | not_a_number | not_a_date | not_an_option
 
 pub fn to_value(kind: Single, entry: Entry) -> Value fails Mistake {
+  // An entry is read as the one value that it stands for, and is a mistake if there's none.
+  claim if rules.is_valid_single(kind) and succeeds {
+    rules.means(kind, entry.text, entry.is_unset, result)
+  }
+
+  claim every value: Value {
+    if rules.is_valid_single(kind) and rules.means(kind, entry.text, entry.is_unset, value) {
+      succeeds and result == value
+    }
+  }
+
   // Whatever was submitted, it can't put a line break in one line, or choose what isn't offered.
   claim if succeeds and kind is :line(_) {
     result is :empty or (result is :text(text) and not text.has('\n') and not text.has('\r'))
@@ -156,6 +171,16 @@ fn value_of(options: [Option], code: Str) -> Value fails Mistake {
 }
 
 pub fn values_of(options: [Option], codes: Set<Text>) -> Value fails Mistake {
+  claim if succeeds and rules.are_valid_options(options) and not codes.has("") {
+    rules.are_codes_of(options, codes.keys(), result)
+  }
+
+  claim every value: Value {
+    if rules.are_valid_options(options) and rules.are_codes_of(options, codes.keys(), value) {
+      succeeds and result == value
+    }
+  }
+
   :list(codes.keys().map(code => value_of(options, code)))
 }
 

@@ -1,6 +1,8 @@
 // The terms that the claims are written in. None of this is ever run.
 
+import time
 import ./decimals
+import ./draft { Node }
 import ./field { Field, Rows, Single, is_blank }
 import ./option { Option }
 import ./paths
@@ -89,4 +91,85 @@ pub spec fn fits_single(kind: Single, value: Value) -> Bool {
 
 pub spec fn offers(options: [Option], value: Value) -> Bool {
   any option in options { option.value == value }
+}
+
+// The text in a control stands for this value.
+pub spec fn means(kind: Single, text: Str, is_unset: Bool, value: Value) -> Bool {
+  if not fits_single(kind, value) { return false }
+  match (kind, value) {
+    (:choice(options), _) if offers(options, value) => is_code_of(options, text, value)
+    (:choice(_), _) => text == ""
+    (:line(_) | :multiline, :text(same)) => same == text and not (is_unset and text == "")
+    (:line(_) | :multiline, _) => is_unset and text == ""
+    (_, :bool(is_ticked)) => text == if is_ticked { "true" } else { "false" }
+    (:decimal, _) if decimals.is_decimal(text) => value is :decimal(digits) and digits == text
+    _ if text.is_blank() => value is :empty
+    (_, :int(number)) => parsed_int(text.trim()) == number
+    (_, :decimal(digits)) => decimals.parse(text.trim()) == digits
+    (_, :date(date)) => time.Date.parse(text.trim()) == date
+    else => false
+  }
+}
+
+pub spec fn is_code_of(options: [Option], code: Str, value: Value) -> Bool {
+  any option in options { option.value == value and option.code() == code }
+}
+
+pub spec fn are_codes_of(options: [Option], codes: [Text], value: Value) -> Bool {
+  :list(items) = value else return false
+  items.size == codes.size and every i, item in items { is_code_of(options, codes[i], item) }
+}
+
+// A draft stands for these values, with each row and choice in its place.
+pub spec fn hold(nodes: [Node], values: Value) -> Bool {
+  :group(members) = values else return false
+  (every key, _ in members {
+    any node in nodes { node.field.key == key }
+  })
+    and every node in nodes {
+      members.get(node.field.key) is some(value) and holds(node, value)
+    }
+}
+
+pub spec fn holds(node: Node, value: Value) -> Bool {
+  match node.state {
+    :single(kind, held) => means(kind, held.text, held.is_unset, value)
+    :choices(options, codes) => are_codes_of(options, codes.keys(), value)
+    :group(nodes) => hold(nodes, value)
+    :rows(_, nodes, _) => hold_rows(nodes, value)
+  }
+}
+
+pub spec fn hold_rows(nodes: [Node], value: Value) -> Bool {
+  :list(items) = value else return false
+  items.size == nodes.size and every i, node in nodes { holds(node, items[i]) }
+}
+
+// A draft keeps its form's rules about keys and options.
+pub spec fn are_sound(nodes: [Node]) -> Bool {
+  every i, node in nodes {
+    is_sound(node) and every j in 0..i { nodes[j].field.key != node.field.key }
+  }
+}
+
+pub spec fn is_sound(node: Node) -> Bool {
+  match node.state {
+    :single(kind, _) => is_valid_single(kind)
+    :choices(options, codes) => are_valid_options(options) and not codes.has("")
+    :group(nodes) => are_sound(nodes)
+    :rows(_, nodes, _) => every row in nodes { is_sound(row) }
+  }
+}
+
+// This is `a == b`, spelled out, since the prover can't follow that through a Value's Maps.
+pub spec fn is_same(a: Value, b: Value) -> Bool {
+  match a {
+    :list(items) => b is :list(others)
+      and items.size == others.size
+      and every i, item in items { is_same(item, others[i]) }
+    :group(members) => b is :group(others)
+      and (every key, _ in others { members.has(key) })
+      and every key, member in members { others.get(key) is some(other) and is_same(member, other) }
+    else => a == b
+  }
 }
