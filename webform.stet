@@ -12,6 +12,7 @@ import ./core/draft
 import ./core/entry
 import ./core/field
 import ./core/inbox
+import ./core/lemmas
 import ./core/option
 import ./core/page
 import ./core/paths
@@ -55,8 +56,11 @@ pub fn Form.new(name: Str, take fields: List<Field>, take wording: Wording = Wor
 
 // Returns the values of a form in which nothing has been filled in.
 pub fn Form.blank(self) -> Value uses nothing {
-  :values(values) =
-    draft.read_all(draft.blank_all(@fields, ""), @wording) else panic("any field may be blank")
+  claim rules.fit(@fields, result)
+
+  nodes = draft.blank_all(@fields, "")
+  proof lemmas.group_fits(nodes, @fields)
+  :values(values) = draft.read_all(nodes, @wording) else panic("any field may be blank")
 
   values
 }
@@ -86,7 +90,11 @@ pub data Unfinished { html: Html, errors: List<FieldError> }
 
 // Decodes the names and values that a browser submitted, in the order that it sent them.
 pub fn Form.decode(self, pairs: [(Text, Text)]) -> Submission fails BadSubmission uses nothing {
+  // Whatever is submitted, its values are ones that the form allows.
+  claim if succeeds and result is :complete(values) { rules.fit(@fields, values) }
+
   received = inbox.receive(@name, @fields, pairs)
+  proof lemmas.group_fits(received.nodes, @fields)
   errors: List<FieldError> = match draft.read_all(received.nodes, @wording) {
     :values(values) if not received.changed_rows => return :complete(values)
     :values(_) => []
@@ -102,6 +110,8 @@ pub fn Form.decode(self, pairs: [(Text, Text)]) -> Submission fails BadSubmissio
 
 // Decodes an application/x-www-form-urlencoded body, or a query without its "?".
 pub fn Form.decode_body(self, body: [u8]) -> Submission fails BadSubmission uses nothing {
+  claim if succeeds and result is :complete(values) { rules.fit(@fields, values) }
+
   @decode(inbox.pairs_of(@name, body))
 }
 

@@ -112,6 +112,7 @@ fn fill_rows(rows: Rows, path: Str, value: Value) -> List<Node> {
 // Returns a field with nothing entered, ticked or chosen, and no rows.
 pub fn blank(field: Field, take path: Text) -> Node {
   from field
+  claim result.field.key == field.key and rules.is_draft_of(result, field)
 
   state: State = match field.kind {
     :single(kind) => :single(kind, entry.blank(kind))
@@ -125,6 +126,7 @@ pub fn blank(field: Field, take path: Text) -> Node {
 
 pub fn blank_all(fields: [Field], parent: Str) -> List<Node> {
   from fields
+  claim rules.are_drafts_of(result, fields)
 
   var nodes = List<Node>()
   for field in fields { nodes.push(blank(field, paths.child(parent, field.key))) }

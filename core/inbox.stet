@@ -5,6 +5,7 @@ import ./draft { Node, Pressed, State }
 import ./entry { Entry }
 import ./field { Field, Rows, Single }
 import ./paths
+import ./rules
 
 // Pairs that the form, as it's described now, couldn't have produced. Either they were forged, or
 // the description has changed since the page was rendered.
@@ -41,6 +42,7 @@ pub data Received { nodes: List<Node>, changed_rows: Bool }
 
 pub fn receive(form: Str, fields: [Field], pairs: [(Text, Text)]) -> Received {
   from fields
+  claim if succeeds { rules.are_drafts_of(result.nodes, fields) }
 
   // Other names belong to the page around the form, as a CSRF token's does.
   prefix = "{form}."
@@ -62,6 +64,7 @@ type Inbox { unread: Map<Text, List<Text>> = Map(), changed_rows: Bool = false }
 
 fn Inbox.group(edit self, fields: [Field], name: Str, path: Str) -> List<Node> {
   from fields
+  claim if succeeds { rules.are_drafts_of(result, fields) }
 
   var nodes = List<Node>()
   for field in fields {
@@ -73,6 +76,9 @@ fn Inbox.group(edit self, fields: [Field], name: Str, path: Str) -> List<Node> {
 
 fn Inbox.node(edit self, field: Field, name: Str, take path: Text) -> Node {
   from field
+  claim if succeeds {
+    result.field.key == field.key and rules.is_draft_of(result, field)
+  }
 
   state: State = match field.kind {
     :single(kind) => :single(kind, @entry(kind, name))
@@ -87,6 +93,9 @@ fn Inbox.node(edit self, field: Field, name: Str, take path: Text) -> Node {
 // A row may have been sent under any key, but its path has its position.
 fn Inbox.rows(edit self, rows: Rows, name: Str, path: Str) -> State {
   from rows
+  claim if succeeds {
+    result is :rows(_, found, _) and rules.are_rows_of(found, rows)
+  }
 
   var nodes = List<Node>(), pressed: Pressed? = none
   for key in @list(name) {

@@ -1,8 +1,9 @@
 // Laws about several calls. Nothing imports this file, which is only here for its proofs.
 
-import ./draft { Node }
+import ./draft
 import ./entry
 import ./field { Field, Single }
+import ./lemmas
 import ./paths
 import ./rules
 import ./value { Value }
@@ -27,31 +28,8 @@ pub fn form_reads_back(fields: [Field], values: Value, wording: Wording) -> Proo
 
   nodes = draft.fill_all(fields, "", values) catch _ { return proof_only(true) }
   :values(back) = draft.read_all(nodes, wording) else return proof_only(false)
-  proof group_holds_one(nodes, back, values)
+  proof lemmas.group_holds_one(nodes, back, values)
   proof_only(rules.is_same(back, values))
-}
-
-proof fn group_holds_one(nodes: [Node], a: Value, b: Value) {
-  require rules.are_sound(nodes) and rules.hold(nodes, a) and rules.hold(nodes, b)
-  claim rules.is_same(a, b)
-
-  if (a, b) is (:group(ours), :group(theirs)) {
-    prove every node in nodes { rules.is_same(ours[node.field.key], theirs[node.field.key]) } by {
-      node_holds_one(node, ours[node.field.key], theirs[node.field.key])
-    }
-  }
-}
-
-proof fn node_holds_one(node: Node, a: Value, b: Value) {
-  require rules.is_sound(node) and rules.holds(node, a) and rules.holds(node, b)
-  claim rules.is_same(a, b)
-
-  if node.state is :group(nodes) { group_holds_one(nodes, a, b) }
-  if node.state is :rows(_, nodes, _) and (a, b) is (:list(ours), :list(theirs)) {
-    prove every i in 0..nodes.size { rules.is_same(ours[i], theirs[i]) } by {
-      node_holds_one(nodes[i], ours[i], theirs[i])
-    }
-  }
 }
 
 // Two fields have the same name only if they have the same key in the same group.

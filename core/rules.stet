@@ -173,3 +173,24 @@ pub spec fn is_same(a: Value, b: Value) -> Bool {
     else => a == b
   }
 }
+
+// A draft has these fields, whatever has been entered in them.
+pub spec fn are_drafts_of(nodes: [Node], fields: [Field]) -> Bool {
+  nodes.size == fields.size and every i, node in nodes {
+    node.field.key == fields[i].key and is_draft_of(node, fields[i])
+  }
+}
+
+pub spec fn is_draft_of(node: Node, field: Field) -> Bool {
+  match node.state {
+    :single(kind, _) => field.kind is :single(own) and identical(kind, own)
+    :choices(options, codes) =>
+      field.kind is :choices(own) and identical(options, own) and not codes.has("")
+    :group(nodes) => field.kind is :group(fields) and are_drafts_of(nodes, fields)
+    :rows(_, nodes, _) => field.kind is :rows(rows) and are_rows_of(nodes, rows)
+  }
+}
+
+pub spec fn are_rows_of(nodes: [Node], rows: Rows) -> Bool {
+  has_room(rows, nodes.size) and every node in nodes { is_draft_of(node, rows.row.value) }
+}

@@ -1,0 +1,66 @@
+// Facts about the terms in rules.stet that take an induction over a draft.
+
+import ./draft { Node }
+import ./field { Field }
+import ./rules
+import ./value { Value }
+
+// A draft can't stand for two different values.
+pub proof fn group_holds_one(nodes: [Node], a: Value, b: Value) {
+  require rules.are_sound(nodes) and rules.hold(nodes, a) and rules.hold(nodes, b)
+  claim rules.is_same(a, b)
+
+  if (a, b) is (:group(ours), :group(theirs)) {
+    prove every node in nodes { rules.is_same(ours[node.field.key], theirs[node.field.key]) } by {
+      node_holds_one(node, ours[node.field.key], theirs[node.field.key])
+    }
+  }
+}
+
+proof fn node_holds_one(node: Node, a: Value, b: Value) {
+  require rules.is_sound(node) and rules.holds(node, a) and rules.holds(node, b)
+  claim rules.is_same(a, b)
+
+  if node.state is :group(nodes) { group_holds_one(nodes, a, b) }
+  if node.state is :rows(_, nodes, _) and (a, b) is (:list(ours), :list(theirs)) {
+    prove every i in 0..nodes.size { rules.is_same(ours[i], theirs[i]) } by {
+      node_holds_one(nodes[i], ours[i], theirs[i])
+    }
+  }
+}
+
+// A valid form's draft is sound, and can only stand for values that fit the form.
+pub proof fn group_fits(nodes: [Node], fields: [Field]) {
+  require rules.are_valid(fields) and rules.are_drafts_of(nodes, fields)
+  claim rules.are_sound(nodes)
+  claim every values: Value {
+    if rules.hold(nodes, values) { rules.fit(fields, values) }
+  }
+
+  prove every i, node in nodes {
+    rules.is_sound(node) and every value: Value {
+      if rules.holds(node, value) { rules.fits(fields[i], value) }
+    }
+  } by {
+    node_fits(node, fields[i])
+  }
+}
+
+proof fn node_fits(node: Node, field: Field) {
+  require rules.is_valid(field) and rules.is_draft_of(node, field)
+  claim rules.is_sound(node)
+  claim every value: Value {
+    if rules.holds(node, value) { rules.fits(field, value) }
+  }
+
+  if node.state is :group(nodes) and field.kind is :group(fields) { group_fits(nodes, fields) }
+  if node.state is :rows(_, nodes, _) and field.kind is :rows(rows) {
+    prove every row in nodes {
+      rules.is_sound(row) and every value: Value {
+        if rules.holds(row, value) { rules.fits(rows.row.value, value) }
+      }
+    } by {
+      node_fits(row, rows.row.value)
+    }
+  }
+}
