@@ -6,6 +6,7 @@ import ./entry { Entry }
 import ./field { Field, Rows, Single }
 import ./paths
 import ./rules
+import ./sent
 
 // Pairs that the form, as it's described now, couldn't have produced. Either they were forged, or
 // the description has changed since the page was rendered.
@@ -127,17 +128,46 @@ fn Inbox.entry(edit self, kind: Single, name: Str) -> Entry {
 
 fn Inbox.choices(edit self, name: Str) -> Set<Text> {
   ticked = @list(name)
-  order = @unread.swap_remove("{name}:order") else []
-  var codes = Set.of(order.filter(code => ticked.has(code)))
-  codes.add_all(ticked)
+  in_order(@all("{name}:order"), ticked)
+}
+
+fn in_order(had: [Text], ticked: Set<Text>) -> Set<Text> {
+  claim result.keys() == sent.in_order(had, ticked.keys())
+
+  // Whatever order is sent, it can't add a choice or lose one.
+  claim every code: Text { result.has(code) == ticked.has(code) }
+
+  spec boxes = ticked.keys()
+  var codes = Set<Text>()
+  codes.reserve(ticked.size)
+  for at, code in had {
+    invariant codes.keys() == sent.without_repeats(had[..at]).filter(each => boxes.has(each))
+    invariant every each: Text {
+      codes.has(each) == (had[..at].has(each) and ticked.has(each))
+    }
+
+    if ticked.has(code) { codes.add(code) }
+  }
+
+  spec kept = codes.keys()
+  for at in 0..ticked.size {
+    invariant codes.keys() == kept + boxes[..at].filter(each => not had.has(each))
+    invariant every each: Text {
+      codes.has(each) == ((had.has(each) and ticked.has(each)) or boxes[..at].has(each))
+    }
+
+    codes.add(ticked.key_at(at))
+  }
+
   codes
 }
 
 // Returns what was sent for a list, apart from its companion's "".
 fn Inbox.list(edit self, name: Str) -> Set<Text> {
-  sent = @unread.swap_remove(name) else fail BadSubmission { name, fault: :missing }
-  var items = Set.of(sent)
-  if items.size < sent.size { fail BadSubmission { name, fault: :repeated } }
+  texts = @all(name)
+  if texts.is_empty() { fail BadSubmission { name, fault: :missing } }
+  var items = Set.of(texts)
+  if items.size < texts.size { fail BadSubmission { name, fault: :repeated } }
   items.retain(item => not item.is_empty())
   items
 }
@@ -156,11 +186,9 @@ fn Inbox.has(edit self, name: Str) -> Bool { @at_most_one(name) is not none }
 
 // Returns what the control sent, or its companion's value if it sent nothing.
 fn Inbox.one_after_companion(edit self, name: Str, companion: Str) -> Text {
-  if edit @unread.get(name) is some(sent) and sent.size == 2 and sent[0] == companion {
-    _ = sent.remove(0)
-  }
-
-  @one(name)
+  var texts = @all(name)
+  if texts.size == 2 and texts[0] == companion { _ = texts.remove(0) }
+  only(name, texts) else fail BadSubmission { name, fault: :missing }
 }
 
 // Every field sends something, so one that didn't is never taken to be false or empty.
@@ -168,8 +196,11 @@ fn Inbox.one(edit self, name: Str) -> Text {
   @at_most_one(name) else fail BadSubmission { name, fault: :missing }
 }
 
-fn Inbox.at_most_one(edit self, name: Str) -> Text? {
-  var sent = try @unread.swap_remove(name)
-  if sent.size > 1 { fail BadSubmission { name, fault: :repeated } }
-  sent.pop()
+fn Inbox.at_most_one(edit self, name: Str) -> Text? { only(name, @all(name)) }
+
+fn Inbox.all(edit self, name: Str) -> List<Text> { @unread.swap_remove(name) else [] }
+
+fn only(name: Str, take texts: List<Text>) -> Text? {
+  if texts.size > 1 { fail BadSubmission { name, fault: :repeated } }
+  texts.pop()
 }
