@@ -47,11 +47,7 @@ pub fn receive(form: Str, fields: [Field], pairs: [(Text, Text)]) -> Received {
 
   // Other names belong to the page around the form, as a CSRF token's does.
   prefix = "{form}."
-  var inbox = Inbox {}
-  for (name, value) in pairs {
-    if name.starts_with(prefix) { inbox.unread.get_or_insert(name, []).push(value) }
-  }
-
+  var inbox = Inbox { pairs: proof_only(pairs), unread: by_name(pairs, prefix) }
   nodes = inbox.group(fields, form, "")
 
   // Skipping one of these would lose what someone entered.
@@ -60,8 +56,34 @@ pub fn receive(form: Str, fields: [Field], pairs: [(Text, Text)]) -> Received {
   Received { nodes, changed_rows: inbox.changed_rows }
 }
 
+fn by_name(pairs: [(Text, Text)], prefix: Str) -> Map<Text, List<Text>> {
+  claim every name, texts in result { texts == sent.texts(pairs, name) }
+  claim every name: Text {
+    result.has(name) == (name.starts_with(prefix) and sent.has(pairs, name))
+  }
+
+  var found = Map<Text, List<Text>>()
+  for at, (name, value) in pairs {
+    invariant every other, texts in found { texts == sent.texts(pairs[..at], other) }
+    invariant every other: Text {
+      found.has(other) == (other.starts_with(prefix) and sent.has(pairs[..at], other))
+    }
+
+    if name.starts_with(prefix) { found.get_or_insert(name, []).push(value) }
+  }
+
+  found
+}
+
 // The values that were sent under each name, in order, until a field takes them.
-type Inbox { unread: Map<Text, List<Text>> = Map(), changed_rows: Bool = false }
+type Inbox {
+  pairs: ProofOnly<List<(Text, Text)>>,
+  unread: Map<Text, List<Text>>,
+  changed_rows: Bool = false,
+}
+  claim every name, texts in @unread { texts == sent.texts(@pairs, name) }
+
+spec fn Inbox.is_unread(self, name: Str) -> Bool { @unread.has(name) or not sent.has(@pairs, name) }
 
 fn Inbox.group(edit self, fields: [Field], name: Str, path: Str) -> List<Node> {
   from fields
@@ -117,6 +139,23 @@ fn Inbox.rows(edit self, rows: Rows, name: Str, path: Str) -> State {
 }
 
 fn Inbox.entry(edit self, kind: Single, name: Str) -> Entry {
+  spec is_fresh = every other: Text {
+    if sent.is_name_of_single(other, name, kind) { (old self).is_unread(other) }
+  }
+
+  claim if is_fresh { succeeds == sent.has_single(@pairs, name, kind) }
+  claim if is_fresh and succeeds {
+    sent.is_text(@pairs, name, kind, result.text)
+      and result.is_unset == sent.is_unset(@pairs, name, kind)
+  }
+
+  claim if succeeds {
+    every other: Text {
+      @unread.has(other)
+        == ((old @unread).has(other) and not sent.is_name_of_single(other, name, kind))
+    }
+  }
+
   match kind {
     :line(_) => Entry { text: @one(name), is_unset: @has("{name}:unset") }
     :multiline => Entry { text: @lines(name), is_unset: @has("{name}:unset") }
@@ -164,10 +203,18 @@ fn in_order(had: [Text], ticked: Set<Text>) -> Set<Text> {
 
 // Returns what was sent for a list, apart from its companion's "".
 fn Inbox.list(edit self, name: Str) -> Set<Text> {
+  claim if (old self).is_unread(name) { succeeds == sent.has_list(@pairs, name) }
+  claim if (old self).is_unread(name) and succeeds { result.keys() == sent.items(@pairs, name) }
+  claim if succeeds { not result.has("") }
+  claim every other: Text {
+    @unread.has(other) == (other != name and (old @unread).has(other))
+  }
+
   texts = @all(name)
   if texts.is_empty() { fail BadSubmission { name, fault: :missing } }
   var items = Set.of(texts)
   if items.size < texts.size { fail BadSubmission { name, fault: :repeated } }
+  prove items.keys() == texts
   items.retain(item => not item.is_empty())
   items
 }
@@ -198,7 +245,14 @@ fn Inbox.one(edit self, name: Str) -> Text {
 
 fn Inbox.at_most_one(edit self, name: Str) -> Text? { only(name, @all(name)) }
 
-fn Inbox.all(edit self, name: Str) -> List<Text> { @unread.swap_remove(name) else [] }
+fn Inbox.all(edit self, name: Str) -> List<Text> {
+  claim if (old self).is_unread(name) { result == sent.texts(@pairs, name) }
+  claim every other: Text {
+    @unread.has(other) == (other != name and (old @unread).has(other))
+  }
+
+  @unread.swap_remove(name) else []
+}
 
 fn only(name: Str, take texts: List<Text>) -> Text? {
   if texts.size > 1 { fail BadSubmission { name, fault: :repeated } }
