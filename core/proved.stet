@@ -41,3 +41,12 @@ pub proof fn names_are_distinct(group: Str, key: Str, other_group: Str, other_ke
     group == other_group and key == other_key
   }
 }
+
+// A row sends its number as a key, and is looked for under the name that it was rendered with. So
+// the law above covers rows too.
+pub proof fn rows_are_named_by_keys(list: Str, index: Int, other_index: Int) {
+  require not list.is_empty()
+
+  claim paths.is_key("{index}") and paths.row(list, index) == paths.child(list, "{index}")
+  claim if paths.row(list, index) == paths.row(list, other_index) { index == other_index }
+}

@@ -53,6 +53,38 @@ pub spec fn is_unset(pairs: [(Text, Text)], name: [u8], kind: Single) -> Bool {
   kind is :line(_) | :multiline and has(pairs, name + ":unset")
 }
 
+// `other` is sent by the field called `name`, by a companion or a button of its, or by a field in
+// it.
+pub spec fn is_name_of(other: [u8], pairs: [(Text, Text)], name: [u8], field: Field) -> Bool {
+  match field.kind {
+    :single(kind) => is_name_of_single(other, name, kind)
+    :choices(_) => other == name or other == name + ":order"
+    :group(fields) => is_name_of_group(other, pairs, name, fields)
+    :rows(rows) => is_name_of_rows(other, pairs, name, rows)
+  }
+}
+
+pub spec fn is_name_of_group(
+  other: [u8],
+  pairs: [(Text, Text)],
+  name: [u8],
+  fields: [Field],
+) -> Bool {
+  any field in fields { is_name_of(other, pairs, child(name, field.key), field) }
+}
+
+pub spec fn is_name_of_rows(other: [u8], pairs: [(Text, Text)], name: [u8], rows: Rows) -> Bool {
+  other == name
+    or (rows.has_buttons and other == name + ":add")
+    or any key in items(pairs, name) { is_name_of_row(other, pairs, child(name, key), rows) }
+}
+
+pub spec fn is_name_of_row(other: [u8], pairs: [(Text, Text)], name: [u8], rows: Rows) -> Bool {
+  is_name_of(other, pairs, name, rows.row.value) or (rows.has_buttons and other == name + ":remove")
+}
+
+pub spec fn child(name: [u8], key: [u8]) -> [u8] { name + "." + key }
+
 pub spec fn is_name_of_single(other: [u8], name: [u8], kind: Single) -> Bool {
   other == name
     or (other == name + ":unset" and kind is :line(_) | :multiline)
