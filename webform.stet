@@ -18,6 +18,7 @@ import ./core/page
 import ./core/paths
 import ./core/records
 import ./core/rules
+import ./core/sent
 import ./core/value
 import ./core/wording
 
@@ -93,8 +94,21 @@ pub fn Form.decode(self, pairs: [(Text, Text)]) -> Submission fails BadSubmissio
   // Whatever is submitted, its values are ones that the form allows.
   claim if succeeds and result is :complete(values) { rules.fit(@fields, values) }
 
+  // A submission is only complete if it's whole, and each value is what was sent for its own field.
+  claim if succeeds and result is :complete(values) {
+    sent.is_whole(pairs, @name, @fields) and sent.says_group(pairs, @name, @fields, values)
+  }
+
+  // Such a submission is never refused or sent back, and gives just those values.
+  claim every given: Value {
+    if sent.is_whole(pairs, @name, @fields) and sent.says_group(pairs, @name, @fields, given) {
+      succeeds and result is :complete(values) and rules.is_same(values, given)
+    }
+  }
+
   received = inbox.receive(@name, @fields, pairs)
   proof lemmas.group_fits(received.nodes, @fields)
+  proof lemmas.holds_one(received.nodes)
   errors: List<FieldError> = match draft.read_all(received.nodes, @wording) {
     :values(values) if not received.changed_rows => return :complete(values)
     :values(_) => []

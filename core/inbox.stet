@@ -4,9 +4,11 @@ import url
 import ./draft { Node, Pressed, State }
 import ./entry { Entry }
 import ./field { Field, Rows, Single }
+import ./names
 import ./paths
 import ./rules
 import ./sent
+import ./value { Value }
 
 // Pairs that the form, as it's described now, couldn't have produced. Either they were forged, or
 // the description has changed since the page was rendered.
@@ -43,11 +45,19 @@ pub data Received { nodes: List<Node>, changed_rows: Bool }
 
 pub fn receive(form: Str, fields: [Field], pairs: [(Text, Text)]) -> Received {
   from fields
+  proved require paths.is_key(form) and rules.are_valid(fields)
   claim if succeeds { rules.are_drafts_of(result.nodes, fields) }
+  claim (succeeds and not result.changed_rows) == sent.is_whole(pairs, form, fields)
+  claim if succeeds and not result.changed_rows {
+    every values: Value {
+      rules.hold(result.nodes, values) == sent.says_group(pairs, form, fields, values)
+    }
+  }
 
   // Other names belong to the page around the form, as a CSRF token's does.
   prefix = "{form}."
   var inbox = Inbox { pairs: proof_only(pairs), unread: by_name(pairs, prefix) }
+  proof names.start_with_group(pairs, form, fields)
   nodes = inbox.group(fields, form, "")
 
   // Skipping one of these would lose what someone entered.
@@ -63,13 +73,13 @@ fn by_name(pairs: [(Text, Text)], prefix: Str) -> Map<Text, List<Text>> {
   }
 
   var found = Map<Text, List<Text>>()
-  for at, (name, value) in pairs {
+  for at, (name, text) in pairs {
     invariant every other, texts in found { texts == sent.texts(pairs[..at], other) }
     invariant every other: Text {
       found.has(other) == (other.starts_with(prefix) and sent.has(pairs[..at], other))
     }
 
-    if name.starts_with(prefix) { found.get_or_insert(name, []).push(value) }
+    if name.starts_with(prefix) { found.get_or_insert(name, []).push(text) }
   }
 
   found
@@ -87,10 +97,55 @@ spec fn Inbox.is_unread(self, name: Str) -> Bool { @unread.has(name) or not sent
 
 fn Inbox.group(edit self, fields: [Field], name: Str, path: Str) -> List<Node> {
   from fields
+  proved require not name.is_empty() and rules.are_valid(fields)
+  proved require every other: Text {
+    if sent.is_name_of_group(other, @pairs, name, fields) { @is_unread(other) }
+  }
+
+  claim identical(@pairs, old @pairs)
+  claim if sent.has_group(@pairs, name, fields) { succeeds }
   claim if succeeds { rules.are_drafts_of(result, fields) }
+  claim if succeeds {
+    @changed_rows == (old @changed_rows or not sent.has_group(@pairs, name, fields))
+  }
+
+  claim if succeeds {
+    every other: Text {
+      @unread.has(other)
+        == ((old @unread).has(other) and not sent.is_name_of_group(other, @pairs, name, fields))
+    }
+  }
+
+  claim if succeeds and not @changed_rows {
+    every values: Value {
+      rules.hold(result, values) == sent.says_group(@pairs, name, fields, values)
+    }
+  }
 
   var nodes = List<Node>()
-  for field in fields {
+  for at, field in fields {
+    invariant identical(@pairs, old @pairs) and nodes.size == at
+    invariant every i in 0..at {
+      nodes[i].field.key == fields[i].key and rules.is_draft_of(nodes[i], fields[i])
+    }
+
+    invariant @changed_rows == (old @changed_rows or not sent.has_group(@pairs, name, fields[..at]))
+    invariant every other: Text {
+      @unread.has(other)
+        == ((old @unread).has(other)
+          and not sent.is_name_of_group(other, @pairs, name, fields[..at]))
+    }
+
+    invariant if not @changed_rows {
+      every i in 0..at {
+        every value: Value {
+          rules.holds(nodes[i], value)
+            == sent.says(@pairs, sent.child(name, fields[i].key), fields[i], value)
+        }
+      }
+    }
+
+    proof names.fields_are_apart(@pairs, name, fields[..at], field)
     nodes.push(@node(field, paths.child(name, field.key), paths.child(path, field.key)))
   }
 
@@ -99,8 +154,32 @@ fn Inbox.group(edit self, fields: [Field], name: Str, path: Str) -> List<Node> {
 
 fn Inbox.node(edit self, field: Field, name: Str, take path: Text) -> Node {
   from field
+  proved require not name.is_empty() and rules.is_valid(field)
+  proved require every other: Text {
+    if sent.is_name_of(other, @pairs, name, field) { @is_unread(other) }
+  }
+
+  claim identical(@pairs, old @pairs)
+  claim if sent.has_field(@pairs, name, field) { succeeds }
   claim if succeeds {
     result.field.key == field.key and rules.is_draft_of(result, field)
+  }
+
+  claim if succeeds {
+    @changed_rows == (old @changed_rows or not sent.has_field(@pairs, name, field))
+  }
+
+  claim if succeeds {
+    every other: Text {
+      @unread.has(other)
+        == ((old @unread).has(other) and not sent.is_name_of(other, @pairs, name, field))
+    }
+  }
+
+  claim if succeeds and not @changed_rows {
+    every value: Value {
+      rules.holds(result, value) == sent.says(@pairs, name, field, value)
+    }
   }
 
   state: State = match field.kind {
@@ -116,16 +195,72 @@ fn Inbox.node(edit self, field: Field, name: Str, take path: Text) -> Node {
 // A row may have been sent under any key, but its path has its position.
 fn Inbox.rows(edit self, rows: Rows, name: Str, path: Str) -> State {
   from rows
+  proved require not name.is_empty() and rules.is_valid(rows.row.value)
+  proved require every other: Text {
+    if sent.is_name_of_rows(other, @pairs, name, rows) { @is_unread(other) }
+  }
+
+  claim identical(@pairs, old @pairs)
+  claim if sent.has_rows(@pairs, name, rows) { succeeds }
   claim if succeeds {
     result is :rows(_, found, _) and rules.are_rows_of(found, rows)
   }
 
+  claim if succeeds {
+    @changed_rows == (old @changed_rows or not sent.has_rows(@pairs, name, rows))
+  }
+
+  claim if succeeds {
+    every other: Text {
+      @unread.has(other)
+        == ((old @unread).has(other) and not sent.is_name_of_rows(other, @pairs, name, rows))
+    }
+  }
+
+  claim if succeeds and not @changed_rows and result is :rows(_, found, _) {
+    every value: Value {
+      rules.hold_rows(found, value) == sent.says_rows(@pairs, name, rows, value)
+    }
+  }
+
   var nodes = List<Node>(), pressed: Pressed? = none
-  for key in @list(name) {
+  keys = @list(name).into_list()
+  prove keys == sent.items(@pairs, name)
+  proof names.rows_are_apart_from_list(@pairs, name, rows)
+  for at, key in keys {
+    invariant identical(@pairs, old @pairs)
+    invariant every node in nodes { rules.is_draft_of(node, rows.row.value) }
+    invariant every i in 0..at { paths.is_key(keys[i]) }
+    invariant pressed is not none or nodes.size == at
+    invariant nodes.size <= at
+    invariant (not @changed_rows and pressed is none)
+      == (not old @changed_rows
+        and every i in 0..at { sent.has_row(@pairs, sent.child(name, keys[i]), rows) })
+    invariant every other: Text {
+      @unread.has(other)
+        == ((old @unread).has(other) and other != name and every i in 0..at {
+          not sent.is_name_of_row(other, @pairs, sent.child(name, keys[i]), rows)
+        })
+    }
+
+    invariant if not @changed_rows and pressed is none {
+      every i in 0..at {
+        every value: Value {
+          rules.holds(nodes[i], value)
+            == sent.says(@pairs, sent.child(name, keys[i]), rows.row.value, value)
+        }
+      }
+    }
+
     row_name = paths.child(name, key)
     if not paths.is_key(key) { fail BadSubmission { name: row_name, fault: :unexpected } }
-    row = @node(rows.row.value, row_name, paths.row(path, nodes.size))
-    if rows.has_buttons and @has("{row_name}:remove") { pressed = :remove } else { nodes.push(row) }
+    proof names.rows_are_apart(@pairs, name, rows, keys[..at], key)
+    prove row_name == sent.child(name, key)
+    if @row(rows, row_name, paths.row(path, nodes.size)) is some(row) {
+      nodes.push(row)
+    } else {
+      pressed = :remove
+    }
   }
 
   if rows.has_buttons and @has("{name}:add") {
@@ -138,6 +273,39 @@ fn Inbox.rows(edit self, rows: Rows, name: Str, path: Str) -> State {
   :rows(rows, nodes, pressed)
 }
 
+// Returns none if the row's button was pressed to remove it.
+fn Inbox.row(edit self, rows: Rows, name: Str, take path: Text) -> Node? {
+  from rows
+  proved require not name.is_empty() and rules.is_valid(rows.row.value)
+  proved require every other: Text {
+    if sent.is_name_of_row(other, @pairs, name, rows) { @is_unread(other) }
+  }
+
+  claim identical(@pairs, old @pairs)
+  claim if sent.has_row(@pairs, name, rows) { succeeds and result is not none }
+  claim if succeeds and result is some(row) { rules.is_draft_of(row, rows.row.value) }
+  claim if succeeds {
+    (@changed_rows or result is none) == (old @changed_rows or not sent.has_row(@pairs, name, rows))
+  }
+
+  claim if succeeds {
+    every other: Text {
+      @unread.has(other)
+        == ((old @unread).has(other) and not sent.is_name_of_row(other, @pairs, name, rows))
+    }
+  }
+
+  claim if succeeds and not @changed_rows and result is some(row) {
+    every value: Value {
+      rules.holds(row, value) == sent.says(@pairs, name, rows.row.value, value)
+    }
+  }
+
+  proof names.row_is_apart_from_button(@pairs, name, rows.row.value)
+  node = @node(rows.row.value, name, path)
+  if rows.has_buttons and @has("{name}:remove") { none } else { node }
+}
+
 fn Inbox.entry(edit self, kind: Single, name: Str) -> Entry {
   spec is_fresh = every other: Text {
     if sent.is_name_of_single(other, name, kind) { (old self).is_unread(other) }
@@ -145,7 +313,7 @@ fn Inbox.entry(edit self, kind: Single, name: Str) -> Entry {
 
   claim if is_fresh { succeeds == sent.has_single(@pairs, name, kind) }
   claim if is_fresh and succeeds {
-    sent.is_text(@pairs, name, kind, result.text)
+    result.text == sent.entered(@pairs, name, kind)
       and result.is_unset == sent.is_unset(@pairs, name, kind)
   }
 
@@ -166,6 +334,20 @@ fn Inbox.entry(edit self, kind: Single, name: Str) -> Entry {
 }
 
 fn Inbox.choices(edit self, name: Str) -> Set<Text> {
+  spec is_fresh = every other: Text {
+    if other == name or other == name + ":order" { (old self).is_unread(other) }
+  }
+
+  claim if is_fresh { succeeds == sent.has_list(@pairs, name) }
+  claim if is_fresh and succeeds { result.keys() == sent.chosen(@pairs, name) }
+  claim if succeeds { not result.has("") }
+  claim if succeeds {
+    every other: Text {
+      @unread.has(other)
+        == ((old @unread).has(other) and other != name and other != name + ":order")
+    }
+  }
+
   ticked = @list(name)
   in_order(@all("{name}:order"), ticked)
 }

@@ -6,7 +6,18 @@ import ./rules
 import ./value { Value }
 
 // A draft can't stand for two different values.
-pub proof fn group_holds_one(nodes: [Node], a: Value, b: Value) {
+pub proof fn holds_one(nodes: [Node]) {
+  require rules.are_sound(nodes)
+  claim every a: Value {
+    every b: Value {
+      if rules.hold(nodes, a) and rules.hold(nodes, b) { rules.is_same(a, b) }
+    }
+  } by {
+    group_holds_one(nodes, a, b)
+  }
+}
+
+proof fn group_holds_one(nodes: [Node], a: Value, b: Value) {
   require rules.are_sound(nodes) and rules.hold(nodes, a) and rules.hold(nodes, b)
   claim rules.is_same(a, b)
 

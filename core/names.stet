@@ -4,41 +4,82 @@ import ./field { Field, Rows }
 import ./paths
 import ./sent { child }
 
-// Two fields of a group share no name, however deep inside them it's sent.
-pub proof fn fields_are_apart(pairs: [(Text, Text)], group: [u8], a: Field, b: Field) {
-  require paths.is_key(a.key) and paths.is_key(b.key) and a.key != b.key
-  claim every other: Text {
-    not (sent.is_name_of(other, pairs, child(group, a.key), a)
-      and sent.is_name_of(other, pairs, child(group, b.key), b))
-  } by {
-    stays_within(other, pairs, child(group, a.key), a)
-    stays_within(other, pairs, child(group, b.key), b)
-    keys_part_names(other, group, a.key, b.key)
-  }
-}
+// A field shares no name with the others in its group, however deep inside them it's sent.
+pub proof fn fields_are_apart(pairs: [(Text, Text)], group: [u8], others: [Field], field: Field) {
+  require paths.is_key(field.key)
+  require every other in others { paths.is_key(other.key) and other.key != field.key }
 
-// Nor do two rows of a list, whatever keys they were sent under.
-pub proof fn rows_are_apart(pairs: [(Text, Text)], list: [u8], rows: Rows, a: Str, b: Str) {
-  require paths.is_key(a) and paths.is_key(b) and a != b
-  claim every other: Text {
-    not (sent.is_name_of_row(other, pairs, child(list, a), rows)
-      and sent.is_name_of_row(other, pairs, child(list, b), rows))
-  } by {
-    stays_within(other, pairs, child(list, a), rows.row.value)
-    stays_within(other, pairs, child(list, b), rows.row.value)
-    keys_part_names(other, list, a, b)
-  }
-}
-
-// No field in a row has the name of its list, or of one of their buttons.
-pub proof fn row_is_apart_from_list(pairs: [(Text, Text)], list: [u8], row: Field, key: Str) {
-  claim every other: Text {
-    if sent.is_name_of(other, pairs, child(list, key), row) {
-      other != list and other != list + ":add" and other != child(list, key) + ":remove"
+  claim every other in others {
+    every name: Text {
+      not (sent.is_name_of(name, pairs, child(group, other.key), other)
+        and sent.is_name_of(name, pairs, child(group, field.key), field))
     }
   } by {
-    stays_within(other, pairs, child(list, key), row)
+    stays_within(name, pairs, child(group, other.key), other)
+    stays_within(name, pairs, child(group, field.key), field)
+    keys_part_names(name, group, other.key, field.key)
   }
+}
+
+// Nor does a row with the others in its list, whatever keys they were sent under.
+pub proof fn rows_are_apart(
+  pairs: [(Text, Text)],
+  list: [u8],
+  rows: Rows,
+  others: [Text],
+  key: Str,
+) {
+  require paths.is_key(key)
+  require every other in others { paths.is_key(other) and other != key }
+
+  claim every other in others {
+    every name: Text {
+      not (sent.is_name_of_row(name, pairs, child(list, other), rows)
+        and sent.is_name_of_row(name, pairs, child(list, key), rows))
+    }
+  } by {
+    row_stays_within(name, pairs, child(list, other), rows)
+    row_stays_within(name, pairs, child(list, key), rows)
+    keys_part_names(name, list, other, key)
+  }
+}
+
+pub proof fn rows_are_apart_from_list(pairs: [(Text, Text)], list: [u8], rows: Rows) {
+  claim every key in sent.items(pairs, list) {
+    every name: Text {
+      if sent.is_name_of_row(name, pairs, child(list, key), rows) {
+        name != list and name != list + ":add"
+      }
+    }
+  } by {
+    row_stays_within(name, pairs, child(list, key), rows)
+  }
+}
+
+pub proof fn row_is_apart_from_button(pairs: [(Text, Text)], row: [u8], field: Field) {
+  claim every name: Text {
+    if sent.is_name_of(name, pairs, row, field) { name != row + ":remove" }
+  } by {
+    stays_within(name, pairs, row, field)
+  }
+}
+
+pub proof fn start_with_group(pairs: [(Text, Text)], group: [u8], fields: [Field]) {
+  claim every field in fields {
+    every name: Text {
+      if sent.is_name_of(name, pairs, child(group, field.key), field) {
+        (group + ".").is_prefix_of(name)
+      }
+    }
+  } by {
+    stays_within(name, pairs, child(group, field.key), field)
+  }
+}
+
+proof fn row_stays_within(other: [u8], pairs: [(Text, Text)], name: [u8], rows: Rows) {
+  claim if sent.is_name_of_row(other, pairs, name, rows) { is_within(other, name) }
+
+  stays_within(other, pairs, name, rows.row.value)
 }
 
 spec fn is_within(other: [u8], name: [u8]) -> Bool {

@@ -28,7 +28,7 @@ pub fn form_reads_back(fields: [Field], values: Value, wording: Wording) -> Proo
 
   nodes = draft.fill_all(fields, "", values) catch _ { return proof_only(true) }
   :values(back) = draft.read_all(nodes, wording) else return proof_only(false)
-  proof lemmas.group_holds_one(nodes, back, values)
+  proof lemmas.holds_one(nodes)
   proof_only(rules.is_same(back, values))
 }
 

@@ -2,16 +2,85 @@
 
 import ./entry { with_line_feeds }
 import ./field { Field, Rows, Single }
+import ./rules
+import ./paths
+import ./value { Value }
 
-// What was sent under one name, in order.
+// The pairs have all that the form sends, no other name of the form's, and no row's button.
+pub spec fn is_whole(pairs: [(Text, Text)], form: [u8], fields: [Field]) -> Bool {
+  has_group(pairs, form, fields) and every pair in pairs {
+    if (form + ".").is_prefix_of(pair.0) { is_name_of_group(pair.0, pairs, form, fields) }
+  }
+}
+
+pub spec fn has_group(pairs: [(Text, Text)], name: [u8], fields: [Field]) -> Bool {
+  every field in fields { has_field(pairs, child(name, field.key), field) }
+}
+
+pub spec fn has_field(pairs: [(Text, Text)], name: [u8], field: Field) -> Bool {
+  match field.kind {
+    :single(kind) => has_single(pairs, name, kind)
+    :choices(_) => has_list(pairs, name)
+    :group(fields) => has_group(pairs, name, fields)
+    :rows(rows) => has_rows(pairs, name, rows)
+  }
+}
+
+pub spec fn has_rows(pairs: [(Text, Text)], name: [u8], rows: Rows) -> Bool {
+  keys = items(pairs, name)
+  has_list(pairs, name)
+    and rules.has_room(rows, keys.size)
+    and not (rows.has_buttons and has(pairs, name + ":add"))
+    and every key in keys { paths.is_key(key) and has_row(pairs, child(name, key), rows) }
+}
+
+pub spec fn has_row(pairs: [(Text, Text)], name: [u8], rows: Rows) -> Bool {
+  opaque
+
+  has_field(pairs, name, rows.row.value) and not (rows.has_buttons and has(pairs, name + ":remove"))
+}
+
+// Each of these values is what was sent under its own field's name.
+pub spec fn says_group(pairs: [(Text, Text)], name: [u8], fields: [Field], values: Value) -> Bool {
+  :group(members) = values else return false
+  if any key, _ in members { not fields.any(field => field.key == key) } { return false }
+  every field in fields {
+    members.get(field.key) is some(value) and says(pairs, child(name, field.key), field, value)
+  }
+}
+
+pub spec fn says(pairs: [(Text, Text)], name: [u8], field: Field, value: Value) -> Bool {
+  match field.kind {
+    :single(kind) =>
+      rules.means(kind, entered(pairs, name, kind), is_unset(pairs, name, kind), value)
+    :choices(options) => rules.are_codes_of(options, chosen(pairs, name), value)
+    :group(fields) => says_group(pairs, name, fields, value)
+    :rows(rows) => says_rows(pairs, name, rows, value)
+  }
+}
+
+// Rows are in the order that their keys were sent.
+pub spec fn says_rows(pairs: [(Text, Text)], name: [u8], rows: Rows, value: Value) -> Bool {
+  :list(values) = value else return false
+  keys = items(pairs, name)
+  values.size == keys.size
+    and every i, key in keys { says(pairs, child(name, key), rows.row.value, values[i]) }
+}
+
+// What was sent under one name, in order. Any real text is within the limit, but a proof's needn't
+// be.
 pub spec fn texts(pairs: [(Text, Text)], name: [u8]) -> [Text] {
-  pairs.filter(pair => pair.0.bytes == name).map(pair => pair.1)
+  claim every text in result { text.size <= Size.max_items() }
+
+  pairs.filter(pair => pair.0.bytes == name and pair.1.size <= Size.max_items()).map(pair => pair.1)
 }
 
 pub spec fn has(pairs: [(Text, Text)], name: [u8]) -> Bool { texts(pairs, name).size > 0 }
 
 // The ticked boxes or the rows' keys of a list, without its companion.
 pub spec fn items(pairs: [(Text, Text)], name: [u8]) -> [Text] {
+  claim every text in result { text.size <= Size.max_items() }
+
   texts(pairs, name).filter(text => not text.is_empty())
 }
 
@@ -36,17 +105,15 @@ pub spec fn has_single(pairs: [(Text, Text)], name: [u8], kind: Single) -> Bool 
   }
 }
 
-// This is the text in the field's control.
-pub spec fn is_text(pairs: [(Text, Text)], name: [u8], kind: Single, text: Str) -> Bool {
-  last = texts(pairs, name).last() else return false
-  if kind is not :multiline { return text == last }
-  encoded = texts(pairs, name + ":exact").last() else return text == with_line_feeds(last)
-  exact = encoded.percent_decode() else return false
-  if with_line_feeds(exact) == with_line_feeds(last) {
-    text == exact
-  } else {
-    text == with_line_feeds(last)
-  }
+// The text in a field's control. If it hasn't been edited, it has its own line breaks.
+pub spec fn entered(pairs: [(Text, Text)], name: [u8], kind: Single) -> Text {
+  claim result.size <= Size.max_items()
+
+  last = texts(pairs, name).last() else return ""
+  if kind is not :multiline { return last }
+  encoded = texts(pairs, name + ":exact").last() else return with_line_feeds(last)
+  exact = encoded.percent_decode() else return ""
+  if with_line_feeds(exact) == with_line_feeds(last) { exact } else { with_line_feeds(last) }
 }
 
 pub spec fn is_unset(pairs: [(Text, Text)], name: [u8], kind: Single) -> Bool {
@@ -80,6 +147,8 @@ pub spec fn is_name_of_rows(other: [u8], pairs: [(Text, Text)], name: [u8], rows
 }
 
 pub spec fn is_name_of_row(other: [u8], pairs: [(Text, Text)], name: [u8], rows: Rows) -> Bool {
+  opaque
+
   is_name_of(other, pairs, name, rows.row.value) or (rows.has_buttons and other == name + ":remove")
 }
 
@@ -89,6 +158,10 @@ pub spec fn is_name_of_single(other: [u8], name: [u8], kind: Single) -> Bool {
   other == name
     or (other == name + ":unset" and kind is :line(_) | :multiline)
     or (other == name + ":exact" and kind is :multiline)
+}
+
+pub spec fn chosen(pairs: [(Text, Text)], name: [u8]) -> [Text] {
+  in_order(texts(pairs, name + ":order"), items(pairs, name))
 }
 
 // Those that stay ticked come first, in the order that they had, and the new ones follow.
