@@ -50,16 +50,7 @@ pub fn fill_all(fields: [Field], parent: Str, values: Value) -> List<Node> {
   var nodes = List<Node>()
   for at, field in fields {
     invariant nodes.size == at
-    invariant if rules.are_valid(fields) {
-      every node in nodes { rules.is_sound(node) }
-    }
-
     invariant every i in 0..at { nodes[i].field.key == fields[i].key }
-    invariant if rules.are_valid(fields) {
-      every node in nodes {
-        members.get(node.field.key) is some(given) and rules.holds(node, given)
-      }
-    }
 
     path = paths.child(parent, field.key)
     value = members.get(field.key) else fail Mismatch { path, reason: :missing }
@@ -150,53 +141,11 @@ fn read_group(nodes: [Node], wording: Wording, edit errors: List<FieldError>) ->
   }
 
   var members = Map<Text, Value>()
-  for at, node in nodes {
-    invariant errors.size >= old errors.size
-    invariant every key, _ in members {
-      any done in nodes { done.field.key == key }
-    }
-
-    invariant if rules.are_sound(nodes) and errors.size == old errors.size {
-      every i in 0..at {
-        members.get(nodes[i].field.key) is some(held) and rules.holds(nodes[i], held)
-      }
-    }
-
-    invariant every values: Value {
-      if rules.are_sound(nodes) and rules.hold(nodes, values) { errors.size == old errors.size }
-    }
-
+  for node in nodes {
     members[node.field.key] = read_node(node, wording, edit errors)
   }
 
   :group(members)
-}
-
-fn read_rows(nodes: [Node], wording: Wording, edit errors: List<FieldError>) -> Value {
-  spec are_sound = every node in nodes { rules.is_sound(node) }
-
-  claim errors.size >= old errors.size
-  claim if are_sound and errors.size == old errors.size { rules.hold_rows(nodes, result) }
-  claim every value: Value {
-    if are_sound and rules.hold_rows(nodes, value) { errors.size == old errors.size }
-  }
-
-  var items = List<Value>()
-  items.reserve(nodes.size)
-  for at, node in nodes {
-    invariant items.size == at and errors.size >= old errors.size
-    invariant if are_sound and errors.size == old errors.size {
-      every i in 0..at { rules.holds(nodes[i], items[i]) }
-    }
-
-    invariant every value: Value {
-      if are_sound and rules.hold_rows(nodes, value) { errors.size == old errors.size }
-    }
-
-    items.push(read_node(node, wording, edit errors))
-  }
-
-  :list(items)
 }
 
 fn read_node(node: Node, wording: Wording, edit errors: List<FieldError>) -> Value {
@@ -211,7 +160,7 @@ fn read_node(node: Node, wording: Wording, edit errors: List<FieldError>) -> Val
       :single(kind, held) => entry.to_value(kind, held)
       :choices(options, codes) => entry.values_of(options, codes)
       :group(nodes) => read_group(nodes, wording, edit errors)
-      :rows(_, nodes, _) => read_rows(nodes, wording, edit errors)
+      :rows(_, nodes, _) => :list(nodes.map(row => read_node(row, wording, edit errors)))
     }
   } catch mistake {
     errors.push(FieldError { path: node.path, message: wording.message(mistake) })

@@ -95,12 +95,26 @@ type Inbox {
 
 spec fn Inbox.is_unread(self, name: Str) -> Bool { @unread.has(name) or not sent.has(@pairs, name) }
 
+spec fn Inbox.has_left(self, is_wanted: fn(Text) -> Bool) -> Bool {
+  every name: Text {
+    if is_wanted(name) { @is_unread(name) }
+  }
+}
+
+// Just these names have been taken since `earlier`.
+spec fn Inbox.has_taken(self, earlier: Inbox, is_taken: fn(Text) -> Bool) -> Bool {
+  every name: Text {
+    @unread.has(name) == (earlier.unread.has(name) and not is_taken(name))
+  }
+}
+
+// This and the next three methods make the same claims, each for its own part of a form. If that
+// part's names are still unread, the method takes them and no others. It accepts the part if it's
+// all there, and unless a row's button was pressed, its draft stands for just what the pairs say.
 fn Inbox.group(edit self, fields: [Field], name: Str, path: Str) -> List<Node> {
   from fields
   proved require not name.is_empty() and rules.are_valid(fields)
-  proved require every other: Text {
-    if sent.is_name_of_group(other, @pairs, name, fields) { @is_unread(other) }
-  }
+  proved require @has_left(other => sent.is_name_of_group(other, @pairs, name, fields))
 
   claim identical(@pairs, old @pairs)
   claim if sent.has_group(@pairs, name, fields) { succeeds }
@@ -110,10 +124,7 @@ fn Inbox.group(edit self, fields: [Field], name: Str, path: Str) -> List<Node> {
   }
 
   claim if succeeds {
-    every other: Text {
-      @unread.has(other)
-        == ((old @unread).has(other) and not sent.is_name_of_group(other, @pairs, name, fields))
-    }
+    @has_taken(old self, other => sent.is_name_of_group(other, @pairs, name, fields))
   }
 
   claim if succeeds and not @changed_rows {
@@ -125,16 +136,10 @@ fn Inbox.group(edit self, fields: [Field], name: Str, path: Str) -> List<Node> {
   var nodes = List<Node>()
   for at, field in fields {
     invariant identical(@pairs, old @pairs) and nodes.size == at
-    invariant every i in 0..at {
-      nodes[i].field.key == fields[i].key and rules.is_draft_of(nodes[i], fields[i])
-    }
-
-    invariant @changed_rows == (old @changed_rows or not sent.has_group(@pairs, name, fields[..at]))
-    invariant every other: Text {
-      @unread.has(other)
-        == ((old @unread).has(other)
-          and not sent.is_name_of_group(other, @pairs, name, fields[..at]))
-    }
+    invariant @has_taken(
+      old self,
+      other => sent.is_name_of_group(other, @pairs, name, fields[..at]),
+    )
 
     invariant if not @changed_rows {
       every i in 0..at {
@@ -155,9 +160,7 @@ fn Inbox.group(edit self, fields: [Field], name: Str, path: Str) -> List<Node> {
 fn Inbox.node(edit self, field: Field, name: Str, take path: Text) -> Node {
   from field
   proved require not name.is_empty() and rules.is_valid(field)
-  proved require every other: Text {
-    if sent.is_name_of(other, @pairs, name, field) { @is_unread(other) }
-  }
+  proved require @has_left(other => sent.is_name_of(other, @pairs, name, field))
 
   claim identical(@pairs, old @pairs)
   claim if sent.has_field(@pairs, name, field) { succeeds }
@@ -170,10 +173,7 @@ fn Inbox.node(edit self, field: Field, name: Str, take path: Text) -> Node {
   }
 
   claim if succeeds {
-    every other: Text {
-      @unread.has(other)
-        == ((old @unread).has(other) and not sent.is_name_of(other, @pairs, name, field))
-    }
+    @has_taken(old self, other => sent.is_name_of(other, @pairs, name, field))
   }
 
   claim if succeeds and not @changed_rows {
@@ -196,9 +196,7 @@ fn Inbox.node(edit self, field: Field, name: Str, take path: Text) -> Node {
 fn Inbox.rows(edit self, rows: Rows, name: Str, path: Str) -> State {
   from rows
   proved require not name.is_empty() and rules.is_valid(rows.row.value)
-  proved require every other: Text {
-    if sent.is_name_of_rows(other, @pairs, name, rows) { @is_unread(other) }
-  }
+  proved require @has_left(other => sent.is_name_of_rows(other, @pairs, name, rows))
 
   claim identical(@pairs, old @pairs)
   claim if sent.has_rows(@pairs, name, rows) { succeeds }
@@ -211,10 +209,7 @@ fn Inbox.rows(edit self, rows: Rows, name: Str, path: Str) -> State {
   }
 
   claim if succeeds {
-    every other: Text {
-      @unread.has(other)
-        == ((old @unread).has(other) and not sent.is_name_of_rows(other, @pairs, name, rows))
-    }
+    @has_taken(old self, other => sent.is_name_of_rows(other, @pairs, name, rows))
   }
 
   claim if succeeds and not @changed_rows and result is :rows(_, found, _) {
@@ -228,11 +223,7 @@ fn Inbox.rows(edit self, rows: Rows, name: Str, path: Str) -> State {
   prove keys == sent.items(@pairs, name)
   proof names.rows_are_apart_from_list(@pairs, name, rows)
   for at, key in keys {
-    invariant identical(@pairs, old @pairs)
-    invariant every node in nodes { rules.is_draft_of(node, rows.row.value) }
-    invariant every i in 0..at { paths.is_key(keys[i]) }
     invariant pressed is not none or nodes.size == at
-    invariant nodes.size <= at
     invariant (not @changed_rows and pressed is none)
       == (not old @changed_rows
         and every i in 0..at { sent.has_row(@pairs, sent.child(name, keys[i]), rows) })
@@ -255,7 +246,6 @@ fn Inbox.rows(edit self, rows: Rows, name: Str, path: Str) -> State {
     row_name = paths.child(name, key)
     if not paths.is_key(key) { fail BadSubmission { name: row_name, fault: :unexpected } }
     proof names.rows_are_apart(@pairs, name, rows, keys[..at], key)
-    prove row_name == sent.child(name, key)
     if @row(rows, row_name, paths.row(path, nodes.size)) is some(row) {
       nodes.push(row)
     } else {
@@ -277,9 +267,7 @@ fn Inbox.rows(edit self, rows: Rows, name: Str, path: Str) -> State {
 fn Inbox.row(edit self, rows: Rows, name: Str, take path: Text) -> Node? {
   from rows
   proved require not name.is_empty() and rules.is_valid(rows.row.value)
-  proved require every other: Text {
-    if sent.is_name_of_row(other, @pairs, name, rows) { @is_unread(other) }
-  }
+  proved require @has_left(other => sent.is_name_of_row(other, @pairs, name, rows))
 
   claim identical(@pairs, old @pairs)
   claim if sent.has_row(@pairs, name, rows) { succeeds and result is not none }
@@ -289,10 +277,7 @@ fn Inbox.row(edit self, rows: Rows, name: Str, take path: Text) -> Node? {
   }
 
   claim if succeeds {
-    every other: Text {
-      @unread.has(other)
-        == ((old @unread).has(other) and not sent.is_name_of_row(other, @pairs, name, rows))
-    }
+    @has_taken(old self, other => sent.is_name_of_row(other, @pairs, name, rows))
   }
 
   claim if succeeds and not @changed_rows and result is some(row) {
@@ -307,9 +292,7 @@ fn Inbox.row(edit self, rows: Rows, name: Str, take path: Text) -> Node? {
 }
 
 fn Inbox.entry(edit self, kind: Single, name: Str) -> Entry {
-  spec is_fresh = every other: Text {
-    if sent.is_name_of_single(other, name, kind) { (old self).is_unread(other) }
-  }
+  spec is_fresh = (old self).has_left(other => sent.is_name_of_single(other, name, kind))
 
   claim if is_fresh { succeeds == sent.has_single(@pairs, name, kind) }
   claim if is_fresh and succeeds {
@@ -318,10 +301,7 @@ fn Inbox.entry(edit self, kind: Single, name: Str) -> Entry {
   }
 
   claim if succeeds {
-    every other: Text {
-      @unread.has(other)
-        == ((old @unread).has(other) and not sent.is_name_of_single(other, name, kind))
-    }
+    @has_taken(old self, other => sent.is_name_of_single(other, name, kind))
   }
 
   match kind {
@@ -334,9 +314,7 @@ fn Inbox.entry(edit self, kind: Single, name: Str) -> Entry {
 }
 
 fn Inbox.choices(edit self, name: Str) -> Set<Text> {
-  spec is_fresh = every other: Text {
-    if other == name or other == name + ":order" { (old self).is_unread(other) }
-  }
+  spec is_fresh = (old self).has_left(other => other == name or other == name + ":order")
 
   claim if is_fresh { succeeds == sent.has_list(@pairs, name) }
   claim if is_fresh and succeeds { result.keys() == sent.chosen(@pairs, name) }

@@ -17,6 +17,8 @@ pub proof fn fields_are_apart(pairs: [(Text, Text)], group: [u8], others: [Field
   } by {
     stays_within(name, pairs, child(group, other.key), other)
     stays_within(name, pairs, child(group, field.key), field)
+
+    // The name would start with both keys, each ending where no key can go on.
     keys_part_names(name, group, other.key, field.key)
   }
 }
@@ -39,6 +41,8 @@ pub proof fn rows_are_apart(
     }
   } by {
     row_stays_within(name, pairs, child(list, other), rows)
+
+    // The name would be within this row's name too.
     row_stays_within(name, pairs, child(list, key), rows)
     keys_part_names(name, list, other, key)
   }
