@@ -130,6 +130,18 @@ pub fn Tab.pick(edit self, name: Str, label: Str) {
   @click(name, box.value)
 }
 
+// Returns the words of each box, radio button or item of a menu that's shown as chosen.
+pub fn Tab.picked(self, name: Str) -> List<Text> {
+  var labels = List<Text>()
+  for control in @controls {
+    if control.name != name { continue }
+    if control.is_checked and control.id is some(id) { labels.push(@labels[id]) }
+    labels += control.options.filter(item => item.value == control.value).map(item => item.label)
+  }
+
+  labels
+}
+
 // Returns what the browser sends when this button is pressed, or else the page's own.
 pub fn Tab.submit(self, button: Str? = none) -> List<(Text, Text)> {
   expect button is none or @controls.any(each => each.kind == "button" and each.name == button)

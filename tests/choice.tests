@@ -86,6 +86,6 @@ test "options have to be labeled, and to survive a browser" {
     ..,
   }
 
-  value = each(Value.text("a\nb"), :text("\0"), :list([]), Value.of([]))
+  value = each(Value.text("a\nb"), :text("a\r"), :text("\0"), :list([]), Value.of([]))
   expect offering([Option { value, label: "A" }]) fails BadForm { flaw: :bad_option, .. }
 }

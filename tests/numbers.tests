@@ -1,5 +1,5 @@
 import time
-import webform { Field, Form, Mismatch, Value }
+import webform { Field, Form, Mismatch, Value, Wording }
 import ./browser
 import ./outcomes { completed, unfinished, untouched }
 
@@ -22,6 +22,14 @@ fn day(text: Str) -> Value { :date(time.Date.parse(text) else panic("that's a da
 test "each kind has its own control" {
   tab = browser.open(parcel().render(only("kilos", :decimal("0.25"))))
   expect tab.controls.map(control => control.kind) == ["number", "number", "date"]
+}
+
+test "a number that a browser might round gets a text input" {
+  values =
+    each(only("count", :int(9_007_199_254_740_993)), only("kilos", :decimal("0.12345678901234567")))
+  expect browser.open(parcel().render(values)).controls
+      .first_where(control => control.value != "")?.kind
+    == "text"
 }
 
 test "untouched numbers and dates come back, even those that their controls can't hold" {
@@ -66,4 +74,9 @@ test "every mistake gets an error, and stays on the page to be mended" {
   expect again.errors.map(error => error.path) == ["count", "kilos", "due"]
   expect again.html.text().contains(`<a href="#parcel.kilos">Kilos: Enter a number`)
   expect browser.open(again.html).submit() == pairs
+  expect browser.open(again.html).controls.all(control => control.kind == "text")
+
+  words = Wording {}
+  expect again.errors.map(error => error.message)
+    == [words.not_an_integer, words.not_a_number, words.not_a_date]
 }

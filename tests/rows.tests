@@ -16,6 +16,8 @@ fn guest(age: Int, pets: Str = "") -> Value {
   Value.of([("age", :int(age)), ("pets", :list(pets.words().map(name => Value.text(name))))])
 }
 
+fn blank_guest() -> Value { Value.of([("age", :empty), ("pets", :list([]))]) }
+
 fn guests(take rows: List<Value>) -> Value { Value.of([("guests", :list(rows))]) }
 
 test "untouched rows come back, even if a list is empty" {
@@ -86,9 +88,8 @@ fn after_pressing(button: Str, values: Value) -> Value {
 }
 
 test "a button adds a blank row, and the form isn't complete yet" {
-  blank = Value.of([("age", :empty), ("pets", :list([]))])
-  expect after_pressing("party.guests:add", guests([])) == guests([blank])
-  expect after_pressing("party.guests:add", guests([guest(7)])) == guests([guest(7), blank])
+  expect after_pressing("party.guests:add", guests([])) == guests([blank_guest()])
+  expect after_pressing("party.guests:add", guests([guest(7)])) == guests([guest(7), blank_guest()])
   expect after_pressing("party.guests.0.pets:add", guests([guest(7, "Rex")])).at("guests.0.pets")
     == :list([:text("Rex"), :text("")])
 }
@@ -98,6 +99,20 @@ test "a button removes its own row" {
   expect after_pressing("party.guests.0:remove", values) == guests([guest(8, "Rex Tom"), guest(9)])
   expect after_pressing("party.guests.1.pets.0:remove", values)
     == guests([guest(7), guest(8, "Tom"), guest(9)])
+}
+
+test "a new row gets the focus" {
+  tab = browser.open(party().render(guests([guest(7)])))
+  page = unfinished(party().decode(tab.submit("party.guests:add"))).html.text().replace("\n", "")
+  expect page.contains(`autofocus=""><input type="hidden" name="party.guests" value="1">`)
+}
+
+test "rows are numbered without gaps, even if a forger presses several buttons at once" {
+  tab = browser.open(party().render(guests([guest(7), guest(8), guest(9)])))
+  pairs =
+    tab.submit("party.guests.0:remove") + [("party.guests.2:remove", ""), ("party.guests:add", "")]
+  again = browser.open(unfinished(party().decode(pairs)).html)
+  expect completed(party().decode(again.submit())) == guests([guest(8), blank_guest()])
 }
 
 test "a mistake follows its row when an earlier one is removed" {
@@ -126,6 +141,11 @@ test "a list may go without buttons" {
   expect not form.render(Value.of([("pets", :list([:text("Rex")]))])).text().contains("<button")
   expect form.decode_body("party.pets=&party.pets:add=") fails BadSubmission {
     name: "party.pets:add",
+    fault: :unexpected,
+  }
+
+  expect form.decode_body("party.pets=0&party.pets.0=&party.pets.0:remove=") fails BadSubmission {
+    name: "party.pets.0:remove",
     fault: :unexpected,
   }
 }

@@ -53,7 +53,7 @@ const scraps: List<Text> = ["a", " ", "\n", "\r", "\r\n", "%0D", "+", "é😀", 
 // Keys that start alike, or look like row numbers or the names of companions.
 const keys: List<Text> = ["a", "0", "a-0", "add", "1"]
 
-const wording = Wording {
+pub const wording = Wording {
   problems_title: "Problems {hostile}",
   nothing_chosen: "Nothing {hostile}",
   add_row: "Add %s {hostile}",

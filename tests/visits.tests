@@ -6,7 +6,7 @@ import webform { FieldError, Form, Option, Value }
 import ./audit
 import ./browser
 import ./outcomes { completed, unfinished }
-import ./samples { Place, Sample, Shape, hostile, places, sample }
+import ./samples { Place, Sample, Shape, hostile, places, sample, wording }
 
 // Something that a visitor can do to one field. `enter` has what they type, and what that means.
 type Edit = enter(Text, Value) | flip | pick(Option) | toggle(Option) | add_row | remove_row(Int)
@@ -147,12 +147,41 @@ fn Visit.open(edit self, page: Html) {
   @shown = @values
 }
 
-// Checks that the page has the model's buttons and typos, and once those are cleared, its values.
 fn Visit.check(self) {
-  buttons = @tab.controls.filter(each => each.kind == "button").filter_map(each => each.name)
-  expect buttons.sorted()
+  @check_buttons()
+  @check_choices()
+  @check_values()
+}
+
+fn Visit.check_buttons(self) {
+  buttons = @tab.controls.filter(each => each.kind == "button")
+  expect buttons.filter_map(each => each.name).sorted()
     == @edits().filter_map(((place, change)) => change.button(place.path)).sorted()
 
+  // Enter presses the first one.
+  expect buttons.is_empty() or buttons[0].name is none
+}
+
+fn Visit.check_choices(self) {
+  for place in places(@shape, @values) {
+    :choice(options) | :choices(options) = place.shape else continue
+    chosen = options.filter(option => {
+      option.value == place.value or (place.value is :list(items) and items.has(option.value))
+    })
+
+    is_blank_menu = chosen.is_empty() and place.shape is :choice(_) and options.size > 5
+    expected: List<Text> = if is_blank_menu {
+      [wording.nothing_chosen]
+    } else {
+      chosen.map(option => option.label)
+    }
+
+    expect @tab.picked("f.{place.path}") == expected
+  }
+}
+
+// The page has the model's typos, and once those are cleared, its values.
+fn Visit.check_values(self) {
   var tab = copy @tab, expected = copy @values
   for path in @typos() {
     expect @values.at(path) is some(:text(typo)) and tab.submit().has(("f.{path}", typo))
