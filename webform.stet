@@ -76,8 +76,8 @@ pub fn Form.render(self, values: Value, errors: [FieldError] = []) -> Html fails
   claim if errors.is_empty() and rules.fit(@fields, values) { succeeds }
 
   // The page is laid out from a draft that stands for those very values.
-  claim before page.render(_, nodes, _, _) { rules.hold(nodes, values) }
-  claim if succeeds { page.render returned _ }
+  claim before page.render(_, nodes, _, _) { rules.are_sound(nodes) and rules.hold(nodes, values) }
+  claim if succeeds { last page.render returned html and identical(html, result) }
 
   page.render(@name, draft.fill_all(@fields, "", values), errors, @wording)
 }

@@ -135,7 +135,6 @@ fn Inbox.group(edit self, fields: [Field], name: Str, path: Str) -> List<Node> {
 
   var nodes = List<Node>()
   for at, field in fields {
-    invariant identical(@pairs, old @pairs) and nodes.size == at
     invariant @has_taken(
       old self,
       other => sent.is_name_of_group(other, @pairs, name, fields[..at]),

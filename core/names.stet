@@ -16,6 +16,8 @@ pub proof fn fields_are_apart(pairs: [(Text, Text)], group: [u8], others: [Field
     }
   } by {
     stays_within(name, pairs, child(group, other.key), other)
+
+    // The name would be within this field's name too.
     stays_within(name, pairs, child(group, field.key), field)
 
     // The name would start with both keys, each ending where no key can go on.
