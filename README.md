@@ -68,13 +68,27 @@ The package checks each value's kind, and leaves rules such as "required" to you
 | `BadSubmission` | `decode`, `decode_body` | A name is missing, repeated or unknown. The request was forged, or the form has changed since its page was rendered. |
 
 ## What's proved
-These are about one field's value and the text in its control.
-- A text, number, date, checkbox or single choice reads back from that text as the value that it was given. For a choice, this assumes that no two options have the same text, which `Form.new` is only tested to ensure.
-- No Bool, whole number or date is refused by its field, and nor is `:empty` by a text, number or date. Text is refused only for a null character, or a line break in one line.
-- A current choice that's missing from the options is refused, alone or in a list. A single choice may be `:empty`.
-- A submitted single choice is one of the options or `:empty`, and one line of text never has a line break.
+These hold for every form, however its groups and rows are nested. The proofs stop at the markup, and say nothing about what a page holds or what a browser sends for it.
+- **Descriptions.** `Form.new` refuses a description exactly when it has one of the flaws that `BadForm` names. So no form has two fields of a group with the same key, or two options of a field that are submitted as the same text.
+- **Rendering.** `render` reports every value that doesn't fit the form, such as a choice that's missing from the options, a missing or extra value, or too many rows. If it's given no errors, it accepts all other values, including false and empty ones.
+- **Reading back.** `render` lays its page out from a draft, which has the text for each control. That draft reads back as the values that were given, with their groups, their rows and the order of each list of choices.
+- **Forged values.** Whatever is submitted, the values from `decode` and `decode_body` fit the form. So do those from `blank`.
+- **Each value's source.** Each value from `decode` is what was sent under its own field's names. No two fields or rows share a name, whatever keys the rows were sent under. A row's number is such a key, and gives the same name as its path does.
+- **Order.** `decode` gives rows in the order that their keys were sent. In a list of choices, those that are still ticked come first, in the order that the hidden inputs say they had, and the others follow as they were sent.
+- **Honest submissions.** `decode` completes if every field is there, none is repeated or unknown, each has a value that fits, and no row's button was pressed. Otherwise it never does.
+- No index or sum can fail.
 
-It's also proved that a group's name and a key are never joined into the same name as another group's name or another key, and that no index or sum can fail. Four panics for the package's own bugs, and the stack's depth, are checked at run time. The depth follows the description, whatever is submitted. Stet's `Html` type does the escaping.
+The main claims are in webform.stet and core/proved.stet, and their terms are in core/rules.stet and core/sent.stet.
+
+## What's checked at run time
+Four panics for the package's own bugs, and the stack's depth, are checked at run time, and the proofs are about calls that return. The depth follows the description, whatever is submitted. Stet's `Html` type does the escaping.
 
 ## What's only tested
-The rest is tested, by examples and on generated forms: the whole trip through markup and back, including the hidden inputs and rows; the order of a list of choices, through clicks and pages that are sent back; rows' names; that each control has a label and each error a link; forged submissions; and records. The tests use a model of a browser that follows the HTML standard (tests/browser.tests). No real browser has been tried.
+The rest is tested by examples, and most of it on generated forms too.
+- The trip from a draft through markup and a browser to the submitted pairs, including the names and hidden inputs on the page. So it's only tested that an untouched page gives its values back, and that an edit changes one value.
+- Pages that are sent back for a typo or a row's button. tests/visits.tests follows whole visits beside a plain model.
+- That each control has its own label, that each error links to its field, and which path and reason a failure names.
+- How `decode_body` splits a body, `values.at` and `values.set`, and records.
+- The helpers that the claims share with the code. They say what a key, a blank label or a decimal is, which options can be submitted and as what text, and how a typed decimal and line breaks are tidied.
+
+The tests use a model of a browser that follows the HTML standard (tests/browser.tests). No real browser has been tried.
