@@ -139,3 +139,9 @@ test "a form's field that the record lacks is the program's mistake, and not the
     Form.new("tally", [Field.integer("counts", "Count").repeated("Counts"), Field.text("by", "By")])
   expect form.to_record<Counts>(form.blank()) fails Mismatch { path: "by", reason: :not_in_record }
 }
+
+test "a whole number may be typed with a point" {
+  form = Form.new("item", [Field.decimal("quantity", "Quantity"), Field.decimal("price", "Price")])
+  values = completed(form.decode_body("item.quantity=3.0&item.price=2"))
+  expect form.to_record<Item>(values) == Item { quantity: 3, price: 2 }
+}
