@@ -25,11 +25,23 @@ pub fn to_record<T: Json + Owned>(fields: [Field], values: Value, wording: Wordi
   }
 
   // The record would lose such a value, and whoever is filling in the form can't mend that.
-  _ = json.decode_strict<T>(source) catch error {
-    fail Mismatch { path: place_of(error), reason: :not_in_record }
+  _ = json.decode_strict<T>(source) catch _ {
+    // A reader that refuses unknown names refuses 3.0 for an integer too, so that's ruled out.
+    json.decode_strict<T>(tree_of(without_trailing_zeros(values)).json()) catch error {
+      fail Mismatch { path: place_of(error), reason: :not_in_record }
+    }
   }
 
   record
+}
+
+fn without_trailing_zeros(value: Value) -> Value {
+  match value {
+    :decimal(digits) => :decimal(digits.without_trailing_zeros())
+    :list(items) => :list(items.map(without_trailing_zeros))
+    :group(members) => Value.of(members.map((key, member) => (key, without_trailing_zeros(member))))
+    else => value
+  }
 }
 
 // JSON writes a path as items[0].quantity.
