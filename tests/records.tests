@@ -145,3 +145,11 @@ test "a whole number may be typed with a point" {
   values = completed(form.decode_body("item.quantity=3.0&item.price=2"))
   expect form.to_record<Item>(values) == Item { quantity: 3, price: 2 }
 }
+
+data Gift is Json { amount: Usd }
+
+test "a record's number is among the options, however they spell it" {
+  option = Option { value: each(Value.int(10), :decimal("10.0")), label: "Ten dollars" }
+  form = Form.new("gift", [Field.choice("amount", "Amount", [option])])
+  expect form.values_of(Gift { amount: 10 }).at("amount") == option.value
+}
