@@ -1,8 +1,8 @@
 // Takes generated submissions to records and back.
 
 import json { Json }
-import webform { Field, FieldError, Form, Mismatch }
-import ./outcomes { completed }
+import webform { Field, FieldError, Form, Mismatch, Option, Value }
+import ./outcomes { completed, untouched }
 
 type Usd = Decimal(2)
 type Quantity = Int where 1 <= it <= 99
@@ -55,4 +55,61 @@ test "a number is taken or gets an error on its field, whatever its spelling and
     check_blame<F64>(numeral)
     check_blame<json.Number>(numeral)
   }
+}
+
+// Returns each kind of field that can hold the number, with its value there.
+fn holders_of(number: Value) -> List<(Field, Value)> {
+  options: List<Option> = [Option.int(7, "Other"), Option { value: number, label: "This" }]
+  box = if number is :int(_) {
+    Field.integer("cells", "Cell")
+  } else {
+    Field.decimal("cells", "Cell")
+  }
+
+  [
+    (box, number),
+    (Field.choice("cells", "Cell", options), number),
+    (Field.choices("cells", "Cell", options), :list([number])),
+  ]
+}
+
+fn check_shown_again<T: Json + Owned + Equal>(cell: Field, value: Value) {
+  form = sheet(cell)
+  values = Value.of([("cells", :list([value]))])
+  record = form.to_record<Sheet<T>>(values) catch FieldError(_) { return }
+  expect form.to_record<Sheet<T>>(untouched(form, form.values_of(record))) == record
+}
+
+test "a record that holds a form's number exactly can be shown in that form, and comes back" {
+  number = each(
+    Value.int(each(0, -3, 100, 999_999_999_999_999)),
+    :decimal(each("0", "-0.0", "3", "3.0", "3.000", "-0.5", "2.50", "1e2", "25E-1", "1e21")),
+  )
+
+  for (cell, value) in holders_of(number) {
+    check_shown_again<Int>(cell, value)
+    check_shown_again<Usd>(cell, value)
+    check_shown_again<F64>(cell, value)
+    check_shown_again<json.Number>(cell, value)
+    check_shown_again<List<Usd>>(cell, value)
+    check_shown_again<List<F64>>(cell, value)
+  }
+}
+
+test "a record's number is never shown as another that's close to it" {
+  digits = each("100.001", "99.99999999999999999999", "1000", "10", "-100")
+  record = Sheet { cells: [json.Number.of(digits) else panic("that's a number")] }
+  for (cell, _) in holders_of(:int(100)) {
+    form = sheet(cell)
+    values = untouched(form, form.values_of(record)) catch Mismatch(_) { continue }
+    expect form.to_record<Sheet<json.Number>>(values) == record
+  }
+}
+
+test "of two options that are the same number, a record has the one that it spells" {
+  digits = each("1.1", "1.10")
+  options = ["1.1", "1.10"].map(label => Option { value: :decimal(label), label })
+  record = Sheet { cells: [json.Number.of(digits) else panic("that's a number")] }
+  form = sheet(Field.choice("cells", "Version", options))
+  expect form.values_of(record).at("cells.0") == :decimal(digits)
 }
