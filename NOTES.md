@@ -32,3 +32,4 @@ None.
 - In a form with row buttons, Enter presses a hidden button that has no name, so it never removes a row, and doesn't send the name of a later button of the page's own.
 - A script may add rows under any keys. They're decoded in the order that their keys were sent.
 - A record's `Text?` stays none if it's left blank, but text that's cleared becomes `""`. A group or a list in a record can't be none.
+- A record's number matches an option or an integer field by its value, so 10.00 is 10. Anything else has to be spelled as the record's JSON has it, so the option for a `time.TimeOfDay` is `"09:00:00"`.

@@ -88,6 +88,7 @@ fn group_of(fields: [Field], tree: Tree) -> Value {
 
 fn value_of(kind: Kind, tree: Tree) -> Value {
   match (kind, tree) {
+    (:single(:integer), :number(number)) if to_whole(number) is some(whole) => :int(whole)
     (:single(:decimal), :number(number)) => :decimal(number.source)
     (:single(:date), :text(text)) if time.Date.parse(text) is some(date) => :date(date)
     (:single(:choice(options)), _) => choice_of(options, tree)
@@ -98,8 +99,17 @@ fn value_of(kind: Kind, tree: Tree) -> Value {
   }
 }
 
+// A record spells a number in its own way, so 10 may be 10.00.
+fn to_whole(number: json.Number) -> Int? { number.source.without_trailing_zeros().to_int() }
+
 fn choice_of(options: [Option], tree: Tree) -> Value {
-  options.first_where(option => tree_of(option.value) == tree)?.value else plain(tree)
+  options.first_where(option => tree_of(option.value) == tree)?.value
+    else options.first_where(option => is_same_number(tree_of(option.value), tree))?.value
+    else plain(tree)
+}
+
+fn is_same_number(a: Tree, b: Tree) -> Bool {
+  (a, b) is (:number(ours), :number(theirs)) and ours.compare(theirs) == 0
 }
 
 fn plain(tree: Tree) -> Value {
