@@ -153,3 +153,12 @@ test "a record's number is among the options, however they spell it" {
   form = Form.new("gift", [Field.choice("amount", "Amount", [option])])
   expect form.values_of(Gift { amount: 10 }).at("amount") == option.value
 }
+
+type Email = Text where it.has('@'), "Enter an email address"
+
+data Contact is Json { email: Email? }
+
+test "optional text that has a rule may be left blank" {
+  form = Form.new("contact", [Field.text("email", "Email, if you have one")])
+  expect form.to_record<Contact>(untouched(form, form.blank())) == Contact { email: none }
+}
