@@ -31,5 +31,6 @@ None.
 - Adding or removing a row never completes a submission. A new row is blank, and a list that has `max_rows` rows has no Add button.
 - In a form with row buttons, Enter presses a hidden button that has no name, so it never removes a row, and doesn't send the name of a later button of the page's own.
 - A script may add rows under any keys. They're decoded in the order that their keys were sent.
-- A record's `Text?` stays none if it's left blank, but text that's cleared becomes `""`. A group or a list in a record can't be none.
+- A record's `Text?` that was none stays none if it's left blank. Other blank text, as in a new row or a field that was cleared, is `""`, unless its type refuses that and is optional, as an `Email?` is. Then it's none.
+- A group or a list in a record can't be none.
 - A record's number matches an option or an integer field by its value, so 10.00 is 10. Anything else has to be spelled as the record's JSON has it, so the option for a `time.TimeOfDay` is `"09:00:00"`.

@@ -15,7 +15,51 @@ pub fn values_of<T: Json>(fields: [Field], record: T) -> Value {
   group_of(fields, tree)
 }
 
+// Nobody can type a none, so where the record refuses blank text, it's offered none in its place.
 pub fn to_record<T: Json + Owned>(fields: [Field], values: Value, wording: Wording) -> T {
+  var offered = copy values, error_for_blank: FieldError? = none
+  loop {
+    return read_record<T>(fields, offered, wording) catch FieldError(error) {
+      // If none is refused too, the field is required, and its own rule has the better message.
+      if error_for_blank is some(first) and became_empty(error.path, values, offered) { fail first }
+
+      unset_blanks(fields, error.path, edit offered)
+      if not became_empty(error.path, values, offered) { fail error }
+      error_for_blank = error
+      continue
+    }
+  }
+}
+
+fn became_empty(path: Str, before: Value, after: Value) -> Bool {
+  before.at(path) != :empty and after.at(path) == :empty
+}
+
+// Makes the text field at `path` `:empty` if it's blank. It does so in every row at once, so that
+// more rows don't mean more tries.
+fn unset_blanks(fields: [Field], path: Str, edit values: Value) {
+  (key, below) = path.cut('.')
+  field = fields.first_where(each => each.key == key) else return
+  if edit values is :group(members) and edit members.get(key) is some(member) {
+    unset_blanks_inside(field.kind, below else "", edit member)
+  }
+}
+
+fn unset_blanks_inside(kind: Kind, path: Str, edit value: Value) {
+  match kind {
+    :single(:line(_) | :multiline) => if value == :text("") { value = :empty }
+    :group(fields) => unset_blanks(fields, path, edit value)
+    :rows(rows) => if edit value is :list(items) {
+      (_, below) = path.cut('.')
+      for edit item in items {
+        unset_blanks_inside(rows.row.value.kind, below else "", edit item)
+      }
+    }
+    :single(_) | :choices(_) => {}
+  }
+}
+
+fn read_record<T: Json + Owned>(fields: [Field], values: Value, wording: Wording) -> T {
   source = tree_of(values).json()
   record = json.decode_strict<T>(source, ignores_unknown_names: true) catch error {
     place = place_of(error)
