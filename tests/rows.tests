@@ -154,3 +154,10 @@ expect party().render(Value.of([("guests", :empty)])) fails Mismatch {
   path: "guests",
   reason: :wrong_kind,
 }
+
+test "an error's link says which row it's in, even if that row is a list" {
+  form = Form.new("grid", [Field.integer("cells", "Cell").repeated("Row").repeated("Grid")])
+  values = Value.of([("cells", :list([:list([:int(1)]), :list([:int(9)])]))])
+  page = form.render(values, [FieldError { path: "cells.1.0", message: "Too big" }])
+  expect page.text().contains(`<a href="#grid.cells.1.0">Row 2, Cell 1: Too big</a>`)
+}
