@@ -135,3 +135,22 @@ test "a page that's sent back links to each mistake" (seed: u64) {
   _ = audit(elements)
   expect elements.filter_map(element => element.tag.get("href")).join("") == "#{names.join("#")}"
 }
+
+test "an error's link names its field, and each group and row around it" (seed: u64) {
+  given = sample(seed)
+  all = places(given.shape, given.values)[1..]
+  errors = all.map(place => FieldError { path: place.path, message: "Wrong" })
+  links = elements_of(given.form.render(given.values, errors)).filter(each => each.tag.name == "a")
+
+  // A list is named by its row's label, and not its own, unless it's a row itself.
+  lists = all.filter(place => place.shape is :rows(_, _)).map(place => place.path)
+  named = all.filter(place => {
+    (parent, step) = place.path.cut_last('.')
+    not lists.has(place.path) or (step is not none and lists.has(parent))
+  })
+
+  for at, place in all {
+    around = named.filter(outer => place.path.starts_with("{outer.path}."))
+    expect links[at].text == "{around.map(outer => "{outer.label}, ").join("")}{place.label}: Wrong"
+  }
+}
