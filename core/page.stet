@@ -41,15 +41,15 @@ type Page {
   has_buttons: Bool = false,
 }
 
-// `trail` has the labels of the groups around these nodes, as in "Address, ". The summary needs it
-// to tell apart fields that have the same label.
+// `trail` has the labels of the groups and rows around these nodes, as in "Address, ". The summary
+// needs it to tell apart fields that have the same label.
 fn Page.group(edit self, nodes: [Node], trail: Str) -> List<Html> {
   var fields = List<Html>()
   for node in nodes { fields.push(@node(node, node.field.label, trail)) }
   fields
 }
 
-fn Page.node(edit self, node: Node, label: Str, trail: Str) -> Html {
+fn Page.node(edit self, node: Node, label: Str, trail: Str, is_row: Bool = false) -> Html {
   control = Control {
     name: paths.child(@form, node.path),
     label,
@@ -64,6 +64,8 @@ fn Page.node(edit self, node: Node, label: Str, trail: Str) -> Html {
     :single(kind, entry) => control.single(kind, entry, @wording)
     :choices(options, codes) => control.checkboxes(options, codes)
     :group(nodes) => control.fieldset(@group(nodes, "{trail}{label}, "))
+    :rows(rows, nodes, pressed) if is_row =>
+      @rows(control, rows, nodes, pressed, "{trail}{label}, ")
     :rows(rows, nodes, pressed) => @rows(control, rows, nodes, pressed, trail)
   }
 }
@@ -81,7 +83,7 @@ fn Page.rows(
   var shown = List<Html>()
   for index, node in nodes {
     label = "{row_label} {index + 1}"
-    var contents: List<Html> = [@node(node, label, trail)]
+    var contents: List<Html> = [@node(node, label, trail, is_row: true)]
     if rows.has_buttons {
       name = "{paths.child(@form, node.path)}:remove"
       contents.push(controls.row_button(name, @wording.remove_row.replace("%s", label)))
