@@ -22,7 +22,7 @@ test "a key can't be mistaken for a path, or break an id" {
 }
 
 test "a label can't be blank" {
-  label = each("", " \n", "\u{a0}")
+  label = each("", " \n", "\u{a0}", "\u{200b}", "\u{feff} ")
   expect with_address([Field.text("city", label)]) fails BadForm { flaw: :blank_label, .. }
   expect with_address([Field.group("town", label, [])]) fails BadForm { flaw: :blank_label, .. }
 }
