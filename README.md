@@ -89,6 +89,6 @@ The rest is tested by examples, and most of it on generated forms too.
 - Pages that are sent back for a typo or a row's button. tests/visits.tests follows whole visits beside a plain model.
 - That each control has its own label, that each error links to its field, and which path and reason a failure names.
 - How `decode_body` splits a body, `values.at` and `values.set`, and records.
-- The helpers that the claims share with the code. They say what a key, a blank label or a decimal is, which options can be submitted and as what text, and how a typed decimal and line breaks are tidied.
+- The helpers that the claims share with the code. They say what a key or a decimal is, which options can be submitted and as what text, and how a typed decimal and line breaks are tidied.
 
 The tests use a model of a browser that follows the HTML standard (tests/browser.tests). No real browser has been tried.

@@ -47,7 +47,7 @@ pub fn Form.new(name: Str, take fields: List<Field>, take wording: Wording = Wor
     == (paths.is_key(name) and rules.are_valid(old fields) and rules.labels_buttons(old wording))
 
   if not paths.is_key(name) { fail BadForm { path: name, flaw: :bad_key } }
-  if [wording.add_row, wording.remove_row, wording.submit].any(words => field.is_blank(words)) {
+  if [wording.add_row, wording.remove_row, wording.submit].any(words => words.is_blank()) {
     fail BadForm { path: "", flaw: :blank_label }
   }
 

@@ -1,6 +1,5 @@
 // The description of a form: its fields, and the kind of value that each one holds.
 
-import unicode
 import ./option { Option }
 import ./paths
 import ./rules
@@ -146,7 +145,7 @@ pub fn check_all(fields: [Field], parent: Str) {
 fn check(field: Field, path: Str) {
   claim succeeds == rules.is_valid(field)
 
-  if is_blank(field.label) { fail BadForm { path, flaw: :blank_label } }
+  if field.label.is_blank() { fail BadForm { path, flaw: :blank_label } }
   if field.is_hidden and field.kind is not :single(_) {
     fail BadForm { path, flaw: :cannot_be_hidden }
   }
@@ -172,11 +171,9 @@ fn check_options(options: [Option], path: Str) {
   for at, option in options {
     invariant every code in codes { options[..at].any(each => each.code() == code) }
 
-    if is_blank(option.label) { fail BadForm { path, flaw: :blank_label } }
+    if option.label.is_blank() { fail BadForm { path, flaw: :blank_label } }
     if not option.can_be_submitted() { fail BadForm { path, flaw: :bad_option } }
     if codes.has(option.code()) { fail BadForm { path, flaw: :repeated_option } }
     codes.add(option.code())
   }
 }
-
-pub fn is_blank(label: Str) -> Bool { unicode.trim(label).is_empty() }

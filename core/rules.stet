@@ -3,7 +3,7 @@
 import time
 import ./decimals
 import ./draft { Node }
-import ./field { Field, Rows, Single, is_blank }
+import ./field { Field, Rows, Single }
 import ./option { Option }
 import ./paths
 import ./value { Value }
@@ -17,7 +17,7 @@ pub spec fn are_valid(fields: [Field]) -> Bool {
 }
 
 pub spec fn is_valid(field: Field) -> Bool {
-  if is_blank(field.label) or (field.is_hidden and field.kind is not :single(_)) { return false }
+  if field.label.is_blank() or (field.is_hidden and field.kind is not :single(_)) { return false }
   match field.kind {
     :single(kind) => is_valid_single(kind)
     :choices(options) => are_valid_options(options)
@@ -33,14 +33,14 @@ pub spec fn is_valid_single(kind: Single) -> Bool {
 
 // Each option has a label, and is submitted as a text of its own.
 pub spec fn are_valid_options(options: [Option]) -> Bool {
-  (every option in options { not is_blank(option.label) and option.can_be_submitted() })
+  (every option in options { not option.label.is_blank() and option.can_be_submitted() })
     and every i in 0..options.size {
       every j in 0..i { options[i].code() != options[j].code() }
     }
 }
 
 pub spec fn labels_buttons(wording: Wording) -> Bool {
-  not (is_blank(wording.add_row) or is_blank(wording.remove_row) or is_blank(wording.submit))
+  not (wording.add_row.is_blank() or wording.remove_row.is_blank() or wording.submit.is_blank())
 }
 
 // There's a value that fits each field, and no other.
