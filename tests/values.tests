@@ -24,3 +24,9 @@ test "a path that leads nowhere finds nothing and changes nothing" {
   expect not values.set(path, :empty)
   expect values == order()
 }
+
+test "a path that ends in a dot doesn't stand for its parent" {
+  var values = order()
+  expect not values.set("items.", :empty)
+  expect values == order()
+}
