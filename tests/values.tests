@@ -30,3 +30,19 @@ test "a path that ends in a dot doesn't stand for its parent" {
   expect not values.set("items.", :empty)
   expect values == order()
 }
+
+test "each value has just one path" {
+  real: List<Text> = ["", "name", "items", "items.0", "items.0.quantity"]
+  steps: List<Text> = ["", "name", "items", "0", "00", "1", "quantity"]
+  var paths = steps
+  for _ in 0..4 {
+    for path in paths {
+      var values = order()
+      expect (values.at(path) is not none) == real.has(path)
+      expect values.set(path, :empty) == real.has(path)
+      expect if real.has(path) { values.at(path) == :empty } else { values == order() }
+    }
+
+    paths = paths.flat_map(path => steps.map(step => "{path}.{step}"))
+  }
+}
