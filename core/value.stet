@@ -22,6 +22,7 @@ pub fn Value.of(members: [(Text, Value)]) -> Value { :group(Map.of_pairs(members
 pub fn Value.at(self, path: Str) -> read Value? {
   if path.is_empty() { return self }
   (step, rest) = path.cut('.')
+  if rest == "" { return none }
   inner = try @member(step)
   if rest is some(below) { inner.at(below) } else { inner }
 }
@@ -34,6 +35,7 @@ pub fn Value.set(edit self, path: Str, take value: Value) -> Bool {
   }
 
   (step, rest) = path.cut('.')
+  if rest == "" { return false }
   edit inner = @member(step) else return false
   inner.set(rest else "", value)
 }
