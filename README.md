@@ -69,13 +69,13 @@ The package checks each value's kind, and leaves rules such as "required" to you
 
 ## What's proved
 These hold for every form, however its groups and rows are nested. The proofs stop at the markup, and say nothing about what a page holds or what a browser sends for it.
-- **Descriptions.** `Form.new` refuses a description exactly when it has one of the flaws that `BadForm` names. So no form has two fields of a group with the same key, or two options of a field that are submitted as the same text.
+- **Descriptions.** `Form.new` refuses a description exactly when it has one of the flaws that `BadForm` names, and otherwise keeps it as it was given. So no form has two fields of a group with the same key, or two options of a field that are submitted as the same text.
 - **Rendering.** `render` reports every value that doesn't fit the form, such as a choice that's missing from the options, a missing or extra value, or too many rows. If it's given no errors, it accepts all other values, including false and empty ones.
 - **Reading back.** `render` lays its page out from a draft, which has the text for each control. That draft reads back as the values that were given, with their groups, their rows and the order of each list of choices.
 - **Forged values.** Whatever is submitted, the values from `decode` and `decode_body` fit the form. So do those from `blank`.
 - **Each value's source.** Each value from `decode` is what was sent under its own field's names. No two fields or rows share a name, whatever keys the rows were sent under. A row's number is such a key, and gives the same name as its path does.
 - **Order.** `decode` gives rows in the order that their keys were sent. In a list of choices, those that are still ticked come first, in the order that the hidden inputs say they had, and the others follow as they were sent.
-- **Honest submissions.** `decode` completes if every field is there, none is repeated or unknown, each has a value that fits, and no row's button was pressed. Otherwise it never does.
+- **Honest submissions.** `decode` completes if every field is there, none is repeated or unknown, each has a value that fits, and no row's button was pressed. Otherwise it never does. If all that's wrong is a value that doesn't fit, the page is sent back, and never refused. `decode_body` gives what `decode` does for the pairs that it finds.
 - No index or sum can fail.
 
 The main claims are in webform.stet and core/proved.stet, and their terms are in core/rules.stet and core/sent.stet.
@@ -86,8 +86,9 @@ Four panics for the package's own bugs, and the stack's depth, are checked at ru
 ## What's only tested
 The rest is tested by examples, and most of it on generated forms too.
 - The trip from a draft through markup and a browser to the submitted pairs, including the names and hidden inputs on the page. So it's only tested that an untouched page gives its values back, and that an edit changes one value.
-- Pages that are sent back for a typo or a row's button. tests/visits.tests follows whole visits beside a plain model.
-- That each control has its own label, that each error links to its field, and which path and reason a failure names.
+- What a page holds when it's sent back for a typo, and all that a row's button does. tests/visits.tests follows whole visits beside a plain model.
+- That each control has its own label, that `render` accepts an error for any field and links it there, and which path and reason a failure names.
+- That `Field.text`, `repeated` and the like describe what they're asked to.
 - How `decode_body` splits a body, `values.at` and `values.set`, and records.
 - The helpers that the claims share with the code. They say what a key or a decimal is, which options can be submitted and as what text, and how a typed decimal and line breaks are tidied.
 

@@ -46,6 +46,13 @@ pub fn Form.new(name: Str, take fields: List<Field>, take wording: Wording = Wor
   claim succeeds
     == (paths.is_key(name) and rules.are_valid(old fields) and rules.labels_buttons(old wording))
 
+  // So what's claimed of a form is claimed of the description that it was given.
+  claim if succeeds {
+    result.name == name
+      and identical(result.fields, old fields)
+      and identical(result.wording, old wording)
+  }
+
   if not paths.is_key(name) { fail BadForm { path: name, flaw: :bad_key } }
   if [wording.add_row, wording.remove_row, wording.submit].any(words => words.is_blank()) {
     fail BadForm { path: "", flaw: :blank_label }
@@ -79,6 +86,9 @@ pub fn Form.render(self, values: Value, errors: [FieldError] = []) -> Html fails
   claim before page.render(_, nodes, _, _) { rules.are_sound(nodes) and rules.hold(nodes, values) }
   claim if succeeds { last page.render returned html and identical(html, result) }
 
+  // No error is dropped on the way to the page.
+  claim before page.render(_, _, shown, _) { shown == errors }
+
   page.render(@name, draft.fill_all(@fields, "", values), errors, @wording)
 }
 
@@ -106,6 +116,9 @@ pub fn Form.decode(self, pairs: [(Text, Text)]) -> Submission fails BadSubmissio
     }
   }
 
+  // Nothing that's typed gets a whole submission refused, which would lose the rest of it.
+  claim if sent.is_whole(pairs, @name, @fields) { succeeds }
+
   received = inbox.receive(@name, @fields, pairs)
   proof lemmas.group_fits(received.nodes, @fields)
   proof lemmas.holds_one(received.nodes)
@@ -125,6 +138,14 @@ pub fn Form.decode(self, pairs: [(Text, Text)]) -> Submission fails BadSubmissio
 // Decodes an application/x-www-form-urlencoded body, or a query without its "?".
 pub fn Form.decode_body(self, body: [u8]) -> Submission fails BadSubmission uses nothing {
   claim if succeeds and result is :complete(values) { rules.fit(@fields, values) }
+
+  // A body that can be split is treated just as its pairs are.
+  claim before Form.decode(_, pairs) { last inbox.pairs_of returned split and split == pairs }
+  claim if succeeds {
+    last Form.decode returned submission and identical(submission, result)
+  }
+
+  claim if fails { inbox.pairs_of failed or Form.decode failed }
 
   @decode(inbox.pairs_of(@name, body))
 }
