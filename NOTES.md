@@ -1,7 +1,12 @@
 # Notes
 
 ## Open questions
-None.
+1. **Should `max_rows` have a default?** It has none, so rule 6 only holds for lists that set it. Without it, a 1 MB submission of rows that each have a menu of 250 options is sent back as a 530 MB page, and takes 1.5 GB of memory. A default would stop that, but would refuse longer lists that work today.
+2. **Should `to_record` be stricter about a record that disagrees with its form?** A field of the wrong type, such as `Field.text` for an `Int`, gives the visitor an error that they can't mend. A field that's optional or has a default may be missing from the form, and gets its default. Each could be a `Mismatch`, but JSON's errors don't tell the first from a visitor's typo, and the second may be meant.
+3. **Should a record's group, list or checkbox be allowed to be none?** `render` reports it as the wrong kind. It could be shown as blank, with a companion that brings the none back.
+4. **Should a hidden value that can't be read be a `BadSubmission`?** It's sent back with an error that nobody can mend, until they load the form afresh. That keeps what they typed on the page. Only a forgery or a changed description causes it.
+5. **Should text that was given `:empty` come back as `""` once it's been typed in and cleared?** It comes back as `:empty`. On one page, a browser sends the same for both, so only a page that was sent back could differ.
+6. **Should an error's link name its list?** It names the row, as in "Phone 1", so two lists whose rows have the same label get links that read alike. "Work phones, Phone 1" would be clear, but makes every link longer.
 
 ## Rules that must always hold
 1. If I submit a form without touching it, I get back exactly the values that it was given, including false and empty ones.
@@ -17,6 +22,7 @@ None.
 - **Decided:** A current choice that's missing from the options is reported by a failure to render, which names the field and the value.
 - **Decided:** The form itself is the decoder, and needs nothing from the call that rendered it.
 - **Decided:** Decoding enforces no rule such as "required", so an untouched empty form still decodes. The markup has no `required`, `min` or `max` that would stop a browser from submitting.
+- A label that has only spaces, even zero-width ones, is blank.
 - A key, and a form's name, is made of ASCII letters, digits, `_` and `-`.
 - `render` needs a value for every field, and refuses a value or an error that has no field. It reports the first mismatch that it finds.
 - Multiline text that hasn't been edited keeps its own line breaks. Edited text has `\n`.
@@ -32,5 +38,6 @@ None.
 - In a form with row buttons, Enter presses a hidden button that has no name, so it never removes a row, and doesn't send the name of a later button of the page's own.
 - A script may add rows under any keys. They're decoded in the order that their keys were sent.
 - A record's `Text?` that was none stays none if it's left blank. Other blank text, as in a new row or a field that was cleared, is `""`, unless its type refuses that and is optional, as an `Email?` is. Then it's none.
-- A group or a list in a record can't be none.
+- A group, a list or a checkbox in a record can't be none. A `T??` that's none comes back as a null does.
+- If a record refuses a value whose key is over 100 bytes, that may be a `Mismatch`, since JSON's errors shorten such keys.
 - A record's number matches an option or an integer field by its value, so 10.00 is 10. Anything else has to be spelled as the record's JSON has it, so the option for a `time.TimeOfDay` is `"09:00:00"`.

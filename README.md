@@ -58,13 +58,15 @@ Run `stet add PATH/TO/webform acme/webform`, with any scope that you like, and w
 
 A path such as `items.0.quantity` names a field in `values.at`, `values.set` and a `FieldError`. Its control's name and id are `order.items.0.quantity`. Submitted names that don't start with `order.` are ignored, so the `<form>` can also hold your own CSRF token, password or file input. If your server has already split the body, pass the pairs to `form.decode`. To translate the built-in words, give `Form.new` a `Wording`.
 
-The package checks each value's kind, and leaves rules such as "required" to you. You can state them in a record that `is Json`: `form.values_of(record)` gives its values, and `form.to_record<Order>(values)` gives the record back, or fails with a `FieldError` for the first rule that's broken.
+The package checks each value's kind, and leaves rules such as "required" to you. You can state them in a record that `is Json`: `form.values_of(record)` gives its values, and `form.to_record<Order>(values)` gives the record back, or fails with a `FieldError` for the first rule that's broken. Give each rule a message of its own, since the others are in English whatever the `Wording`. A field that may be `:empty`, such as a new row's hidden id, has to be optional in the record.
+
+If strangers can submit a form, give each of its lists a `max_rows`. There's no limit by default, and a row that takes 20 bytes to send can take 10 KB to show again.
 
 ## Failures
 | Failure | From | Meaning |
 |-|-|-|
 | `BadForm` | `Form.new` | A key is malformed or repeated, a label is blank, or two options can't be told apart. |
-| `Mismatch` | `render`, `to_record` | A value, an error or a record doesn't fit the form. For a current choice that's missing from the options, its `reason` is `:not_an_option(value)`. Add the option, or clear the choice with `values.set(mismatch.path, :empty)`, or `:list([])` for a list of choices. |
+| `Mismatch` | `render`, `to_record` | A value or an error doesn't fit the form. From `to_record`, the record lacks one of the form's fields, or needs one that the form lacks. For a current choice that's missing from the options, its `reason` is `:not_an_option(value)`. Add the option, or clear the choice with `values.set(mismatch.path, :empty)`, or `:list([])` for a list of choices. |
 | `BadSubmission` | `decode`, `decode_body` | A name is missing, repeated or unknown. The request was forged, or the form has changed since its page was rendered. |
 
 ## What's proved

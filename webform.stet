@@ -157,7 +157,8 @@ pub fn Form.values_of<T: Json>(self, record: T) -> Value uses nothing {
 
 // Makes a record from the values. If they break one of its type's rules, such as a `where`, this
 // fails with the first such error, which is ready for `render`. It fails with a Mismatch if the
-// record and the form have different fields.
+// record lacks one of the form's fields, or needs one that the form lacks. One that's optional or
+// has a default isn't needed.
 pub fn Form.to_record<T: Json + Owned>(self, values: Value) -> T fails FieldError | Mismatch
     uses nothing {
   records.to_record<T>(@fields, values, @wording)
