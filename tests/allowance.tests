@@ -1,0 +1,109 @@
+// The lists that set no `max_rows` share one allowance of 1,000 rows.
+
+import markup
+import webform { BadSubmission, Field, Form, Mismatch, Option, Value }
+import ./browser
+import ./outcomes { completed, unfinished, untouched }
+
+fn list(key: Str, max_rows: Size? = none) -> Field {
+  Field.text(key, "Cell").repeated("Cells", max_rows: max_rows)
+}
+
+fn grid(max_rows: Size? = none) -> Form {
+  Form.new("f", [list("a").repeated("Grid", max_rows: max_rows)])
+}
+
+fn cells(count: Size) -> Value { :list(List.filled(count, Value.text("x"))) }
+
+fn grid_values(counts: [Size]) -> Value { Value.of([("a", :list(counts.map(cells)))]) }
+
+// What's sent for `cells(count)`.
+fn sent_cells(name: Str, count: Size) -> Text {
+  "{name}=" + List.filled_by(count, i => "&{name}={i}&{name}.{i}=x").join("")
+}
+
+fn sent_grid(counts: [Size]) -> Text {
+  List.filled_by(counts.size, i => "f.a={i}&{sent_cells("f.a.{i}", counts[i])}").join("&")
+}
+
+fn add_buttons(page: Html) -> List<Text> {
+  browser.open(page).controls.filter_map(each => each.name).filter(name => name.ends_with(":add"))
+}
+
+fn after_pressing(form: Form, page: Html, button: Str) -> Html {
+  unfinished(form.decode(browser.open(page).submit(button))).html
+}
+
+test "a small submission can't ask for a huge page" {
+  countries = List.filled_by(250, i => Option.int(i, "Country {i}"))
+  menus = Field.choice("a", "Country", countries).repeated("Countries")
+  (field, body) = each(
+    (menus, sent_cells("f.a", 10_000)),
+    (menus.repeated("Trips"), sent_grid(List.filled(100, 100))),
+  )
+
+  _ = Form.new("f", [field]).decode_body("{body}&f.a:add=") catch BadSubmission(_) { return }
+  panic("the submission wasn't refused")
+}
+
+test "rows can be added up to the allowance, and no further" {
+  form = Form.new("f", [list("a")])
+  page = form.render(Value.of([("a", cells(999))]))
+  expect add_buttons(page) == ["f.a:add"]
+
+  full = after_pressing(form, page, "f.a:add")
+  expect add_buttons(full).is_empty()
+  pairs = browser.open(full).submit()
+  expect completed(form.decode(pairs)).at("a")
+    == :list(List.filled(999, Value.text("x")) + [Value.text("")])
+  expect form.decode(pairs + [("f.a:add", "")]) fails BadSubmission { .. }
+}
+
+test "a row too many is refused both ways" {
+  form = Form.new("f", [Field.text("a", "Cell").repeated("Cells", has_buttons: each(true, false))])
+  expect form.render(Value.of([("a", cells(1001))])) fails Mismatch { .. }
+  expect form.decode_body(sent_cells("f.a", 1001)) fails BadSubmission { .. }
+}
+
+test "rows are counted once a Remove has been done" {
+  form = Form.new("f", [list("a")])
+  expect form.decode_body("{sent_cells("f.a", 1002)}&f.a.7:remove=") fails BadSubmission { .. }
+  expect form.decode_body("{sent_cells("f.a", 1001)}&f.a.1000:remove=") succeeds
+
+  // The rows inside a removed row go with it.
+  expect grid().decode_body("{sent_grid([999, 1500])}&f.a.1:remove=") succeeds
+}
+
+test "lists share the allowance, unless they set max_rows" {
+  form = Form.new("f", [list("a"), list("b"), list("c", max_rows: 5)])
+  page = form.render(Value.of([("a", cells(600)), ("b", cells(400)), ("c", cells(2))]))
+  expect add_buttons(page) == ["f.c:add"]
+  expect add_buttons(after_pressing(form, page, "f.c:add")) == ["f.c:add"]
+  expect add_buttons(after_pressing(form, page, "f.c.0:remove")) == ["f.c:add"]
+  expect add_buttons(after_pressing(form, page, "f.a.0:remove"))
+    == ["f.a:add", "f.b:add", "f.c:add"]
+}
+
+test "rows count at every depth" {
+  var counts: List<Size> = List.filled(10, 99)
+  expect add_buttons(grid().render(grid_values(counts))).is_empty()
+  expect untouched(grid(), grid_values(counts)) == grid_values(counts)
+
+  counts[3] += 1
+  expect grid().render(grid_values(counts)) fails Mismatch { .. }
+  expect grid().decode_body(sent_grid(counts)) fails BadSubmission { .. }
+}
+
+test "max_rows may be above the allowance" {
+  form = Form.new("f", [list("a", max_rows: 5000)])
+  values = Value.of([("a", cells(5000))])
+  expect untouched(form, values) == values
+  expect completed(form.decode_body(sent_cells("f.a", 5000))) == values
+}
+
+test "the lists inside one that sets max_rows still share the allowance" {
+  form = grid(max_rows: 2)
+  expect untouched(form, grid_values([500, 500])) == grid_values([500, 500])
+  expect form.render(grid_values([500, 501])) fails Mismatch { .. }
+  expect form.decode_body(sent_grid([500, 501])) fails BadSubmission { .. }
+}
