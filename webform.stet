@@ -79,7 +79,10 @@ pub fn Form.blank(self) -> Value uses nothing {
 pub fn Form.render(self, values: Value, errors: [FieldError] = []) -> Html fails Mismatch
     uses nothing {
   // A value that the form can't show is always reported, and no other value is.
-  claim if succeeds { rules.fit(@fields, values) }
+  claim if succeeds {
+    rules.fit(@fields, values) and rules.fit_allowance(@fields, values)
+  }
+
   claim if errors.is_empty() and rules.fit(@fields, values) { succeeds }
 
   // The page is laid out from a draft that stands for those very values.
@@ -102,7 +105,14 @@ pub data Unfinished { html: Html, errors: List<FieldError> }
 // Decodes the names and values that a browser submitted, in the order that it sent them.
 pub fn Form.decode(self, pairs: [(Text, Text)]) -> Submission fails BadSubmission uses nothing {
   // Whatever is submitted, its values are ones that the form allows.
-  claim if succeeds and result is :complete(values) { rules.fit(@fields, values) }
+  claim if succeeds and result is :complete(values) {
+    rules.fit(@fields, values) and rules.fit_allowance(@fields, values)
+  }
+
+  // Nor is a page ever laid out for more rows than the form allows.
+  claim before page.render(nodes: nodes) {
+    rules.are_drafts_of(nodes, @fields) and rules.drafts_fit_allowance(nodes)
+  }
 
   // A submission is only complete if it's whole, and each value is what was sent for its own field.
   claim if succeeds and result is :complete(values) {
@@ -137,7 +147,9 @@ pub fn Form.decode(self, pairs: [(Text, Text)]) -> Submission fails BadSubmissio
 
 // Decodes an application/x-www-form-urlencoded body, or a query without its "?".
 pub fn Form.decode_body(self, body: [u8]) -> Submission fails BadSubmission uses nothing {
-  claim if succeeds and result is :complete(values) { rules.fit(@fields, values) }
+  claim if succeeds and result is :complete(values) {
+    rules.fit(@fields, values) and rules.fit_allowance(@fields, values)
+  }
 
   // A body that can be split is treated just as its pairs are.
   claim before Form.decode(_, pairs) { last inbox.pairs_of returned split and split == pairs }

@@ -200,7 +200,7 @@ fn Inbox.rows(edit self, rows: Rows, name: Str, path: Str) -> State {
   claim identical(@pairs, old @pairs)
   claim if sent.has_rows(@pairs, name, rows) { succeeds }
   claim if succeeds {
-    result is :rows(_, found, _) and rules.are_rows_of(found, rows)
+    result is :rows(own, found, _) and identical(own, rows) and rules.are_rows_of(found, rows)
   }
 
   claim if succeeds {

@@ -69,6 +69,40 @@ pub spec fn has_room(rows: Rows, count: Int) -> Bool {
   not (rows.max_rows is some(most) and count > most)
 }
 
+// The lists that set no `max_rows` have at most 1,000 rows between them, at any depth.
+pub spec fn fit_allowance(fields: [Field], values: Value) -> Bool {
+  shared_rows(fields, values) <= 1000
+}
+
+pub spec fn shared_rows(fields: [Field], values: Value) -> Int {
+  :group(members) = values else return 0
+  fields.sum(field => if members.get(field.key) is some(value) {
+    shared_rows_in(field, value)
+  } else {
+    0
+  })
+}
+
+pub spec fn shared_rows_in(field: Field, value: Value) -> Int {
+  match field.kind {
+    :group(fields) => shared_rows(fields, value)
+    :rows(rows) if value is :list(items) =>
+      share(rows, items.size) + shared_rows_in_each(rows.row.value, items)
+    else => 0
+  }
+}
+
+// With a `sum`, the prover couldn't see that this recursion ends.
+pub spec fn shared_rows_in_each(row: Field, items: [Value]) -> Int {
+  last = items.last() else return 0
+  shared_rows_in_each(row, items[..items.size - 1]) + shared_rows_in(row, last)
+}
+
+// How much of the allowance a list's own rows take.
+pub spec fn share(rows: Rows, count: Int) -> Int {
+  if rows.max_rows is none { count } else { 0 }
+}
+
 pub spec fn fits_choices(options: [Option], value: Value) -> Bool {
   :list(items) = value else return false
   every i, item in items {
@@ -187,10 +221,24 @@ pub spec fn is_draft_of(node: Node, field: Field) -> Bool {
     :choices(options, codes) =>
       field.kind is :choices(own) and identical(options, own) and not codes.has("")
     :group(nodes) => field.kind is :group(fields) and are_drafts_of(nodes, fields)
-    :rows(_, nodes, _) => field.kind is :rows(rows) and are_rows_of(nodes, rows)
+    :rows(rows, nodes, _) =>
+      field.kind is :rows(own) and identical(rows, own) and are_rows_of(nodes, own)
   }
 }
 
 pub spec fn are_rows_of(nodes: [Node], rows: Rows) -> Bool {
   has_room(rows, nodes.size) and every node in nodes { is_draft_of(node, rows.row.value) }
+}
+
+// The allowance holds for a draft too, though one that has a typo stands for no values.
+pub spec fn drafts_fit_allowance(nodes: [Node]) -> Bool { drafted_rows(nodes) <= 1000 }
+
+pub spec fn drafted_rows(nodes: [Node]) -> Int { nodes.sum(node => drafted_rows_in(node)) }
+
+pub spec fn drafted_rows_in(node: Node) -> Int {
+  match node.state {
+    :single(_, _) | :choices(_, _) => 0
+    :group(nodes) => drafted_rows(nodes)
+    :rows(rows, nodes, _) => share(rows, nodes.size) + drafted_rows(nodes)
+  }
 }

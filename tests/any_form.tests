@@ -5,7 +5,7 @@ import webform { BadSubmission, Mismatch, Reason, Value }
 import ./audit
 import ./browser
 import ./outcomes { completed, untouched }
-import ./samples { Shape, places, sample }
+import ./samples { Shape, crowded_sample, places, sample }
 
 test "an untouched form decodes to the values that it was given" (seed: u64, scraps: List<Text>) {
   given = sample(seed, scraps)
@@ -51,6 +51,11 @@ test "a value that a field can't show is reported, wherever it is" (seed: u64) {
       expect given.form.render(values) fails Mismatch { path: place.path, reason }
     }
   }
+}
+
+test "values that go over the allowance are reported, however their lists are nested" (seed: u64) {
+  given = crowded_sample(seed, spare: -1)
+  expect given.form.render(given.values) fails Mismatch { .. }
 }
 
 type Damage = drop(u8) | repeat(u8) | replace(u8, Text) | copy_value(u8, u8) | suffix(u8, Suffix)

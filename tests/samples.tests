@@ -68,6 +68,27 @@ pub fn sample(seed: u64, own_scraps: [Text] = []) -> Sample {
   Sample { form: Form.new("f", fields_of(shapes), wording), shape: :group(shapes), values }
 }
 
+// Puts a sample beside a list that uses up all of the allowance but `spare` rows. If that's
+// negative, the values go over.
+pub fn crowded_sample(seed: u64, spare: Int) -> Sample {
+  inner = sample(seed)
+  filler = Shape.rows(:group([]), Limits { max_rows: none, has_buttons: false })
+  rows = List.filled(spare_rows(inner.shape, inner.values) - spare, Value.of([]))
+  var parts: List<(Shape, Value)> = [(inner.shape, inner.values), (filler, :list(rows))]
+  if seed % 2 == 0 { parts.reverse() }
+  shapes = parts.map(part => part.0)
+  values = Value.of(List.filled_by(parts.size, i => (keys[i], parts[i].1)))
+  Sample { form: Form.new("f", fields_of(shapes), wording), shape: :group(shapes), values }
+}
+
+// What's left of the 1,000 rows that are shared by the lists that set no `max_rows`.
+pub fn spare_rows(shape: Shape, values: Value) -> Int {
+  1000 - places(shape, values).sum(place => match (place.shape, place.value) {
+    (:rows(_, limits), :list(rows)) if limits.max_rows is none => rows.size
+    else => 0
+  })
+}
+
 pub data Place { path: Text, label: Text, shape: Shape, value: Value }
 
 // Returns the form itself, and each field and row that `value` fills, in the order of the page.

@@ -2,17 +2,19 @@
 
 import markup
 import time
-import webform { FieldError, Form, Option, Value }
+import webform { BadSubmission, FieldError, Form, Option, Value }
 import ./audit
 import ./browser
 import ./outcomes { completed, unfinished }
-import ./samples { Place, Sample, Shape, hostile, places, sample, wording }
+import ./samples {
+  Place, Sample, Shape, crowded_sample, hostile, places, sample, spare_rows, wording,
+}
 
 // Something that a visitor can do to one field. `enter` has what they type, and what that means.
 type Edit = enter(Text, Value) | flip | pick(Option) | toggle(Option) | add_row | remove_row(Int)
 
 // In the model, a typo is a `:text` in a field of numbers or dates.
-fn edits_of(place: Place) -> List<Edit> {
+fn edits_of(place: Place, spare: Int) -> List<Edit> {
   match place.shape {
     :line => [typed(""), typed(" a+b "), typed(hostile)]
     :multiline => [typed(""), typed("new\ntext"), :enter("\r\nb\r", :text("\nb\n"))]
@@ -42,7 +44,8 @@ fn edits_of(place: Place) -> List<Edit> {
     :rows(_, limits) if limits.has_buttons => {
       count = items_of(place.value).size
       var presses = List.filled_by(count, row => Edit.remove_row(row))
-      if limits.max_rows != count { presses.push(:add_row) }
+      has_room = if limits.max_rows is some(most) { count < most } else { spare > 0 }
+      if has_room { presses.push(:add_row) }
       presses
     }
     :rows(_, _) | :hidden(_) | :group(_) => []
@@ -74,7 +77,8 @@ fn Visit.start(take sample: Sample) -> Visit {
 }
 
 fn Visit.edits(self) -> List<(Place, Edit)> {
-  places(@shape, @values).flat_map(place => edits_of(place).map(change => (place, change)))
+  spare = spare_rows(@shape, @values)
+  places(@shape, @values).flat_map(place => edits_of(place, spare).map(change => (place, change)))
 }
 
 fn Visit.make(edit self, place: Place, change: Edit) {
@@ -222,5 +226,32 @@ test "a form agrees with the model through any edits, typos, row buttons and pag
     }
 
     visit.check()
+  }
+}
+
+test "near the allowance, each button that's shown works, and each Add that isn't is refused" (
+  seed: u64,
+  is_full: Bool,
+  presses: [u16; 3],
+) {
+  var visit = Visit.start(crowded_sample(seed, spare: if is_full { 0 } else { 1 }))
+  for number in presses {
+    visit.check_buttons()
+    visit.check_forged_adds()
+    edits = visit.edits().filter(((place, _)) => place.shape is :rows(_, _))
+    if edits.is_empty() { break }
+    (place, change) = edits[Int(number) % edits.size]
+    visit.make(place, change)
+  }
+
+  visit.check()
+}
+
+fn Visit.check_forged_adds(self) {
+  for place in places(@shape, @values) {
+    if place.shape is not :rows(_, _) { continue }
+    button = "f.{place.path}:add"
+    if @tab.controls.any(each => each.name == button) { continue }
+    expect @form.decode(@tab.submit() + [(button, "")]) fails BadSubmission { .. }
   }
 }
