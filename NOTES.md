@@ -1,7 +1,6 @@
 # Notes
 
 ## Open questions
-1. **Should `max_rows` have a default?** It has none, so rule 6 only holds for lists that set it. Without it, a 1 MB submission of rows that each have a menu of 250 options is sent back as a 530 MB page, and takes 1.5 GB of memory. A default would stop that, but would refuse longer lists that work today.
 2. **Should `to_record` be stricter about a record that disagrees with its form?** A field of the wrong type, such as `Field.text` for an `Int`, gives the visitor an error that they can't mend. A field that's optional or has a default may be missing from the form, and gets its default. Each could be a `Mismatch`, but JSON's errors don't tell the first from a visitor's typo, and the second may be meant.
 3. **Should a record's group, list or checkbox be allowed to be none?** `render` reports it as the wrong kind. It could be shown as blank, with a companion that brings the none back.
 4. **Should a hidden value that can't be read be a `BadSubmission`?** It's sent back with an error that nobody can mend, until they load the form afresh. That keeps what they typed on the page. Only a forgery or a changed description causes it.
@@ -17,6 +16,8 @@
 6. No submission can crash my server, or give me a value that the form doesn't allow.
 7. No value, label or message can add markup to my page.
 8. In a list of choices, whatever I tick and untick, those that stay ticked come first, in the order that they had, and the new ones follow in the page's order.
+9. No submission gives me a page or values with more rows than the form allows, whether or not I set `max_rows`.
+10. Any page that the form gives me can be submitted, untouched or by any of its buttons, without being refused.
 
 ## Other rules
 - **Decided:** A current choice that's missing from the options is reported by a failure to render, which names the field and the value.
@@ -35,6 +36,7 @@
 - A choice whose option was withdrawn while the page was open comes back with an error, and is no longer chosen, even if it's hidden. Any other hidden value that can't be read keeps its error.
 - The error summary is in the order of the page. Errors on the whole form come first, and appear only there.
 - Adding or removing a row never completes a submission. A new row is blank, and a list that has `max_rows` rows has no Add button.
+- A failure for going over the allowance of rows is `:over_allowance`. It names the list where the allowance ran out, counting lists in the order of the page, each before those inside it. Rows in that name go by their position, whatever keys they were sent under.
 - In a form with row buttons, Enter presses a hidden button that has no name, so it never removes a row, and doesn't send the name of a later button of the page's own.
 - A script may add rows under any keys. They're decoded in the order that their keys were sent.
 - A record's `Text?` that was none stays none if it's left blank. Other blank text, as in a new row or a field that was cleared, is `""`, unless its type refuses that and is optional, as an `Email?` is. Then it's none.

@@ -60,24 +60,31 @@ A path such as `items.0.quantity` names a field in `values.at`, `values.set` and
 
 The package checks each value's kind, and leaves rules such as "required" to you. You can state them in a record that `is Json`: `form.values_of(record)` gives its values, and `form.to_record<Order>(values)` gives the record back, or fails with a `FieldError` for the first rule that's broken. Give each rule a message of its own, since the others are in English whatever the `Wording`. A field that may be `:empty`, such as a new row's hidden id, has to be optional in the record.
 
-If strangers can submit a form, give each of its lists a `max_rows`. There's no limit by default, and a row that takes 20 bytes to send can take 10 KB to show again.
+## Limits on rows
+A row that takes 20 bytes to send can take 10 KB to show again, so every list has a limit.
+- The lists of a form that set no `max_rows` share one allowance of 1,000 rows. Each of their rows counts once, at any depth, with or without buttons. While it's used up, none of them has an Add button.
+- A list that sets `max_rows` is held to that alone, even above 1,000. Its own rows don't count against the allowance, but those of lists inside it that set none do.
+- The `max_rows` of nested lists multiply: 100 rows of 100 rows allow 10,000. Inside a list that sets none, a `max_rows` of 100 allows 100,000.
+
+Values with too many rows are a `Mismatch`. A submission that has too many, once its Add or Remove has been done, is a `BadSubmission`.
 
 ## Failures
 | Failure | From | Meaning |
 |-|-|-|
 | `BadForm` | `Form.new` | A key is malformed or repeated, a label is blank, or two options can't be told apart. |
 | `Mismatch` | `render`, `to_record` | A value or an error doesn't fit the form. From `to_record`, the record lacks one of the form's fields, or needs one that the form lacks. For a current choice that's missing from the options, its `reason` is `:not_an_option(value)`. Add the option, or clear the choice with `values.set(mismatch.path, :empty)`, or `:list([])` for a list of choices. |
-| `BadSubmission` | `decode`, `decode_body` | A name is missing, repeated or unknown. The request was forged, or the form has changed since its page was rendered. |
+| `BadSubmission` | `decode`, `decode_body` | A name is missing, repeated or unknown, or there are too many rows. The request was forged, or the form has changed since its page was rendered. |
 
 ## What's proved
 These hold for every form, however its groups and rows are nested. The proofs stop at the markup, and say nothing about what a page holds or what a browser sends for it.
 - **Descriptions.** `Form.new` refuses a description exactly when it has one of the flaws that `BadForm` names, and otherwise keeps it as it was given. So no form has two fields of a group with the same key, or two options of a field that are submitted as the same text.
-- **Rendering.** `render` reports every value that doesn't fit the form, such as a choice that's missing from the options, a missing or extra value, or too many rows. If it's given no errors, it accepts all other values, including false and empty ones.
+- **Rendering.** `render` reports every value that doesn't fit the form, such as a choice that's missing from the options, a missing or extra value, or more rows than a `max_rows` or the allowance permits. If it's given no errors, it accepts all other values, including false and empty ones.
 - **Reading back.** `render` lays its page out from a draft, which has the text for each control. That draft reads back as the values that were given, with their groups, their rows and the order of each list of choices.
 - **Forged values.** Whatever is submitted, the values from `decode` and `decode_body` fit the form. So do those from `blank`.
+- **Rows.** Whatever is submitted, the values from `decode` and `decode_body` keep to each `max_rows` and to the allowance. So does the draft of any page that they send back.
 - **Each value's source.** Each value from `decode` is what was sent under its own field's names. No two fields or rows share a name, whatever keys the rows were sent under. A row's number is such a key, and gives the same name as its path does.
 - **Order.** `decode` gives rows in the order that their keys were sent. In a list of choices, those that are still ticked come first, in the order that the hidden inputs say they had, and the others follow as they were sent.
-- **Honest submissions.** `decode` completes if every field is there, none is repeated or unknown, each has a value that fits, and no row's button was pressed. Otherwise it never does. If all that's wrong is a value that doesn't fit, the page is sent back, and never refused. `decode_body` gives what `decode` does for the pairs that it finds.
+- **Honest submissions.** `decode` completes if every field is there, none is repeated or unknown, each has a value that fits, there aren't too many rows, and no row's button was pressed. Otherwise it never does. If all that's wrong is a value that doesn't fit, the page is sent back, and never refused. `decode_body` gives what `decode` does for the pairs that it finds.
 - No index or sum can fail.
 
 The main claims are in webform.stet and core/proved.stet, and their terms are in core/rules.stet and core/sent.stet.
@@ -89,6 +96,7 @@ Four panics for the package's own bugs, and the stack's depth, are checked at ru
 The rest is tested by examples, and most of it on generated forms too.
 - The trip from a draft through markup and a browser to the submitted pairs, including the names and hidden inputs on the page. So it's only tested that an untouched page gives its values back, and that an edit changes one value.
 - What a page holds when it's sent back for a typo, and all that a row's button does. tests/visits.tests follows whole visits beside a plain model.
+- Which lists have an Add button, and so that no page is refused when it's submitted by one of its own buttons.
 - That each control has its own label, that `render` accepts an error for any field and links it there, and which path and reason a failure names.
 - That `Field.text`, `repeated` and the like describe what they're asked to.
 - How `decode_body` splits a body, `values.at` and `values.set`, and records.

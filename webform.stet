@@ -8,6 +8,7 @@ must only panic explicitly
 
 import json { Json }
 import markup
+import ./core/allowance
 import ./core/draft
 import ./core/entry
 import ./core/field
@@ -83,16 +84,22 @@ pub fn Form.render(self, values: Value, errors: [FieldError] = []) -> Html fails
     rules.fit(@fields, values) and rules.fit_allowance(@fields, values)
   }
 
-  claim if errors.is_empty() and rules.fit(@fields, values) { succeeds }
+  claim if errors.is_empty()
+      and rules.fit(@fields, values)
+      and rules.fit_allowance(@fields, values) {
+    succeeds
+  }
 
   // The page is laid out from a draft that stands for those very values.
-  claim before page.render(_, nodes, _, _) { rules.are_sound(nodes) and rules.hold(nodes, values) }
+  claim before page.render(nodes: nodes) { rules.are_sound(nodes) and rules.hold(nodes, values) }
   claim if succeeds { last page.render returned html and identical(html, result) }
 
   // No error is dropped on the way to the page.
-  claim before page.render(_, _, shown, _) { shown == errors }
+  claim before page.render(errors: shown) { shown == errors }
 
-  page.render(@name, draft.fill_all(@fields, "", values), errors, @wording)
+  nodes = draft.fill_all(@fields, "", values)
+  proof lemmas.counts_agree(nodes, @fields)
+  page.render(@name, nodes, allowance.spare_rows(nodes), errors, @wording)
 }
 
 pub type Submission = complete(Value) | unfinished(Unfinished)
@@ -114,31 +121,39 @@ pub fn Form.decode(self, pairs: [(Text, Text)]) -> Submission fails BadSubmissio
     rules.are_drafts_of(nodes, @fields) and rules.drafts_fit_allowance(nodes)
   }
 
-  // A submission is only complete if it's whole, and each value is what was sent for its own field.
+  spec is_honest =
+    sent.is_whole(pairs, @name, @fields) and sent.fits_allowance(pairs, @name, @fields)
+
+  // A submission is only complete if it's honest, and each value was sent for its own field.
   claim if succeeds and result is :complete(values) {
-    sent.is_whole(pairs, @name, @fields) and sent.says_group(pairs, @name, @fields, values)
+    is_honest and sent.says_group(pairs, @name, @fields, values)
   }
 
   // Such a submission is never refused or sent back, and gives just those values.
   claim every given: Value {
-    if sent.is_whole(pairs, @name, @fields) and sent.says_group(pairs, @name, @fields, given) {
+    if is_honest and sent.says_group(pairs, @name, @fields, given) {
       succeeds and result is :complete(values) and rules.is_same(values, given)
     }
   }
 
-  // Nothing that's typed gets a whole submission refused, which would lose the rest of it.
-  claim if sent.is_whole(pairs, @name, @fields) { succeeds }
+  // Nothing that's typed gets an honest submission refused, which would lose the rest of it.
+  claim if is_honest { succeeds }
 
   received = inbox.receive(@name, @fields, pairs)
+  spare_rows = allowance.spare_rows(received.nodes) catch over {
+    fail BadSubmission { name: paths.child(@name, over.path), fault: :over_allowance }
+  }
+
   proof lemmas.group_fits(received.nodes, @fields)
   proof lemmas.holds_one(received.nodes)
+  proof lemmas.counts_agree(received.nodes, @fields)
   errors: List<FieldError> = match draft.read_all(received.nodes, @wording) {
     :values(values) if not received.changed_rows => return :complete(values)
     :values(_) => []
     :errors(errors) => errors
   }
 
-  html = page.render(@name, received.nodes, errors, @wording) catch _ {
+  html = page.render(@name, received.nodes, spare_rows, errors, @wording) catch _ {
     panic("a draft's own errors have fields")
   }
 

@@ -37,6 +37,8 @@ pub fn fill_all(fields: [Field], parent: Str, values: Value) -> List<Node> {
     rules.are_sound(result) and rules.hold(result, values)
   }
 
+  claim if rules.are_valid(fields) and succeeds { rules.are_drafts_of(result, fields) }
+
   :group(members) = values else fail Mismatch { path: parent, reason: :wrong_kind }
 
   // A value that has no field would be lost on the way back.
@@ -64,7 +66,7 @@ fn fill(field: Field, take path: Text, value: Value) -> Node {
   from field
   claim if rules.is_valid(field) { succeeds == rules.fits(field, value) }
   claim if rules.is_valid(field) and succeeds {
-    rules.is_sound(result) and rules.holds(result, value)
+    rules.is_sound(result) and rules.holds(result, value) and rules.is_draft_of(result, field)
   }
 
   claim if succeeds { result.field.key == field.key }
@@ -89,6 +91,8 @@ fn fill_rows(rows: Rows, path: Str, value: Value) -> List<Node> {
   claim if rules.is_valid(rows.row.value) and succeeds {
     rules.hold_rows(result, value) and every node in result { rules.is_sound(node) }
   }
+
+  claim if rules.is_valid(rows.row.value) and succeeds { rules.are_rows_of(result, rows) }
 
   :list(items) = value else fail Mismatch { path, reason: :wrong_kind }
   if not rows.allows(items.size) { fail Mismatch { path, reason: :too_many_rows } }

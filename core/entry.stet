@@ -1,6 +1,7 @@
 // Converts between the value of a field and the text that its controls hold.
 
 import time
+import ./allowance
 import ./decimals
 import ./field { Single }
 import ./option { Option }
@@ -23,6 +24,7 @@ pub type Reason =
   | not_an_option(Value)
   | chosen_twice(Value)
   | too_many_rows
+  | over_allowance
   | not_in_record
 
 Reason is Shown {
@@ -36,6 +38,7 @@ Reason is Shown {
       :not_an_option(value) => "is {value}, which isn't one of its options"
       :chosen_twice(value) => "has {value} twice"
       :too_many_rows => "has more than `max_rows` rows"
+      :over_allowance => allowance.complaint
       :not_in_record => "isn't a field of the record"
     }
   }

@@ -93,8 +93,8 @@ pub fn Field.group(key: Str, label: Str, take fields: List<Field>, hint: Str = "
 // the key, and its value is a `:list` of the rows' values. Its buttons add and remove rows by
 // submitting the form, so they need no script.
 //
-// Set `max_rows` if strangers can submit the form. A row can take a few bytes to send and many to
-// show again.
+// The lists of a form that set no `max_rows` share one allowance of 1,000 rows. A list that sets it
+// is held to that alone, so the `max_rows` of nested lists multiply.
 pub fn Field.repeated(
   take self,
   label: Str,

@@ -1,6 +1,7 @@
 // Sorts the pairs that a browser submitted into a draft.
 
 import url
+import ./allowance
 import ./draft { Node, Pressed, State }
 import ./entry { Entry }
 import ./field { Field, Rows, Single }
@@ -14,12 +15,13 @@ import ./value { Value }
 // the description has changed since the page was rendered.
 pub data BadSubmission { name: Text, fault: Fault }
 
-pub table Fault | words: Str {
-  missing       | "wasn't submitted"
-  repeated      | "was submitted too many times"
-  unexpected    | "isn't part of the form"
-  not_utf8      | "isn't UTF-8"
-  too_many_rows | "has more than `max_rows` rows"
+pub table Fault  | words: Str {
+  missing        | "wasn't submitted"
+  repeated       | "was submitted too many times"
+  unexpected     | "isn't part of the form"
+  not_utf8       | "isn't UTF-8"
+  too_many_rows  | "has more than `max_rows` rows"
+  over_allowance | allowance.complaint
 }
 
 BadSubmission is Shown {
@@ -52,6 +54,10 @@ pub fn receive(form: Str, fields: [Field], pairs: [(Text, Text)]) -> Received {
     every values: Value {
       rules.hold(result.nodes, values) == sent.says_group(pairs, form, fields, values)
     }
+  }
+
+  claim if succeeds and not result.changed_rows {
+    rules.drafted_rows(result.nodes) == sent.shared_rows(pairs, form, fields)
   }
 
   // Other names belong to the page around the form, as a CSRF token's does.
@@ -133,6 +139,10 @@ fn Inbox.group(edit self, fields: [Field], name: Str, path: Str) -> List<Node> {
     }
   }
 
+  claim if succeeds and not @changed_rows {
+    rules.drafted_rows(result) == sent.shared_rows(@pairs, name, fields)
+  }
+
   var nodes = List<Node>()
   for at, field in fields {
     invariant @has_taken(
@@ -147,6 +157,10 @@ fn Inbox.group(edit self, fields: [Field], name: Str, path: Str) -> List<Node> {
             == sent.says(@pairs, sent.child(name, fields[i].key), fields[i], value)
         }
       }
+    }
+
+    invariant if not @changed_rows {
+      rules.drafted_rows(nodes) == sent.shared_rows(@pairs, name, fields[..at])
     }
 
     proof names.fields_are_apart(@pairs, name, fields[..at], field)
@@ -179,6 +193,10 @@ fn Inbox.node(edit self, field: Field, name: Str, take path: Text) -> Node {
     every value: Value {
       rules.holds(result, value) == sent.says(@pairs, name, field, value)
     }
+  }
+
+  claim if succeeds and not @changed_rows {
+    rules.drafted_rows_in(result) == sent.shared_rows_in(@pairs, name, field)
   }
 
   state: State = match field.kind {
@@ -217,6 +235,13 @@ fn Inbox.rows(edit self, rows: Rows, name: Str, path: Str) -> State {
     }
   }
 
+  claim if succeeds and not @changed_rows and result is :rows(_, found, _) {
+    sent_keys = sent.items(@pairs, name)
+    found.size == sent_keys.size
+      and rules.drafted_rows(found)
+        == sent.shared_rows_in_each(@pairs, name, rows.row.value, sent_keys)
+  }
+
   var nodes = List<Node>(), pressed: Pressed? = none
   keys = @list(name).into_list()
   prove keys == sent.items(@pairs, name)
@@ -240,6 +265,11 @@ fn Inbox.rows(edit self, rows: Rows, name: Str, path: Str) -> State {
             == sent.says(@pairs, sent.child(name, keys[i]), rows.row.value, value)
         }
       }
+    }
+
+    invariant if not @changed_rows and pressed is none {
+      rules.drafted_rows(nodes)
+        == sent.shared_rows_in_each(@pairs, name, rows.row.value, keys[..at])
     }
 
     row_name = paths.child(name, key)
@@ -283,6 +313,10 @@ fn Inbox.row(edit self, rows: Rows, name: Str, take path: Text) -> Node? {
     every value: Value {
       rules.holds(row, value) == sent.says(@pairs, name, rows.row.value, value)
     }
+  }
+
+  claim if succeeds and not @changed_rows and result is some(row) {
+    rules.drafted_rows_in(row) == sent.shared_rows_in(@pairs, name, rows.row.value)
   }
 
   proof names.row_is_apart_from_button(@pairs, name, rows.row.value)

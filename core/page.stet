@@ -7,8 +7,15 @@ import ./field { Rows }
 import ./paths
 import ./wording { Wording }
 
-pub fn render(form: Str, nodes: [Node], errors: [FieldError], wording: Wording) -> Html {
-  var page = Page { form, wording }
+// `spare_rows` is how much of the allowance the draft leaves.
+pub fn render(
+  form: Str,
+  nodes: [Node],
+  spare_rows: Size,
+  errors: [FieldError],
+  wording: Wording,
+) -> Html {
+  var page = Page { form, wording, spare_rows }
   for error in errors {
     page.unplaced.get_or_insert(error.path, []).push(error.message)
   }
@@ -36,6 +43,7 @@ pub fn render(form: Str, nodes: [Node], errors: [FieldError], wording: Wording) 
 type Page {
   form: Str,
   wording: read Wording,
+  spare_rows: Size,
   unplaced: Map<Text, List<Text>> = Map(),
   links: List<Html> = [],
   has_buttons: Bool = false,
@@ -93,7 +101,8 @@ fn Page.rows(
   }
 
   var add_button: Html = ""
-  if rows.has_buttons and rows.allows(nodes.size + 1) {
+  has_room = if rows.max_rows is some(most) { nodes.size < most } else { @spare_rows > 0 }
+  if rows.has_buttons and has_room {
     words = @wording.add_row.replace("%s", row_label)
     add_button = controls.row_button("{list.name}:add", words, has_focus: pressed == :remove)
   }

@@ -233,9 +233,15 @@ pub spec fn are_rows_of(nodes: [Node], rows: Rows) -> Bool {
 // The allowance holds for a draft too, though one that has a typo stands for no values.
 pub spec fn drafts_fit_allowance(nodes: [Node]) -> Bool { drafted_rows(nodes) <= 1000 }
 
-pub spec fn drafted_rows(nodes: [Node]) -> Int { nodes.sum(node => drafted_rows_in(node)) }
+pub spec fn drafted_rows(nodes: [Node]) -> Int {
+  claim result >= 0
+
+  nodes.sum(node => drafted_rows_in(node))
+}
 
 pub spec fn drafted_rows_in(node: Node) -> Int {
+  claim result >= 0
+
   match node.state {
     :single(_, _) | :choices(_, _) => 0
     :group(nodes) => drafted_rows(nodes)

@@ -40,6 +40,37 @@ pub spec fn has_row(pairs: [(Text, Text)], name: [u8], rows: Rows) -> Bool {
   has_field(pairs, name, rows.row.value) and not (rows.has_buttons and has(pairs, name + ":remove"))
 }
 
+// The pairs have at most 1,000 rows' keys for the lists that set no `max_rows`.
+pub spec fn fits_allowance(pairs: [(Text, Text)], form: [u8], fields: [Field]) -> Bool {
+  shared_rows(pairs, form, fields) <= 1000
+}
+
+pub spec fn shared_rows(pairs: [(Text, Text)], name: [u8], fields: [Field]) -> Int {
+  fields.sum(field => shared_rows_in(pairs, child(name, field.key), field))
+}
+
+pub spec fn shared_rows_in(pairs: [(Text, Text)], name: [u8], field: Field) -> Int {
+  match field.kind {
+    :single(_) | :choices(_) => 0
+    :group(fields) => shared_rows(pairs, name, fields)
+    :rows(rows) => {
+      keys = items(pairs, name)
+      rules.share(rows, keys.size) + shared_rows_in_each(pairs, name, rows.row.value, keys)
+    }
+  }
+}
+
+pub spec fn shared_rows_in_each(
+  pairs: [(Text, Text)],
+  list: [u8],
+  row: Field,
+  keys: [Text],
+) -> Int {
+  last = keys.last() else return 0
+  shared_rows_in_each(pairs, list, row, keys[..keys.size - 1])
+    + shared_rows_in(pairs, child(list, last), row)
+}
+
 // Each of these values is what was sent under its own field's name.
 pub spec fn says_group(pairs: [(Text, Text)], name: [u8], fields: [Field], values: Value) -> Bool {
   :group(members) = values else return false

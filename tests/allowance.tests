@@ -42,8 +42,10 @@ test "a small submission can't ask for a huge page" {
     (menus.repeated("Trips"), sent_grid(List.filled(100, 100))),
   )
 
-  _ = Form.new("f", [field]).decode_body("{body}&f.a:add=") catch BadSubmission(_) { return }
-  panic("the submission wasn't refused")
+  expect Form.new("f", [field]).decode_body("{body}&f.a:add=") fails BadSubmission {
+    fault: :over_allowance,
+    ..,
+  }
 }
 
 test "rows can be added up to the allowance, and no further" {
@@ -106,4 +108,15 @@ test "the lists inside one that sets max_rows still share the allowance" {
   expect untouched(form, grid_values([500, 500])) == grid_values([500, 500])
   expect form.render(grid_values([500, 501])) fails Mismatch { .. }
   expect form.decode_body(sent_grid([500, 501])) fails BadSubmission { .. }
+}
+
+test "both failures say where the allowance ran out, and what to set" {
+  form = grid(max_rows: 2)
+  mismatch = Mismatch { path: "a.1", reason: :over_allowance }
+  refusal = BadSubmission { name: "f.a.1", fault: :over_allowance }
+  expect form.render(grid_values([500, 501])) fails mismatch
+  expect form.decode_body(sent_grid([500, 501])) fails refusal
+  for words in ["{mismatch}", "{refusal}"] {
+    expect words.contains("1000") and words.contains("`max_rows`")
+  }
 }
