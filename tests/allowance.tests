@@ -1,6 +1,7 @@
 // The lists that set no `max_rows` share one allowance of 1,000 rows.
 
 import markup
+import tasks
 import webform { BadSubmission, Field, Form, Mismatch, Option, Value }
 import ./browser
 import ./outcomes { completed, unfinished, untouched }
@@ -119,4 +120,16 @@ test "both failures say where the allowance ran out, and what to set" {
   for words in ["{mismatch}", "{refusal}"] {
     expect words.contains("1000") and words.contains("`max_rows`")
   }
+}
+
+test "refusing a submission takes little memory, even if it presses every Add button" {
+  wide_row = Field.group("a", "Row", List.filled_by(200, i => Field.text("field{i}", "Field")))
+  form =
+    Form.new("f", [wide_row.repeated("Table", max_rows: each<Size?>(none, 1)).repeated("Tables")])
+  body = List.filled_by(6000, i => "f.a={i}&f.a.{i}=&f.a.{i}:add=").join("&")
+  limits = tasks.Limits { memory: 32 << 20 }
+  expect tasks.isolated(
+    limits: limits,
+    () => form.decode_body(body) is :complete(_),
+  ) fails BadSubmission { .. }
 }
