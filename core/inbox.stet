@@ -242,6 +242,9 @@ fn Inbox.rows(edit self, rows: Rows, name: Str, path: Str) -> State {
         == sent.shared_rows_in_each(@pairs, name, rows.row.value, sent_keys)
   }
 
+  // The rows haven't been counted against the allowance yet, so none is built that wasn't sent.
+  claim if succeeds and result is :rows(_, found, _) { found.size <= sent.items(@pairs, name).size }
+
   var nodes = List<Node>(), pressed: Pressed? = none
   keys = @list(name).into_list()
   prove keys == sent.items(@pairs, name)
