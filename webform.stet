@@ -98,7 +98,6 @@ pub fn Form.render(self, values: Value, errors: [FieldError] = []) -> Html fails
   claim before page.render(errors: shown) { shown == errors }
 
   nodes = draft.fill_all(@fields, "", values)
-  proof lemmas.counts_agree(nodes, @fields)
   page.render(@name, nodes, allowance.spare_rows(nodes), errors, @wording)
 }
 
@@ -146,7 +145,7 @@ pub fn Form.decode(self, pairs: [(Text, Text)]) -> Submission fails BadSubmissio
 
   proof lemmas.group_fits(received.nodes, @fields)
   proof lemmas.holds_one(received.nodes)
-  proof lemmas.counts_agree(received.nodes, @fields)
+  proof lemmas.counts_every_row(received.nodes, @fields)
   errors: List<FieldError> = match draft.read_all(received.nodes, @wording) {
     :values(values) if not received.changed_rows => return :complete(values)
     :values(_) => []

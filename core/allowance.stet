@@ -21,9 +21,9 @@ pub fn spare_rows(nodes: [Node], available: Size = total) -> Size fails Mismatch
     match node.state {
       :single(_, _) | :choices(_, _) => {}
       :group(inner) => spare = spare_rows(inner, spare)
-      :rows(rows, inner, _) => {
+      :rows(rows, inner, pressed) => {
         if rows.max_rows is none {
-          spare = Size.of(spare - inner.size)
+          spare = Size.of(spare - draft.row_count(inner, pressed))
             else fail Mismatch { path: node.path, reason: :over_allowance }
         }
 

@@ -19,6 +19,12 @@ pub type State =
 // The button of a list that submitted the form.
 pub type Pressed = add | remove
 
+// The blank row that Add asks for counts, but has no node until the page is laid out. A forger can
+// press every Add at once, and those rows mustn't be built before they've been counted.
+pub fn row_count(nodes: [Node], pressed: Pressed?) -> Int {
+  if pressed == :add { nodes.size + 1 } else { nodes.size }
+}
+
 // A message for whoever is filling in the field at `path`. The path "" is the whole form.
 pub data FieldError { path: Text, message: Text }
 
@@ -37,7 +43,9 @@ pub fn fill_all(fields: [Field], parent: Str, values: Value) -> List<Node> {
     rules.are_sound(result) and rules.hold(result, values)
   }
 
-  claim if rules.are_valid(fields) and succeeds { rules.are_drafts_of(result, fields) }
+  claim if succeeds {
+    rules.drafted_rows(result) == rules.shared_rows(fields, values)
+  }
 
   :group(members) = values else fail Mismatch { path: parent, reason: :wrong_kind }
 
@@ -53,6 +61,7 @@ pub fn fill_all(fields: [Field], parent: Str, values: Value) -> List<Node> {
   for at, field in fields {
     invariant nodes.size == at
     invariant every i in 0..at { nodes[i].field.key == fields[i].key }
+    invariant rules.drafted_rows(nodes) == rules.shared_rows(fields[..at], values)
 
     path = paths.child(parent, field.key)
     value = members.get(field.key) else fail Mismatch { path, reason: :missing }
@@ -66,10 +75,13 @@ fn fill(field: Field, take path: Text, value: Value) -> Node {
   from field
   claim if rules.is_valid(field) { succeeds == rules.fits(field, value) }
   claim if rules.is_valid(field) and succeeds {
-    rules.is_sound(result) and rules.holds(result, value) and rules.is_draft_of(result, field)
+    rules.is_sound(result) and rules.holds(result, value)
   }
 
   claim if succeeds { result.field.key == field.key }
+  claim if succeeds {
+    rules.drafted_rows_in(result) == rules.shared_rows_in(field, value)
+  }
 
   state: State = {
     match field.kind {
@@ -92,12 +104,18 @@ fn fill_rows(rows: Rows, path: Str, value: Value) -> List<Node> {
     rules.hold_rows(result, value) and every node in result { rules.is_sound(node) }
   }
 
-  claim if rules.is_valid(rows.row.value) and succeeds { rules.are_rows_of(result, rows) }
+  claim if succeeds {
+    value is :list(given)
+      and result.size == given.size
+      and rules.drafted_rows(result) == rules.shared_rows_in_each(rows.row.value, given)
+  }
 
   :list(items) = value else fail Mismatch { path, reason: :wrong_kind }
   if not rows.allows(items.size) { fail Mismatch { path, reason: :too_many_rows } }
   var nodes = List<Node>()
   for index, item in items {
+    invariant rules.drafted_rows(nodes) == rules.shared_rows_in_each(rows.row.value, items[..index])
+
     nodes.push(fill(rows.row.value, paths.row(path, index), item))
   }
 

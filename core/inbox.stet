@@ -42,7 +42,7 @@ pub fn pairs_of(form: Str, body: [u8]) -> List<(Text, Text)> {
   pairs
 }
 
-// `changed_rows` says that the form was submitted to add or remove a row, which has been done.
+// `changed_rows` says that the form was submitted to add or remove a row.
 pub data Received { nodes: List<Node>, changed_rows: Bool }
 
 pub fn receive(form: Str, fields: [Field], pairs: [(Text, Text)]) -> Received {
@@ -218,7 +218,9 @@ fn Inbox.rows(edit self, rows: Rows, name: Str, path: Str) -> State {
   claim identical(@pairs, old @pairs)
   claim if sent.has_rows(@pairs, name, rows) { succeeds }
   claim if succeeds {
-    result is :rows(own, found, _) and identical(own, rows) and rules.are_rows_of(found, rows)
+    result is :rows(own, found, button)
+      and identical(own, rows)
+      and rules.are_rows_of(found, button, rows)
   }
 
   claim if succeeds {
@@ -235,9 +237,10 @@ fn Inbox.rows(edit self, rows: Rows, name: Str, path: Str) -> State {
     }
   }
 
-  claim if succeeds and not @changed_rows and result is :rows(_, found, _) {
+  claim if succeeds and not @changed_rows and result is :rows(_, found, button) {
     sent_keys = sent.items(@pairs, name)
-    found.size == sent_keys.size
+    button is none
+      and found.size == sent_keys.size
       and rules.drafted_rows(found)
         == sent.shared_rows_in_each(@pairs, name, rows.row.value, sent_keys)
   }
@@ -285,12 +288,11 @@ fn Inbox.rows(edit self, rows: Rows, name: Str, path: Str) -> State {
     }
   }
 
-  if rows.has_buttons and @has("{name}:add") {
-    nodes.push(draft.blank(rows.row.value, paths.row(path, nodes.size)))
-    pressed = :add
+  if rows.has_buttons and @has("{name}:add") { pressed = :add }
+  if not rows.allows(draft.row_count(nodes, pressed)) {
+    fail BadSubmission { name, fault: :too_many_rows }
   }
 
-  if not rows.allows(nodes.size) { fail BadSubmission { name, fault: :too_many_rows } }
   if pressed is not none { @changed_rows = true }
   :rows(rows, nodes, pressed)
 }

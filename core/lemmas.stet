@@ -76,50 +76,51 @@ proof fn node_fits(node: Node, field: Field) {
   }
 }
 
-// A draft takes as much of the allowance as the values that it stands for.
-pub proof fn counts_agree(nodes: [Node], fields: [Field]) {
+// A draft takes at least as much of the allowance as its values, which lack any row that's being
+// added.
+pub proof fn counts_every_row(nodes: [Node], fields: [Field]) {
   require rules.are_drafts_of(nodes, fields)
   claim every values: Value {
     if rules.hold(nodes, values) {
-      rules.drafted_rows(nodes) == rules.shared_rows(fields, values)
+      rules.drafted_rows(nodes) >= rules.shared_rows(fields, values)
     }
   } by {
-    group_counts_agree(nodes, fields, values, nodes.size)
+    group_counts_every_row(nodes, fields, values, nodes.size)
   }
 }
 
-proof fn group_counts_agree(nodes: [Node], fields: [Field], values: Value, count: Int) {
+proof fn group_counts_every_row(nodes: [Node], fields: [Field], values: Value, count: Int) {
   require rules.are_drafts_of(nodes, fields) and rules.hold(nodes, values)
   require 0 <= count <= nodes.size
-  claim rules.drafted_rows(nodes[..count]) == rules.shared_rows(fields[..count], values)
+  claim rules.drafted_rows(nodes[..count]) >= rules.shared_rows(fields[..count], values)
 
   if count > 0 and values is :group(members) {
-    group_counts_agree(nodes, fields, values, count - 1)
-    node_counts_agree(nodes[count - 1], fields[count - 1], members[fields[count - 1].key])
+    group_counts_every_row(nodes, fields, values, count - 1)
+    node_counts_every_row(nodes[count - 1], fields[count - 1], members[fields[count - 1].key])
   }
 }
 
-proof fn node_counts_agree(node: Node, field: Field, value: Value) {
+proof fn node_counts_every_row(node: Node, field: Field, value: Value) {
   require rules.is_draft_of(node, field) and rules.holds(node, value)
-  claim rules.drafted_rows_in(node) == rules.shared_rows_in(field, value)
+  claim rules.drafted_rows_in(node) >= rules.shared_rows_in(field, value)
 
   if node.state is :group(nodes) and field.kind is :group(fields) {
-    group_counts_agree(nodes, fields, value, nodes.size)
+    group_counts_every_row(nodes, fields, value, nodes.size)
   }
 
   if node.state is :rows(_, nodes, _) and field.kind is :rows(rows) and value is :list(items) {
-    row_counts_agree(nodes, rows.row.value, items)
+    list_counts_every_row(nodes, rows.row.value, items)
   }
 }
 
-proof fn row_counts_agree(nodes: [Node], row: Field, items: [Value]) {
+proof fn list_counts_every_row(nodes: [Node], row: Field, items: [Value]) {
   require nodes.size == items.size
   require every i, node in nodes { rules.is_draft_of(node, row) and rules.holds(node, items[i]) }
-  claim rules.drafted_rows(nodes) == rules.shared_rows_in_each(row, items)
+  claim rules.drafted_rows(nodes) >= rules.shared_rows_in_each(row, items)
 
   last = nodes.size - 1
   if last >= 0 {
-    row_counts_agree(nodes[..last], row, items[..last])
-    node_counts_agree(nodes[last], row, items[last])
+    list_counts_every_row(nodes[..last], row, items[..last])
+    node_counts_every_row(nodes[last], row, items[last])
   }
 }

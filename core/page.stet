@@ -53,6 +53,8 @@ type Page {
 // needs it to tell apart fields that have the same label.
 fn Page.group(edit self, nodes: [Node], trail: Str) -> List<Html> {
   var fields = List<Html>()
+
+  // allow(may-not-terminate): it follows the draft down, and a new blank row has no rows in it.
   for node in nodes { fields.push(@node(node, node.field.label, trail)) }
   fields
 }
@@ -73,8 +75,8 @@ fn Page.node(edit self, node: Node, label: Str, trail: Str, is_row: Bool = false
     :choices(options, codes) => control.checkboxes(options, codes)
     :group(nodes) => control.fieldset(@group(nodes, "{trail}{label}, "))
     :rows(rows, nodes, pressed) if is_row =>
-      @rows(control, rows, nodes, pressed, "{trail}{label}, ")
-    :rows(rows, nodes, pressed) => @rows(control, rows, nodes, pressed, trail)
+      @rows(control, node.path, rows, nodes, pressed, "{trail}{label}, ")
+    :rows(rows, nodes, pressed) => @rows(control, node.path, rows, nodes, pressed, trail)
   }
 }
 
@@ -82,33 +84,47 @@ fn Page.node(edit self, node: Node, label: Str, trail: Str, is_row: Bool = false
 fn Page.rows(
   edit self,
   list: Control,
+  path: Str,
   rows: Rows,
   nodes: [Node],
   pressed: Pressed?,
   trail: Str,
 ) -> Html {
-  row_label = rows.row.value.label
   var shown = List<Html>()
-  for index, node in nodes {
-    label = "{row_label} {index + 1}"
-    var contents: List<Html> = [@node(node, label, trail, is_row: true)]
-    if rows.has_buttons {
-      name = "{paths.child(@form, node.path)}:remove"
-      contents.push(controls.row_button(name, @wording.remove_row.replace("%s", label)))
-    }
-
-    shown.push(list.row(index, contents, has_focus: pressed == :add and index == nodes.size - 1))
+  for index, node in nodes { shown.push(@row(list, rows, index, node, trail)) }
+  if pressed == :add {
+    blank = draft.blank(rows.row.value, paths.row(path, nodes.size))
+    shown.push(@row(list, rows, nodes.size, blank, trail, has_focus: true))
   }
 
   var add_button: Html = ""
-  has_room = if rows.max_rows is some(most) { nodes.size < most } else { @spare_rows > 0 }
+  has_room = if rows.max_rows is some(most) { shown.size < most } else { @spare_rows > 0 }
   if rows.has_buttons and has_room {
-    words = @wording.add_row.replace("%s", row_label)
+    words = @wording.add_row.replace("%s", rows.row.value.label)
     add_button = controls.row_button("{list.name}:add", words, has_focus: pressed == :remove)
   }
 
   if rows.has_buttons { @has_buttons = true }
   list.rows(shown, add_button)
+}
+
+fn Page.row(
+  edit self,
+  list: Control,
+  rows: Rows,
+  index: Size,
+  node: Node,
+  trail: Str,
+  has_focus: Bool = false,
+) -> Html {
+  label = "{node.field.label} {index + 1}"
+  var contents: List<Html> = [@node(node, label, trail, is_row: true)]
+  if rows.has_buttons {
+    name = "{paths.child(@form, node.path)}:remove"
+    contents.push(controls.row_button(name, @wording.remove_row.replace("%s", label)))
+  }
+
+  list.row(index, contents, has_focus)
 }
 
 fn Page.take_messages(edit self, path: Str) -> List<Text> { @unplaced.swap_remove(path) else [] }

@@ -2,7 +2,7 @@
 
 import time
 import ./decimals
-import ./draft { Node }
+import ./draft { Node, Pressed }
 import ./field { Field, Rows, Single }
 import ./option { Option }
 import ./paths
@@ -221,13 +221,18 @@ pub spec fn is_draft_of(node: Node, field: Field) -> Bool {
     :choices(options, codes) =>
       field.kind is :choices(own) and identical(options, own) and not codes.has("")
     :group(nodes) => field.kind is :group(fields) and are_drafts_of(nodes, fields)
-    :rows(rows, nodes, _) =>
-      field.kind is :rows(own) and identical(rows, own) and are_rows_of(nodes, own)
+    :rows(rows, nodes, pressed) =>
+      field.kind is :rows(own) and identical(rows, own) and are_rows_of(nodes, pressed, own)
   }
 }
 
-pub spec fn are_rows_of(nodes: [Node], rows: Rows) -> Bool {
-  has_room(rows, nodes.size) and every node in nodes { is_draft_of(node, rows.row.value) }
+pub spec fn are_rows_of(nodes: [Node], pressed: Pressed?, rows: Rows) -> Bool {
+  has_room(rows, nodes.size + added(pressed))
+    and every node in nodes { is_draft_of(node, rows.row.value) }
+}
+
+pub spec fn added(pressed: Pressed?) -> Int {
+  if pressed == :add { 1 } else { 0 }
 }
 
 // The allowance holds for a draft too, though one that has a typo stands for no values.
@@ -245,6 +250,6 @@ pub spec fn drafted_rows_in(node: Node) -> Int {
   match node.state {
     :single(_, _) | :choices(_, _) => 0
     :group(nodes) => drafted_rows(nodes)
-    :rows(rows, nodes, _) => share(rows, nodes.size) + drafted_rows(nodes)
+    :rows(rows, nodes, pressed) => share(rows, nodes.size + added(pressed)) + drafted_rows(nodes)
   }
 }
