@@ -53,3 +53,61 @@ test "the summary's title can be translated" {
   page = shown([FieldError { path: "", message: "Fermé" }], Wording { problems_title: "Erreur" })
   expect page.contains("<h2>Erreur</h2>")
 }
+
+// Returns the words of the link to an error at `path`.
+fn link_to(path: Str, form: Form, values: Value, message: Str = "Check this") -> Text? {
+  page = form.render(values, [FieldError { path, message }])
+  (_, rest) = page.text().cut_text("<a href=\"#f.{path}\">")
+  (try rest).cut_text("</a>").0
+}
+
+fn phones(key: Str, label: Str) -> Field { Field.text(key, "Phone").repeated(label) }
+
+fn one_phone() -> Value { :list([:text("")]) }
+
+test "a link names its list if another list's rows have the same label" {
+  form = Form.new("f", [phones("work", "Work phones"), phones("home", "Home phones")])
+  var values = Value.of([("work", one_phone()), ("home", one_phone())])
+  expect link_to("work.0", form, values) == "Work phones, Phone 1: Check this"
+  expect link_to("home.0", form, values) == "Home phones, Phone 1: Check this"
+
+  expect values.set("home", :list([]))
+  expect link_to("work.0", form, values) == "Work phones, Phone 1: Check this"
+  expect link_to("home", form, values) == "Home phones: Check this"
+}
+
+test "in a group, only the lists whose rows share a label are named" {
+  name = Field.text("name", "Name")
+  party = Field.group("party", "Party", [
+    Field.group("adults", "Person", [name]).repeated("Adults"),
+    Field.group("children", "Person", [name]).repeated("Children"),
+    Field.group("pets", "Pet", [name]).repeated("Pets"),
+  ])
+
+  form = Form.new("f", [party])
+  two = Value.list(List.filled(2, Value.of([("name", :text(""))])))
+  values = Value.of([("party", Value.of([("adults", two), ("children", two), ("pets", two)]))])
+  expect link_to("party.children.1.name", form, values, "Enter a name")
+    == "Party, Children, Person 2, Name: Enter a name"
+  expect link_to("party.pets.0.name", form, values, "Enter a name")
+    == "Party, Pet 1, Name: Enter a name"
+}
+
+test "lists in different groups aren't named, since their groups tell them apart" {
+  form = Form.new("f", [
+    Field.group("billing", "Billing", [phones("phones", "Phones")]),
+    Field.group("delivery", "Delivery", [phones("phones", "Phones")]),
+  ])
+
+  address = Value.of([("phones", one_phone())])
+  values = Value.of([("billing", address), ("delivery", address)])
+  expect link_to("billing.phones.0", form, values) == "Billing, Phone 1: Check this"
+}
+
+test "a list isn't named for a label that's only similar, or that isn't a row's" {
+  other = each(Field.text("home", "phone").repeated("Phone"), Field.text("home", "Phone"))
+  form = Form.new("f", [phones("work", "Work phones"), other])
+  var values = form.blank()
+  expect values.set("work", one_phone())
+  expect link_to("work.0", form, values) == "Phone 1: Check this"
+}
