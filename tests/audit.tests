@@ -5,7 +5,7 @@ import markup
 import webform { FieldError }
 import ./browser
 import ./outcomes { unfinished }
-import ./samples { hostile, places, sample }
+import ./samples { hostile, places, row_labels, sample }
 
 // `text` is the text in an element and in its children.
 data Element { tag: Tag, text: Text = "" }
@@ -142,15 +142,35 @@ test "an error's link names its field, and each group and row around it" (seed: 
   errors = all.map(place => FieldError { path: place.path, message: "Wrong" })
   links = elements_of(given.form.render(given.values, errors)).filter(each => each.tag.name == "a")
 
-  // A list is named by its row's label, and not its own, unless it's a row itself.
+  var alike = List<Text>()
+  for group in places(given.shape, given.values) {
+    :group(shapes) = group.shape else continue
+    labels = row_labels(shapes)
+    for key, label in labels {
+      if labels.any((other_key, other) => other_key != key and other == label) {
+        alike.push("{group.path}.{key}".trim_prefix("."))
+      }
+    }
+  }
+
+  // A list is named by its row's label, and not its own, unless it's a row itself, or another list
+  // in its group has that label for its rows too.
   lists = all.filter(place => place.shape is :rows(_, _)).map(place => place.path)
   named = all.filter(place => {
     (parent, step) = place.path.cut_last('.')
-    not lists.has(place.path) or (step is not none and lists.has(parent))
+    not lists.has(place.path) or (step is not none and lists.has(parent)) or alike.has(place.path)
   })
 
   for at, place in all {
     around = named.filter(outer => place.path.starts_with("{outer.path}."))
     expect links[at].text == "{around.map(outer => "{outer.label}, ").join("")}{place.label}: Wrong"
   }
+}
+
+test "no two links read alike, if the fields of each group have different labels" (seed: u64) {
+  given = sample(seed)
+  errors = places(given.shape, given.values)
+    .map(place => FieldError { path: place.path, message: "Wrong" })
+  links = elements_of(given.form.render(given.values, errors)).filter(each => each.tag.name == "a")
+  expect Set.of(links.map(link => link.text)).size == errors.size
 }

@@ -95,14 +95,14 @@ pub data Place { path: Text, label: Text, shape: Shape, value: Value }
 pub fn places(shape: Shape, value: Value) -> List<Place> { places_in(shape, value, "", "", "") }
 
 // `number` follows a row's label.
-fn places_in(shape: Shape, value: Value, path: Str, key: Str, number: Str) -> List<Place> {
-  var found: List<Place> = [Place { path, label: label_of(shape, key) + number, shape, value }]
+fn places_in(shape: Shape, value: Value, path: Str, word: Str, number: Str) -> List<Place> {
+  var found: List<Place> = [Place { path, label: label_of(shape, word) + number, shape, value }]
   match (shape, value) {
     (:group(shapes), :group(members)) => for i, inner in shapes {
       found += places_in(inner, members[keys[i]], "{path}.{keys[i]}".trim_prefix("."), keys[i], "")
     }
     (:rows(inner, _), :list(rows)) => for i, row in rows {
-      found += places_in(inner, row, "{path}.{i}", key, " {i + 1}")
+      found += places_in(inner, row, "{path}.{i}", row_word(word), " {i + 1}")
     }
     else => {}
   }
@@ -111,15 +111,32 @@ fn places_in(shape: Shape, value: Value, path: Str, key: Str, number: Str) -> Li
 }
 
 fn fields_of(shapes: [Shape]) -> List<Field> {
-  List.filled_by(shapes.size, i => field_of(shapes[i], keys[i]))
+  List.filled_by(shapes.size, i => field_of(shapes[i], keys[i], word: keys[i]))
 }
 
-fn label_of(shape: Shape, key: Str) -> Text {
-  if shape is :rows(inner, _) { "List of {label_of(inner, key)}" } else { "Label {key} {hostile}" }
+fn label_of(shape: Shape, word: Str) -> Text {
+  if shape is :rows(inner, _) {
+    "List of {label_of(inner, word)}"
+  } else {
+    "Label {word} {hostile}"
+  }
 }
 
-fn field_of(shape: Shape, key: Str) -> Field {
-  label = label_of(shape, key)
+// The fields of a group have different labels, but their rows often have the same one.
+fn row_word(list_word: Str) -> Text { "{list_word.size}" }
+
+// Returns the label of the rows of each list among a group's own fields, by the list's key.
+pub fn row_labels(shapes: [Shape]) -> Map<Text, Text> {
+  var labels = Map<Text, Text>()
+  for i, shape in shapes {
+    if shape is :rows(inner, _) { labels[keys[i]] = label_of(inner, row_word(keys[i])) }
+  }
+
+  labels
+}
+
+fn field_of(shape: Shape, key: Str, word: Str) -> Field {
+  label = label_of(shape, word)
   hint = if key == "a" { hostile } else { "" }
   match shape {
     :line => Field.text(key, label, hint, autocomplete: hostile)
@@ -130,10 +147,11 @@ fn field_of(shape: Shape, key: Str) -> Field {
     :checkbox => Field.checkbox(key, label, hint)
     :choice(options) => Field.choice(key, label, options, hint)
     :choices(options) => Field.choices(key, label, options, hint)
-    :hidden(inner) => field_of(inner, key).hidden()
+    :hidden(inner) => field_of(inner, key, word).hidden()
     :group(shapes) => Field.group(key, label, fields_of(shapes), hint)
     :rows(inner, limits) => {
-      field_of(inner, key).repeated(label, hint, limits.max_rows, limits.has_buttons)
+      field_of(inner, key, row_word(word))
+        .repeated(label, hint, limits.max_rows, limits.has_buttons)
     }
   }
 }
