@@ -5,7 +5,6 @@
 3. **Should a record's group, list or checkbox be allowed to be none?** `render` reports it as the wrong kind. It could be shown as blank, with a companion that brings the none back.
 4. **Should a hidden value that can't be read be a `BadSubmission`?** It's sent back with an error that nobody can mend, until they load the form afresh. That keeps what they typed on the page. Only a forgery or a changed description causes it.
 5. **Should text that was given `:empty` come back as `""` once it's been typed in and cleared?** It comes back as `:empty`. On one page, a browser sends the same for both, so only a page that was sent back could differ.
-6. **Should an error's link name its list?** It names the row, as in "Phone 1", so two lists whose rows have the same label get links that read alike. "Work phones, Phone 1" would be clear, but makes every link longer.
 
 ## Rules that must always hold
 1. If I submit a form without touching it, I get back exactly the values that it was given, including false and empty ones.
@@ -35,6 +34,7 @@
 - If a choice has an option whose value is `:text("")`, then choosing nothing means that option, and `:empty` is reported as missing from the options.
 - A choice whose option was withdrawn while the page was open comes back with an error, and is no longer chosen, even if it's hidden. Any other hidden value that can't be read keeps its error.
 - The error summary is in the order of the page. Errors on the whole form come first, and appear only there.
+- An error's link names its field, and each group and row around it. It names a list just before its row, as in "Work phones, Phone 1", only if another list in the same group, or at the top of the form with it, has exactly the same label for its rows. That depends on the description alone.
 - Adding or removing a row never completes a submission. A new row is blank, and a list that has `max_rows` rows has no Add button.
 - A failure for going over the allowance of rows is `:over_allowance`. It names the list where the allowance ran out, counting lists in the order of the page, each before those inside it. Rows in that name go by their position, whatever keys they were sent under.
 - In a form with row buttons, Enter presses a hidden button that has no name, so it never removes a row, and doesn't send the name of a later button of the page's own.

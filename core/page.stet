@@ -52,14 +52,24 @@ type Page {
 // `trail` has the labels of the groups and rows around these nodes, as in "Address, ". The summary
 // needs it to tell apart fields that have the same label.
 fn Page.group(edit self, nodes: [Node], trail: Str) -> List<Html> {
-  var fields = List<Html>()
+  var row_labels = Map<Text, Int>()
+  for node in nodes {
+    if node.field.kind is :rows(rows) { row_labels.increment(rows.row.value.label) }
+  }
 
-  // allow(may-not-terminate): it follows the draft down, and a new blank row has no rows in it.
-  for node in nodes { fields.push(@node(node, node.field.label, trail)) }
+  var fields = List<Html>()
+  for node in nodes {
+    has_twin = node.field.kind is :rows(rows) and row_labels.get(rows.row.value.label) != 1
+
+    // allow(may-not-terminate): it follows the draft down, and a new blank row has no rows in it.
+    fields.push(@node(node, node.field.label, trail, names_list: has_twin))
+  }
+
   fields
 }
 
-fn Page.node(edit self, node: Node, label: Str, trail: Str, is_row: Bool = false) -> Html {
+// A link to a row leaves out its list's label, unless `names_list` says that it's needed.
+fn Page.node(edit self, node: Node, label: Str, trail: Str, names_list: Bool = false) -> Html {
   control = Control {
     name: paths.child(@form, node.path),
     label,
@@ -74,7 +84,7 @@ fn Page.node(edit self, node: Node, label: Str, trail: Str, is_row: Bool = false
     :single(kind, entry) => control.single(kind, entry, @wording)
     :choices(options, codes) => control.checkboxes(options, codes)
     :group(nodes) => control.fieldset(@group(nodes, "{trail}{label}, "))
-    :rows(rows, nodes, pressed) if is_row =>
+    :rows(rows, nodes, pressed) if names_list =>
       @rows(control, node.path, rows, nodes, pressed, "{trail}{label}, ")
     :rows(rows, nodes, pressed) => @rows(control, node.path, rows, nodes, pressed, trail)
   }
@@ -118,7 +128,7 @@ fn Page.row(
   has_focus: Bool = false,
 ) -> Html {
   label = "{node.field.label} {index + 1}"
-  var contents: List<Html> = [@node(node, label, trail, is_row: true)]
+  var contents: List<Html> = [@node(node, label, trail, names_list: true)]
   if rows.has_buttons {
     name = "{paths.child(@form, node.path)}:remove"
     contents.push(controls.row_button(name, @wording.remove_row.replace("%s", label)))
