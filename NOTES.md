@@ -1,10 +1,7 @@
 # Notes
 
 ## Open questions
-2. **Should `to_record` be stricter about a record that disagrees with its form?** A field of the wrong type, such as `Field.text` for an `Int`, gives the visitor an error that they can't mend. A field that's optional or has a default may be missing from the form, and gets its default. Each could be a `Mismatch`, but JSON's errors don't tell the first from a visitor's typo, and the second may be meant.
-3. **Should a record's group, list or checkbox be allowed to be none?** `render` reports it as the wrong kind. It could be shown as blank, with a companion that brings the none back.
-4. **Should a hidden value that can't be read be a `BadSubmission`?** It's sent back with an error that nobody can mend, until they load the form afresh. That keeps what they typed on the page. Only a forgery or a changed description causes it.
-5. **Should text that was given `:empty` come back as `""` once it's been typed in and cleared?** It comes back as `:empty`. On one page, a browser sends the same for both, so only a page that was sent back could differ.
+None.
 
 ## Rules that must always hold
 1. If I submit a form without touching it, I get back exactly the values that it was given, including false and empty ones.
@@ -22,24 +19,28 @@
 - **Decided:** A current choice that's missing from the options is reported by a failure to render, which names the field and the value.
 - **Decided:** The form itself is the decoder, and needs nothing from the call that rendered it.
 - **Decided:** Decoding enforces no rule such as "required", so an untouched empty form still decodes. The markup has no `required`, `min` or `max` that would stop a browser from submitting.
+- **Decided:** `max_rows` has no default of its own. The lists that set none share the allowance that README.md gives.
+- **Decided:** An error's link names its field, and each group and row around it. It names a list just before its row, as in "Work phones, Phone 1", only if another list in the same group, or at the top of the form with it, has exactly the same label for its rows. That depends on the description alone.
+- **Decided:** `to_record` doesn't check that a field's kind suits its type in the record. A record's field that's optional or has a default may be missing from the form, and gets its default.
+- **Decided:** A group, a list or a checkbox in a record can't be none.
+- **Decided:** A hidden value that can't be read keeps its error, so that nothing typed is lost.
+- **Decided:** A text field that was given `:empty` comes back as that whenever it's blank, even if it held text on a page that was sent back.
 - A label that has only spaces, even zero-width ones, is blank.
 - A key, and a form's name, is made of ASCII letters, digits, `_` and `-`.
 - `render` needs a value for every field, and refuses a value or an error that has no field. It reports the first mismatch that it finds.
 - Multiline text that hasn't been edited keeps its own line breaks. Edited text has `\n`.
-- A text field that was given `:empty` comes back as that whenever it's blank, even if it held text on a page that was sent back.
 - Text is never trimmed. Numbers and dates are, and a typed decimal loses a plus sign and leading zeros.
 - A decimal is written as in JSON, so `:decimal(".5")` is refused.
 - When a page is sent back, for a typo or a row's button, what it shows as ticked counts as already chosen, in the order that it had reached. A box that's unticked and ticked again on one page keeps its place.
 - No option of a list of choices can be `:empty` or `""`.
 - If a choice has an option whose value is `:text("")`, then choosing nothing means that option, and `:empty` is reported as missing from the options.
-- A choice whose option was withdrawn while the page was open comes back with an error, and is no longer chosen, even if it's hidden. Any other hidden value that can't be read keeps its error.
+- A choice whose option was withdrawn while the page was open comes back with an error, and is no longer chosen, even if it's hidden.
 - The error summary is in the order of the page. Errors on the whole form come first, and appear only there.
-- An error's link names its field, and each group and row around it. It names a list just before its row, as in "Work phones, Phone 1", only if another list in the same group, or at the top of the form with it, has exactly the same label for its rows. That depends on the description alone.
 - Adding or removing a row never completes a submission. A new row is blank, and a list that has `max_rows` rows has no Add button.
 - A failure for going over the allowance of rows is `:over_allowance`. It names the list where the allowance ran out, counting lists in the order of the page, each before those inside it. Rows in that name go by their position, whatever keys they were sent under.
 - In a form with row buttons, Enter presses a hidden button that has no name, so it never removes a row, and doesn't send the name of a later button of the page's own.
 - A script may add rows under any keys. They're decoded in the order that their keys were sent.
 - A record's `Text?` that was none stays none if it's left blank. Other blank text, as in a new row or a field that was cleared, is `""`, unless its type refuses that and is optional, as an `Email?` is. Then it's none.
-- A group, a list or a checkbox in a record can't be none. A `T??` that's none comes back as a null does.
+- A `T??` that's none comes back as a null does.
 - If a record refuses a value whose key is over 100 bytes, that may be a `Mismatch`, since JSON's errors shorten such keys.
 - A record's number matches an option or an integer field by its value, so 10.00 is 10. Anything else has to be spelled as the record's JSON has it, so the option for a `time.TimeOfDay` is `"09:00:00"`.

@@ -60,6 +60,8 @@ A path such as `items.0.quantity` names a field in `values.at`, `values.set` and
 
 The package checks each value's kind, and leaves rules such as "required" to you. You can state them in a record that `is Json`: `form.values_of(record)` gives its values, and `form.to_record<Order>(values)` gives the record back, or fails with a `FieldError` for the first rule that's broken. Give each rule a message of its own, since the others are in English whatever the `Wording`. A field that may be `:empty`, such as a new row's hidden id, has to be optional in the record.
 
+Each field's kind has to suit its type in the record, such as `Field.integer` for an `Int`. If it doesn't, as with `Field.text` for an `Int`, `to_record` can't tell your mistake from the visitor's. It fails with a `FieldError`, such as "must be a whole number", that they can't mend, even by typing 3. `render` reports that record's values as a `Mismatch`, so render one in a test.
+
 ## Limits on rows
 A row that takes 20 bytes to send can take 10 KB to show again, so every list has a limit.
 - The lists of a form that set no `max_rows` share one allowance of 1,000 rows. Each of their rows counts once, at any depth, with or without buttons. While it's used up, none of them has an Add button.
@@ -81,7 +83,7 @@ These hold for every form, however its groups and rows are nested. The proofs st
 - **Rendering.** `render` reports every value that doesn't fit the form, such as a choice that's missing from the options, a missing or extra value, or more rows than a `max_rows` or the allowance permits. If it's given no errors, it accepts all other values, including false and empty ones.
 - **Reading back.** `render` lays its page out from a draft, which has the text for each control. That draft reads back as the values that were given, with their groups, their rows and the order of each list of choices.
 - **Forged values.** Whatever is submitted, the values from `decode` and `decode_body` fit the form. So do those from `blank`.
-- **Rows.** Whatever is submitted, the values from `decode` and `decode_body` keep to each `max_rows` and to the allowance. So does the draft of any page that they send back.
+- **Rows.** Whatever is submitted, the values from `decode` and `decode_body` keep to each `max_rows` and to the allowance. So does the draft of any page that they send back, counting a row that's being added.
 - **Each value's source.** Each value from `decode` is what was sent under its own field's names. No two fields or rows share a name, whatever keys the rows were sent under. A row's number is such a key, and gives the same name as its path does.
 - **Order.** `decode` gives rows in the order that their keys were sent. In a list of choices, those that are still ticked come first, in the order that the hidden inputs say they had, and the others follow as they were sent.
 - **Honest submissions.** `decode` completes if every field is there, none is repeated or unknown, each has a value that fits, there aren't too many rows, and no row's button was pressed. Otherwise it never does. If all that's wrong is a value that doesn't fit, the page is sent back, and never refused. `decode_body` gives what `decode` does for the pairs that it finds.
@@ -97,7 +99,7 @@ The rest is tested by examples, and most of it on generated forms too.
 - The trip from a draft through markup and a browser to the submitted pairs, including the names and hidden inputs on the page. So it's only tested that an untouched page gives its values back, and that an edit changes one value.
 - What a page holds when it's sent back for a typo, and all that a row's button does. tests/visits.tests follows whole visits beside a plain model.
 - Which lists have an Add button, and so that no page is refused when it's submitted by one of its own buttons.
-- That each control has its own label, that `render` accepts an error for any field and links it there, and which path and reason a failure names.
+- That each control has its own label, that `render` accepts an error for any field and links it there, what each link says, and which path and reason a failure names.
 - That `Field.text`, `repeated` and the like describe what they're asked to.
 - How `decode_body` splits a body, `values.at` and `values.set`, and records.
 - The helpers that the claims share with the code. They say what a key or a decimal is, which options can be submitted and as what text, and how a typed decimal and line breaks are tidied.
