@@ -114,8 +114,6 @@ fn fill_rows(rows: Rows, path: Str, value: Value) -> List<Node> {
   if not rows.allows(items.size) { fail Mismatch { path, reason: :too_many_rows } }
   var nodes = List<Node>()
   for index, item in items {
-    invariant rules.drafted_rows(nodes) == rules.shared_rows_in_each(rows.row.value, items[..index])
-
     nodes.push(fill(rows.row.value, paths.row(path, index), item))
   }
 

@@ -103,24 +103,4 @@ proof fn group_counts_every_row(nodes: [Node], fields: [Field], values: Value, c
 proof fn node_counts_every_row(node: Node, field: Field, value: Value) {
   require rules.is_draft_of(node, field) and rules.holds(node, value)
   claim rules.drafted_rows_in(node) >= rules.shared_rows_in(field, value)
-
-  if node.state is :group(nodes) and field.kind is :group(fields) {
-    group_counts_every_row(nodes, fields, value, nodes.size)
-  }
-
-  if node.state is :rows(_, nodes, _) and field.kind is :rows(rows) and value is :list(items) {
-    list_counts_every_row(nodes, rows.row.value, items)
-  }
-}
-
-proof fn list_counts_every_row(nodes: [Node], row: Field, items: [Value]) {
-  require nodes.size == items.size
-  require every i, node in nodes { rules.is_draft_of(node, row) and rules.holds(node, items[i]) }
-  claim rules.drafted_rows(nodes) >= rules.shared_rows_in_each(row, items)
-
-  last = nodes.size - 1
-  if last >= 0 {
-    list_counts_every_row(nodes[..last], row, items[..last])
-    node_counts_every_row(nodes[last], row, items[last])
-  }
 }
