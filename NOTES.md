@@ -1,7 +1,7 @@
 # Notes
 
 ## Open questions
-None.
+- Should a description be refused if nobody could meet its rules, for a reason that the ticket on rules doesn't list? Examples are more ticks than there are options, a required choice with no options, and two lists that each need 600 of the 1,000 shared rows. For now they're accepted, since options may come from data that changes, and a checked submission always comes back with the rule's error.
 
 ## Rules that must always hold
 1. If I submit a form without touching it, I get back exactly the values that it was given, including false and empty ones.
@@ -9,16 +9,18 @@ None.
 3. Every control that I can see has a label.
 4. Every error is shown, and links to its field.
 5. A value that the form can't show, such as a choice that isn't among the options, is reported, and never swapped for another.
-6. No submission can crash my server, or give me a value that the form doesn't allow.
+6. No submission can crash my server, or give me a value that the form doesn't allow. A field's rules count only when I ask for a check.
 7. No value, label or message can add markup to my page.
 8. In a list of choices, whatever I tick and untick, those that stay ticked come first, in the order that they had, and the new ones follow in the page's order.
 9. No submission gives me a page or values with more rows than the form allows, whether or not I set `max_rows`.
 10. Any page that the form gives me can be submitted, untouched or by any of its buttons, without being refused.
+11. A checked submission completes exactly when plain decoding completes and its values break no rule, and it gives those same values.
+12. Unless I pressed a row's button, a checked page that comes back has one error for each field that's wrong, and none for any other.
 
 ## Other rules
 - **Decided:** A current choice that's missing from the options is reported by a failure to render, which names the field and the value.
 - **Decided:** The form itself is the decoder, and needs nothing from the call that rendered it.
-- **Decided:** Decoding enforces no rule such as "required", so an untouched empty form still decodes. The markup has no `required`, `min` or `max` that would stop a browser from submitting.
+- **Decided:** Rendering and plain decoding enforce no rule such as "required", so a half-finished draft can be saved and shown again. The markup has no `required`, `min`, `max` or `maxlength` that would stop a browser from submitting, or cut what's typed.
 - **Decided:** `max_rows` has no default of its own. The lists that set none share the allowance that README.md gives.
 - **Decided:** An error's link names its field, and each group and row around it. It names a list just before its row, as in "Work phones, Phone 1", only if another list in the same group, or at the top of the form with it, has exactly the same label for its rows. That depends on the description alone.
 - **Decided:** `to_record` doesn't check that a field's kind suits its type in the record. A record's field that's optional or has a default may be missing from the form, and gets its default.
@@ -44,3 +46,10 @@ None.
 - A `T??` that's none comes back as a null does.
 - If a record refuses a value whose key is over 100 bytes, that may be a `Mismatch`, since JSON's errors shorten such keys.
 - A record's number matches an option or an integer field by its value, so 10.00 is 10. Anything else has to be spelled as the record's JSON has it, so the option for a `time.TimeOfDay` is `"09:00:00"`.
+- A required choice accepts any option but one whose value is `:empty` or `:text("")`, so false, 0 and a space are all answers.
+- Text that has only spaces is blank for "required", but it's still held to a length. CR LF, CR and LF each count as one character.
+- A message spells a decimal bound as the description does, so a most of `1e2` gives "Enter 1e2 or less".
+- A rule's own message that's blank counts as none, so the built-in one is shown. It never replaces the error for an entry that can't be read.
+- Bounds add up: a second `range`, `length` or `count` on a field doesn't replace the first, and the first bound that's broken gives the error. One that has no bounds isn't a rule. A second `required` replaces the first one's message.
+- A list's most rows is its `max_rows`, so a `count` with a most is refused there.
+- A checked submission that adds or removes a row still shows the entries that can't be read, as plain decoding does.
