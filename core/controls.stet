@@ -12,8 +12,8 @@ import ./wording { Wording }
 const max_radio_buttons = 5
 
 // `name` is the field's id too. The ids and names of its other parts add a colon and a word, and
-// can't clash with another field's, since no key has a colon.
-pub data Control { name: Text, label: Str, hint: Str, messages: List<Text> }
+// can't clash with another field's, since no key has a colon. `suffix` follows the label.
+pub data Control { name: Text, label: Str, suffix: Str, hint: Str, messages: List<Text> }
 
 pub fn Control.single(self, kind: Single, entry: Entry, wording: Wording) -> Html {
   match kind {
@@ -75,7 +75,7 @@ pub fn row_button(name: Str, words: Str, has_focus: Bool = false) -> Html {
 pub fn Control.fieldset(self, contents: [Html]) -> Html {
   """
     <fieldset class="webform-field" id="{@name}" tabindex="-1" aria-describedby="{@described_by()}">
-    <legend>{@label}</legend>
+    <legend>{@label}{@suffix}</legend>
     {@notes()}{contents}</fieldset>\n
     """
 }
@@ -83,7 +83,7 @@ pub fn Control.fieldset(self, contents: [Html]) -> Html {
 fn Control.labeled(self, contents: [Html]) -> Html {
   """
     <div class="webform-field">
-    <label for="{@name}">{@label}</label>
+    <label for="{@name}">{@label}{@suffix}</label>
     {@notes()}{contents}</div>\n
     """
 }
@@ -128,7 +128,7 @@ fn Control.checkbox(self, is_ticked: Bool) -> Html {
   """
     <div class="webform-field">
     {hidden(@name, unticked)}<input type="checkbox" id="{@name}" name="{@name}" value="{ticked}" checked={is_ticked} aria-describedby="{@described_by()}" aria-invalid="{@invalid()}">
-    <label for="{@name}">{@label}</label>
+    <label for="{@name}">{@label}{@suffix}</label>
     {@notes()}</div>\n
     """
 }

@@ -1,5 +1,6 @@
 // The description of a form: its fields, and the kind of value that each one holds.
 
+import ./field_rules { FieldRules, Required }
 import ./option { Option }
 import ./paths
 import ./rules
@@ -10,6 +11,7 @@ pub type Field {
   internal hint: Text,
   internal kind: Kind,
   internal is_hidden: Bool = false,
+  internal rules: FieldRules = FieldRules {},
 }
 
 pub type Kind = single(Single) | choices(List<Option>) | group(List<Field>) | rows(Rows)
@@ -110,6 +112,13 @@ pub fn Field.repeated(
 // Whoever submits the form can still change it.
 pub fn Field.hidden(take self) -> Field { Field { ..self, is_hidden: true } }
 
+// Makes a check ask for an answer in a field of one value, and says so after its label. Text
+// mustn't be blank, a choice mustn't be `:empty` or "", and a checkbox has to be ticked.
+pub fn Field.required(take self, message: Str = "") -> Field {
+  @rules.required = Required { message }
+  self
+}
+
 // A mistake in the description of the field at `path`.
 pub data BadForm { path: Text, flaw: Flaw }
 
@@ -120,6 +129,8 @@ pub table Flaw     | words: Str {
   bad_option       | "has an option whose value can't be submitted"
   repeated_option  | "has two options that would be submitted as the same text"
   cannot_be_hidden | "is a group or a list, so it can't be hidden"
+  hidden_with_rule | "is hidden, so nobody could mend it if it broke its rule"
+  unsuitable_rule  | "has a rule that doesn't suit its kind"
 }
 
 BadForm is Shown {
@@ -150,6 +161,7 @@ fn check(field: Field, path: Str) {
     fail BadForm { path, flaw: :cannot_be_hidden }
   }
 
+  check_rules(field, path)
   match field.kind {
     :single(:choice(options)) => check_options(options, path)
     :single(_) => {}
@@ -161,6 +173,16 @@ fn check(field: Field, path: Str) {
     }
     :group(fields) => check_all(fields, path)
     :rows(rows) => check(rows.row.value, paths.row(path, 0))
+  }
+}
+
+fn check_rules(field: Field, path: Str) {
+  if field.is_hidden and not field.rules.is_empty() {
+    fail BadForm { path, flaw: :hidden_with_rule }
+  }
+
+  if field.rules.required is not none and field.kind is not :single(_) {
+    fail BadForm { path, flaw: :unsuitable_rule }
   }
 }
 

@@ -73,6 +73,7 @@ fn Page.node(edit self, node: Node, label: Str, trail: Str, names_list: Bool = f
   control = Control {
     name: paths.child(@form, node.path),
     label,
+    suffix: if node.field.rules.required is none { "" } else { @wording.required_suffix },
     hint: node.field.hint,
     messages: @take_messages(node.path),
   }

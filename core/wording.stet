@@ -14,6 +14,7 @@ pub data Wording {
   not_a_date: Text = "Enter a date, such as 2030-12-31",
   not_an_option: Text = "What you chose is no longer offered",
   needed: Text = "Fill this in",
+  required_suffix: Text = " (required)",  // This follows a required field's label.
 }
 
 internal fn Wording.message(self, mistake: Mistake) -> Str {

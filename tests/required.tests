@@ -1,0 +1,48 @@
+import webform { BadForm, Field, FieldError, Form, Option, Value, Wording }
+import ./audit
+
+fn numbered(count: Size) -> List<Option> { List.filled_by(count, i => Option.int(i, "Option {i}")) }
+
+fn singles() -> List<Field> {
+  [
+    Field.text("a", "A"),
+    Field.multiline("a", "A"),
+    Field.integer("a", "A"),
+    Field.decimal("a", "A"),
+    Field.date("a", "A"),
+    Field.checkbox("a", "A"),
+    Field.choice("a", "A", numbered(2)),
+    Field.choice("a", "A", numbered(6)),
+  ]
+}
+
+test "a required field's label or legend says so, and nothing holds a browser back" {
+  form = Form.new("f", [each(singles()).required()])
+  page = form.render(form.blank())
+  audit.check(page)
+  expect page.text().contains(">A (required)</l") and page.text().count("required") == 1
+}
+
+test "the word after a required label can be translated, and links and buttons don't gain it" {
+  phones = Field.text("phones", "Phone").required().repeated("Phones")
+  form = Form.new("f", [phones], Wording { required_suffix: " (obligatoire)" })
+  values = Value.of([("phones", :list([:text("")]))])
+  page = form.render(values, [FieldError { path: "phones.0", message: "Wrong" }]).into_text()
+  expect page.contains(">Phone 1 (obligatoire)</label>") and page.count("obligatoire") == 1
+}
+
+test "only a field of one value can be required" {
+  field =
+    each(Field.group("a", "A", []), Field.choices("a", "A", []), Field.text("a", "A").repeated("A"))
+  expect Form.new("f", [field.required()]) fails BadForm { path: "a", flaw: :unsuitable_rule }
+}
+
+test "a hidden field can't be required" {
+  single = each(singles())
+  field = each(single.required().hidden(), single.hidden().required())
+  expect Form.new("f", [field]) fails BadForm { path: "a", flaw: :hidden_with_rule }
+  expect Form.new("f", [field.repeated("List")]) fails BadForm {
+    path: "a.0",
+    flaw: :hidden_with_rule,
+  }
+}
