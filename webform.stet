@@ -9,6 +9,7 @@ must only panic explicitly
 import json { Json }
 import markup
 import ./core/allowance
+import ./core/checks
 import ./core/draft
 import ./core/entry
 import ./core/field
@@ -174,6 +175,14 @@ pub fn Form.decode_body(self, body: [u8]) -> Submission fails BadSubmission uses
   claim if fails { inbox.pairs_of failed or Form.decode failed }
 
   @decode(inbox.pairs_of(@name, body))
+}
+
+// Returns an error for each field whose value breaks a rule, in the order of the page and ready for
+// `render`. It fails as `render` does if the form can't show the values.
+pub fn Form.check_values(self, values: Value) -> List<FieldError> fails Mismatch uses nothing {
+  nodes = draft.fill_all(@fields, "", values)
+  _ = allowance.spare_rows(nodes)
+  checks.errors_in(nodes, @wording)
 }
 
 // Returns the values of a record whose JSON has the form's keys. A none becomes `:empty`.

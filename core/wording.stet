@@ -1,6 +1,7 @@
 // Every word that the package puts on a page by itself. Replace them to translate a form.
 
 import ./entry { Mistake }
+import ./field { Single }
 
 pub data Wording {
   problems_title: Text = "There is a problem",
@@ -14,6 +15,8 @@ pub data Wording {
   not_a_date: Text = "Enter a date, such as 2030-12-31",
   not_an_option: Text = "What you chose is no longer offered",
   needed: Text = "Fill this in",
+  choice_needed: Text = "Choose one",  // This is an error, and `nothing_chosen` is a menu's item.
+  tick_needed: Text = "Tick this box",
   required_suffix: Text = " (required)",  // This follows a required field's label.
 }
 
@@ -24,5 +27,13 @@ internal fn Wording.message(self, mistake: Mistake) -> Str {
     :not_a_number => @not_a_number
     :not_a_date => @not_a_date
     :not_an_option => @not_an_option
+  }
+}
+
+internal fn Wording.unanswered(self, kind: Single) -> Str {
+  match kind {
+    :line(_) | :multiline | :integer | :decimal | :date => @needed
+    :choice(_) => @choice_needed
+    :checkbox => @tick_needed
   }
 }

@@ -49,6 +49,7 @@ test "a value that a field can't show is reported, wherever it is" (seed: u64) {
       var values = copy given.values
       expect values.set(place.path, misfit)
       expect given.form.render(values) fails Mismatch { path: place.path, reason }
+      expect given.form.check_values(values) fails Mismatch { path: place.path, reason }
     }
   }
 }
@@ -56,6 +57,9 @@ test "a value that a field can't show is reported, wherever it is" (seed: u64) {
 test "values that go over the allowance are reported, however their lists are nested" (seed: u64) {
   given = crowded_sample(seed, spare: -1)
   expect given.form.render(given.values) fails Mismatch { .. }
+  _ = given.form.render(given.values) catch mismatch {
+    expect given.form.check_values(given.values) fails mismatch
+  }
 }
 
 type Damage = drop(u8) | repeat(u8) | replace(u8, Text) | copy_value(u8, u8) | suffix(u8, Suffix)

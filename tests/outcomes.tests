@@ -1,6 +1,6 @@
 // Helpers for tests that know how a submission should turn out.
 
-import webform { Form, Submission, Unfinished, Value }
+import webform { Field, Form, Submission, Unfinished, Value, Wording }
 import ./browser
 
 pub fn completed(submission: Submission) -> Value {
@@ -16,4 +16,15 @@ pub fn unfinished(submission: Submission) -> Unfinished {
 // Renders the values, submits the page as it is, and decodes that.
 pub fn untouched(form: Form, values: Value) -> Value {
   completed(form.decode(browser.open(form.render(values)).submit()))
+}
+
+// Returns what a check says of `value`, in a form whose only field has the key "a".
+pub fn verdict(field: Field, value: Value, take wording: Wording = Wording {}) -> Text? {
+  form = Form.new("f", [field], wording)
+  values = Value.of([("a", value)])
+  expect untouched(form, values) == values
+
+  errors = form.check_values(values)
+  expect errors.size <= 1 and errors.all(error => error.path == "a")
+  errors.first()?.message
 }

@@ -1,5 +1,6 @@
 import webform { BadForm, Field, FieldError, Form, Option, Value, Wording }
 import ./audit
+import ./outcomes { verdict }
 
 fn numbered(count: Size) -> List<Option> { List.filled_by(count, i => Option.int(i, "Option {i}")) }
 
@@ -45,4 +46,41 @@ test "a hidden field can't be required" {
     path: "a.0",
     flaw: :hidden_with_rule,
   }
+}
+
+test "required text can't be blank" {
+  field = each(Field.text("a", "A"), Field.multiline("a", "A")).required()
+  blank = each(Value.empty, :text(""), :text("  "), :text("\u{a0}\u{200b}"))
+  expect verdict(field, blank) == "Fill this in"
+  expect verdict(field, :text(" a ")) is none
+}
+
+test "a required number or date can't be empty, but may be zero" {
+  field = each(Field.integer("a", "A"), Field.decimal("a", "A"), Field.date("a", "A"))
+  expect verdict(field.required(), :empty) == "Fill this in"
+  expect verdict(field, :empty) is none
+  expect verdict(Field.integer("a", "A").required(), :int(0)) is none
+  expect verdict(Field.decimal("a", "A").required(), :decimal("0")) is none
+}
+
+test "a required choice accepts any option but an empty one" {
+  value = each(Value.empty, :text(""), :text(" "), :bool(false), :int(0))
+  field = Field.choice("a", "A", [Option { value, label: "This" }]).required()
+  expected: Text? = if value is :empty | :text("") { "Choose one" } else { none }
+  expect verdict(field, value) == expected
+  expect verdict(Field.choice("a", "A", numbered(each(2, 6))).required(), :empty) == "Choose one"
+}
+
+test "a required checkbox has to be ticked" {
+  field = Field.checkbox("a", "A").required()
+  expect verdict(field, :bool(false)) == "Tick this box"
+  expect verdict(field, :bool(true)) is none
+}
+
+test "a required field's message is its own, or else the wording's" {
+  french = Wording { needed: "Remplissez", choice_needed: "Choisissez", tick_needed: "Cochez" }
+  expect verdict(Field.text("a", "A").required(), :empty, french) == "Remplissez"
+  expect verdict(Field.choice("a", "A", []).required(), :empty, french) == "Choisissez"
+  expect verdict(Field.checkbox("a", "A").required(" "), :bool(false), french) == "Cochez"
+  expect verdict(Field.text("a", "A").required("Votre nom"), :empty, french) == "Votre nom"
 }

@@ -1,0 +1,57 @@
+// Finds all that's wrong in a draft: entries that can't be read, and rules that are broken.
+
+import ./draft { FieldError, Node }
+import ./entry
+import ./field { Single }
+import ./field_rules { FieldRules }
+import ./value { Value }
+import ./wording { Wording }
+
+// Returns one error for each field that's wrong, in the order of the page.
+pub fn errors_in(nodes: [Node], wording: Wording) -> List<FieldError> {
+  var errors = List<FieldError>()
+  for node in nodes {
+    if own_error(node, wording) is some(message) {
+      errors.push(FieldError { path: node.path, message })
+    }
+
+    if node.state is :group(inner) | :rows(_, inner, _) { errors += errors_in(inner, wording) }
+  }
+
+  errors
+}
+
+// Says what's wrong with a field itself, whatever is wrong with those inside it.
+fn own_error(node: Node, wording: Wording) -> Text? {
+  {
+    match node.state {
+      :single(kind, held) =>
+        broken_rule(node.field.rules, kind, entry.to_value(kind, held), wording)
+      :choices(options, codes) => {
+        _ = entry.values_of(options, codes)
+        none
+      }
+      :group(_) | :rows(_, _, _) => none
+    }
+  } catch mistake {
+    wording.message(mistake)
+  }
+}
+
+fn broken_rule(own: FieldRules, kind: Single, value: Value, wording: Wording) -> Text? {
+  if own.required is some(required) and not is_answered(kind, value) {
+    return if required.message.is_blank() { wording.unanswered(kind) } else { required.message }
+  }
+
+  none
+}
+
+fn is_answered(kind: Single, value: Value) -> Bool {
+  match (kind, value) {
+    (_, :empty) => false
+    (:choice(_), :text(text)) => not text.is_empty()
+    (_, :text(text)) => not text.is_blank()
+    (:checkbox, :bool(is_ticked)) => is_ticked
+    else => true
+  }
+}
