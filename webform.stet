@@ -139,25 +139,7 @@ pub fn Form.decode(self, pairs: [(Text, Text)]) -> Submission fails BadSubmissio
   // Nothing that's typed gets an honest submission refused, which would lose the rest of it.
   claim if is_honest { succeeds }
 
-  received = inbox.receive(@name, @fields, pairs)
-  spare_rows = allowance.spare_rows(received.nodes) catch over {
-    fail BadSubmission { name: paths.child(@name, over.path), fault: :over_allowance }
-  }
-
-  proof lemmas.group_fits(received.nodes, @fields)
-  proof lemmas.holds_one(received.nodes)
-  proof lemmas.counts_every_row(received.nodes, @fields)
-  errors: List<FieldError> = match draft.read_all(received.nodes, @wording) {
-    :values(values) if not received.changed_rows => return :complete(values)
-    :values(_) => []
-    :errors(errors) => errors
-  }
-
-  html = page.render(@name, received.nodes, spare_rows, errors, @wording) catch _ {
-    panic("a draft's own errors have fields")
-  }
-
-  :unfinished(Unfinished { html, errors })
+  @receive(pairs, checks_rules: false)
 }
 
 // Decodes an application/x-www-form-urlencoded body, or a query without its "?".
@@ -175,6 +157,45 @@ pub fn Form.decode_body(self, body: [u8]) -> Submission fails BadSubmission uses
   claim if fails { inbox.pairs_of failed or Form.decode failed }
 
   @decode(inbox.pairs_of(@name, body))
+}
+
+// Does what `decode` does, but also sends the page back if a rule is broken, with an error for each
+// field that's wrong. Rules don't count while a row is being added or removed.
+pub fn Form.check(self, pairs: [(Text, Text)]) -> Submission fails BadSubmission uses nothing {
+  @receive(pairs, checks_rules: true)
+}
+
+// Checks a body such as `decode_body` takes.
+pub fn Form.check_body(self, body: [u8]) -> Submission fails BadSubmission uses nothing {
+  @check(inbox.pairs_of(@name, body))
+}
+
+fn Form.receive(self, pairs: [(Text, Text)], checks_rules: Bool) -> Submission {
+  received = inbox.receive(@name, @fields, pairs)
+  spare_rows = allowance.spare_rows(received.nodes) catch over {
+    fail BadSubmission { name: paths.child(@name, over.path), fault: :over_allowance }
+  }
+
+  proof lemmas.group_fits(received.nodes, @fields)
+  proof lemmas.holds_one(received.nodes)
+  proof lemmas.counts_every_row(received.nodes, @fields)
+  var errors = List<FieldError>()
+  if checks_rules and not received.changed_rows {
+    errors = checks.errors_in(received.nodes, @wording)
+  }
+
+  if errors.is_empty() {
+    match draft.read_all(received.nodes, @wording) {
+      :values(values) => if not received.changed_rows { return :complete(values) }
+      :errors(unreadable) => errors = unreadable
+    }
+  }
+
+  html = page.render(@name, received.nodes, spare_rows, errors, @wording) catch _ {
+    panic("a draft's own errors have fields")
+  }
+
+  :unfinished(Unfinished { html, errors })
 }
 
 // Returns an error for each field whose value breaks a rule, in the order of the page and ready for

@@ -30,6 +30,13 @@ fn elements_of(page: Html) -> List<Element> {
 
 pub fn check(page: Html) { _ = audit(elements_of(page)) }
 
+// Returns the words of each link in a page's summary.
+pub fn links_in(page: Html) -> List<Text> {
+  elements = elements_of(page)
+  _ = audit(elements)
+  elements.filter(element => element.tag.name == "a").map(link => link.text)
+}
+
 // Each of these would make a browser hold back a form or a value. The model doesn't know them.
 const obstacles: List<Text> = [
   "required", "min", "max", "minlength", "maxlength", "pattern", "disabled", "form",

@@ -18,7 +18,8 @@ pub fn untouched(form: Form, values: Value) -> Value {
   completed(form.decode(browser.open(form.render(values)).submit()))
 }
 
-// Returns what a check says of `value`, in a form whose only field has the key "a".
+// Returns what a check says of `value`, in a form whose only field has the key "a". It has to
+// say the same whether the value was saved or submitted.
 pub fn verdict(field: Field, value: Value, take wording: Wording = Wording {}) -> Text? {
   form = Form.new("f", [field], wording)
   values = Value.of([("a", value)])
@@ -26,5 +27,10 @@ pub fn verdict(field: Field, value: Value, take wording: Wording = Wording {}) -
 
   errors = form.check_values(values)
   expect errors.size <= 1 and errors.all(error => error.path == "a")
+  match form.check(browser.open(form.render(values)).submit()) {
+    :complete(checked) => expect checked == values and errors.is_empty()
+    :unfinished(again) => expect again.errors == errors and not errors.is_empty()
+  }
+
   errors.first()?.message
 }
