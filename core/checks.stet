@@ -43,7 +43,12 @@ fn broken_rule(own: FieldRules, kind: Single, value: Value, wording: Wording) ->
     return if required.message.is_blank() { wording.unanswered(kind) } else { required.message }
   }
 
-  none
+  broken_bound(own, value, wording)
+}
+
+fn broken_bound(own: FieldRules, amount: Value, wording: Wording) -> Text? {
+  bound = try own.bounds.first_where(each => each.excludes(amount))
+  if bound.message.is_blank() { wording.out_of_bounds(bound) } else { bound.message }
 }
 
 fn is_answered(kind: Single, value: Value) -> Bool {

@@ -1,9 +1,11 @@
 // The description of a form: its fields, and the kind of value that each one holds.
 
-import ./field_rules { FieldRules, Required }
+import ./decimals
+import ./field_rules { Bound, FieldRules, Required }
 import ./option { Option }
 import ./paths
 import ./rules
+import ./value { Value }
 
 pub type Field {
   internal key: Text,
@@ -119,6 +121,18 @@ pub fn Field.required(take self, message: Str = "") -> Field {
   self
 }
 
+// Makes a check hold a number or a date between two values of its own kind, as in
+// `range(:int(1), :int(20))`. Both are allowed, and so is leaving the field empty.
+pub fn Field.range(
+  take self,
+  least: Value? = none,
+  most: Value? = none,
+  message: Str = "",
+) -> Field {
+  @rules.add_bounds(least, most, message)
+  self
+}
+
 // A mistake in the description of the field at `path`.
 pub data BadForm { path: Text, flaw: Flaw }
 
@@ -131,6 +145,8 @@ pub table Flaw     | words: Str {
   cannot_be_hidden | "is a group or a list, so it can't be hidden"
   hidden_with_rule | "is hidden, so nobody could mend it if it broke its rule"
   unsuitable_rule  | "has a rule that doesn't suit its kind"
+  bad_bound        | "has a bound that isn't a decimal number, such as 0.5"
+  least_above_most | "has a least that's above its most"
 }
 
 BadForm is Shown {
@@ -183,6 +199,24 @@ fn check_rules(field: Field, path: Str) {
 
   if field.rules.required is not none and field.kind is not :single(_) {
     fail BadForm { path, flaw: :unsuitable_rule }
+  }
+
+  for bound in field.rules.bounds {
+    if flaw_of(bound, field.kind) is some(flaw) { fail BadForm { path, flaw } }
+  }
+
+  if field.rules.has_least_above_most() { fail BadForm { path, flaw: :least_above_most } }
+}
+
+fn flaw_of(bound: Bound, kind: Kind) -> Flaw? {
+  match (kind, bound.limit) {
+    (:single(:integer), :int(_)) | (:single(:date), :date(_)) => none
+    (:single(:decimal), :decimal(digits)) => if decimals.is_decimal(digits) {
+      none
+    } else {
+      :bad_bound
+    }
+    else => :unsuitable_rule
   }
 }
 

@@ -2,6 +2,7 @@
 
 import ./entry { Mistake }
 import ./field { Single }
+import ./field_rules { Bound }
 
 pub data Wording {
   problems_title: Text = "There is a problem",
@@ -18,6 +19,10 @@ pub data Wording {
   choice_needed: Text = "Choose one",  // This is an error, and `nothing_chosen` is a menu's item.
   tick_needed: Text = "Tick this box",
   required_suffix: Text = " (required)",  // This follows a required field's label.
+  too_small: Text = "Enter %s or more",   // From here on, %s stands for the bound.
+  too_large: Text = "Enter %s or less",
+  too_early: Text = "Enter %s or later",
+  too_late: Text = "Enter %s or earlier",
 }
 
 internal fn Wording.message(self, mistake: Mistake) -> Str {
@@ -36,4 +41,18 @@ internal fn Wording.unanswered(self, kind: Single) -> Str {
     :choice(_) => @choice_needed
     :checkbox => @tick_needed
   }
+}
+
+internal fn Wording.out_of_bounds(self, bound: Bound) -> Text {
+  match bound.limit {
+    :int(number) => worded(bound, @too_small, @too_large, "{number}")
+    :decimal(digits) => worded(bound, @too_small, @too_large, digits)
+    :date(date) => worded(bound, @too_early, @too_late, "{date}")
+    else => panic("a form's bounds have been checked")
+  }
+}
+
+fn worded(bound: Bound, for_least: Str, for_most: Str, limit: Str) -> Text {
+  words = if bound.side is :least { for_least } else { for_most }
+  words.replace("%s", limit)
 }

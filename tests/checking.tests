@@ -8,12 +8,12 @@ fn order() -> Form {
   loaves = [Option.text("rye", "Rye"), Option.text("spelt", "Spelt")]
   item = Field.group("items", "Item", [
     Field.choice("loaf", "Loaf", loaves).required(),
-    Field.integer("quantity", "Quantity").required(),
+    Field.integer("quantity", "Quantity").required().range(:int(1), :int(20)),
   ])
 
   Form.new("f", [
     Field.text("name", "Name").required(),
-    Field.date("pickup", "Pickup"),
+    Field.date("pickup", "Pickup").range(least: :date(earliest)),
     Field.checkbox("terms", "Terms").required(),
     item.repeated("Items"),
   ])
@@ -31,9 +31,11 @@ test "one page shows every mistake, holds what was entered, and completes once i
   page = unfinished(order().check_body(body)).html
   expect links_in(page) == [
     "Name: Fill this in",
+    "Pickup: Enter 2027-01-08 or later",
     "Terms: Tick this box",
     "Item 1, Loaf: Choose one",
     "Item 1, Quantity: Enter a whole number of up to 18 digits",
+    "Item 2, Quantity: Enter 20 or less",
   ]
 
   var tab = browser.open(page)
@@ -108,10 +110,14 @@ test "a saved draft can be shown again, and its errors rendered beside the site'
   expect untouched(order(), saved("rye")) == saved("rye")
 
   errors = order().check_values(saved("rye"))
-  expect errors == [FieldError { path: "terms", message: "Tick this box" }]
+  expect errors == [
+    FieldError { path: "terms", message: "Tick this box" },
+    FieldError { path: "items.0.quantity", message: "Enter 1 or more" },
+  ]
 
   page = order().render(saved("rye"), errors + [FieldError { path: "name", message: "Who?" }])
-  expect links_in(page) == ["Name: Who?", "Terms: Tick this box"]
+  expect links_in(page)
+    == ["Name: Who?", "Terms: Tick this box", "Item 1, Quantity: Enter 1 or more"]
 }
 
 test "checking values reports a choice that's missing from the options" {
