@@ -4,7 +4,7 @@
 import ./draft { Mismatch, Node }
 import ./rules
 
-const total = 1000
+pub const total = 1000
 
 pub const complaint: Text =
   "takes the form over the {total} rows that are shared by its lists without `max_rows`"

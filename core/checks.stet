@@ -2,8 +2,7 @@
 
 import ./draft { FieldError, Node }
 import ./entry
-import ./field { Single }
-import ./field_rules { FieldRules }
+import ./field { Field, Single }
 import ./value { Value }
 import ./wording { Wording }
 
@@ -25,30 +24,32 @@ pub fn errors_in(nodes: [Node], wording: Wording) -> List<FieldError> {
 fn own_error(node: Node, wording: Wording) -> Text? {
   {
     match node.state {
-      :single(kind, held) =>
-        broken_rule(node.field.rules, kind, entry.to_value(kind, held), wording)
+      :single(kind, held) => broken_rule(node.field, kind, entry.to_value(kind, held), wording)
       :choices(options, codes) => {
-        _ = entry.values_of(options, codes)
-        none
+        _ = entry.values_of(options, codes)  // This fails if an option has been withdrawn.
+        broken_bound(node.field, :int(codes.size), wording)
       }
-      :group(_) | :rows(_, _, _) => none
+      :rows(_, rows, _) => broken_bound(node.field, :int(rows.size), wording)
+      :group(_) => none
     }
   } catch mistake {
     wording.message(mistake)
   }
 }
 
-fn broken_rule(own: FieldRules, kind: Single, value: Value, wording: Wording) -> Text? {
-  if own.required is some(required) and not is_answered(kind, value) {
+fn broken_rule(field: Field, kind: Single, value: Value, wording: Wording) -> Text? {
+  if field.rules.required is some(required) and not is_answered(kind, value) {
     return if required.message.is_blank() { wording.unanswered(kind) } else { required.message }
   }
 
-  broken_bound(own, value, wording)
+  :text(text) = value else return broken_bound(field, value, wording)
+  if text.is_empty() { return none }
+  broken_bound(field, :int(entry.with_line_feeds(text).char_count()), wording)
 }
 
-fn broken_bound(own: FieldRules, amount: Value, wording: Wording) -> Text? {
-  bound = try own.bounds.first_where(each => each.excludes(amount))
-  if bound.message.is_blank() { wording.out_of_bounds(bound) } else { bound.message }
+fn broken_bound(field: Field, amount: Value, wording: Wording) -> Text? {
+  bound = try field.rules.bounds.first_where(each => each.excludes(amount))
+  if bound.message.is_blank() { wording.out_of_bounds(field.kind, bound) } else { bound.message }
 }
 
 fn is_answered(kind: Single, value: Value) -> Bool {

@@ -1,5 +1,6 @@
 // The description of a form: its fields, and the kind of value that each one holds.
 
+import ./allowance
 import ./decimals
 import ./field_rules { Bound, FieldRules, Required }
 import ./option { Option }
@@ -129,9 +130,30 @@ pub fn Field.range(
   most: Value? = none,
   message: Str = "",
 ) -> Field {
-  @rules.add_bounds(least, most, message)
+  @rules.add_bounds(:value, least, most, message)
   self
 }
+
+// Makes a check hold text to a number of Unicode code points, unless it has none at all. A line
+// break counts as one.
+pub fn Field.length(
+  take self,
+  least: Size? = none,
+  most: Size? = none,
+  message: Str = "",
+) -> Field {
+  @rules.add_bounds(:length, as_limit(least), as_limit(most), message)
+  self
+}
+
+// Makes a check hold a list of choices to a number of ticks, or a list of rows to a least number of
+// them, even if it's empty. The most rows is `max_rows`, and can't be given here.
+pub fn Field.count(take self, least: Size? = none, most: Size? = none, message: Str = "") -> Field {
+  @rules.add_bounds(:count, as_limit(least), as_limit(most), message)
+  self
+}
+
+fn as_limit(size: Size?) -> Value? { :int(try size) }
 
 // A mistake in the description of the field at `path`.
 pub data BadForm { path: Text, flaw: Flaw }
@@ -146,7 +168,7 @@ pub table Flaw     | words: Str {
   hidden_with_rule | "is hidden, so nobody could mend it if it broke its rule"
   unsuitable_rule  | "has a rule that doesn't suit its kind"
   bad_bound        | "has a bound that isn't a decimal number, such as 0.5"
-  least_above_most | "has a least that's above its most"
+  least_above_most | "has a least that's above its most, or above its limit on rows"
 }
 
 BadForm is Shown {
@@ -209,12 +231,19 @@ fn check_rules(field: Field, path: Str) {
 }
 
 fn flaw_of(bound: Bound, kind: Kind) -> Flaw? {
-  match (kind, bound.limit) {
-    (:single(:integer), :int(_)) | (:single(:date), :date(_)) => none
-    (:single(:decimal), :decimal(digits)) => if decimals.is_decimal(digits) {
+  match (bound.measure, kind, bound.limit) {
+    (:value, :single(:integer), :int(_)) | (:value, :single(:date), :date(_)) => none
+    (:value, :single(:decimal), :decimal(digits)) => if decimals.is_decimal(digits) {
       none
     } else {
       :bad_bound
+    }
+    (:length, :single(:line(_) | :multiline), :int(_)) | (:count, :choices(_), :int(_)) => none
+    (:count, :rows(rows), :int(least)) if bound.side is :least => if least
+        <= (rows.max_rows else allowance.total) {
+      none
+    } else {
+      :least_above_most
     }
     else => :unsuitable_rule
   }

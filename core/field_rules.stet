@@ -7,14 +7,27 @@ import ./value { Value }
 pub data FieldRules { required: Required? = none, bounds: List<Bound> = [] }
 
 pub data Required { message: Text }
-pub data Bound { side: Side, limit: Value, message: Text }
+pub data Bound { measure: Measure, side: Side, limit: Value, message: Text }
 pub type Side = least | most
+
+// What a bound applies to: a value itself, the characters of a text, or the ticks or rows of a
+// list.
+pub type Measure = value | length | count
 
 pub fn FieldRules.is_empty(self) -> Bool { @required is none and @bounds.is_empty() }
 
-pub fn FieldRules.add_bounds(edit self, least: Value?, most: Value?, message: Str) {
-  if least is some(limit) { @bounds.push(Bound { side: :least, limit, message }) }
-  if most is some(limit) { @bounds.push(Bound { side: :most, limit, message }) }
+pub fn FieldRules.add_bounds(
+  edit self,
+  measure: Measure,
+  least: Value?,
+  most: Value?,
+  message: Str,
+) {
+  if least is some(limit) {
+    @bounds.push(Bound { measure, side: :least, limit, message })
+  }
+
+  if most is some(limit) { @bounds.push(Bound { measure, side: :most, limit, message }) }
 }
 
 pub fn FieldRules.has_least_above_most(self) -> Bool {
@@ -24,7 +37,7 @@ pub fn FieldRules.has_least_above_most(self) -> Bool {
   })
 }
 
-// No bound excludes `:empty`.
+// `amount` is in the bound's measure. No bound excludes `:empty`.
 pub fn Bound.excludes(self, amount: Value) -> Bool {
   match @side {
     :least => is_less(amount, @limit)

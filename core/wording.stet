@@ -1,7 +1,7 @@
 // Every word that the package puts on a page by itself. Replace them to translate a form.
 
 import ./entry { Mistake }
-import ./field { Single }
+import ./field { Kind, Single }
 import ./field_rules { Bound }
 
 pub data Wording {
@@ -23,6 +23,11 @@ pub data Wording {
   too_large: Text = "Enter %s or less",
   too_early: Text = "Enter %s or later",
   too_late: Text = "Enter %s or earlier",
+  too_short: Text = "Use %s or more characters",
+  too_long: Text = "Use %s or fewer characters",
+  too_few_ticks: Text = "Choose %s or more",
+  too_many_ticks: Text = "Choose %s or fewer",
+  too_few_rows: Text = "Give %s or more",
 }
 
 internal fn Wording.message(self, mistake: Mistake) -> Str {
@@ -43,9 +48,14 @@ internal fn Wording.unanswered(self, kind: Single) -> Str {
   }
 }
 
-internal fn Wording.out_of_bounds(self, bound: Bound) -> Text {
+internal fn Wording.out_of_bounds(self, kind: Kind, bound: Bound) -> Text {
   match bound.limit {
-    :int(number) => worded(bound, @too_small, @too_large, "{number}")
+    :int(number) => match kind {
+      :single(:line(_) | :multiline) => worded(bound, @too_short, @too_long, "{number}")
+      :choices(_) => worded(bound, @too_few_ticks, @too_many_ticks, "{number}")
+      :rows(_) => @too_few_rows.replace("%s", "{number}")
+      else => worded(bound, @too_small, @too_large, "{number}")
+    }
     :decimal(digits) => worded(bound, @too_small, @too_large, digits)
     :date(date) => worded(bound, @too_early, @too_late, "{date}")
     else => panic("a form's bounds have been checked")

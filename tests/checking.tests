@@ -15,7 +15,7 @@ fn order() -> Form {
     Field.text("name", "Name").required(),
     Field.date("pickup", "Pickup").range(least: :date(earliest)),
     Field.checkbox("terms", "Terms").required(),
-    item.repeated("Items"),
+    item.repeated("Items").count(least: 1),
   ])
 }
 
@@ -71,7 +71,7 @@ test "a blank form renders and decodes, and only a check objects to it" {
   expect tab.labels.values() == ["Name (required)", "Pickup", "Terms (required)"]
   expect completed(order().decode(tab.submit())) == order().blank()
   expect links_in(unfinished(order().check(tab.submit())).html)
-    == ["Name: Fill this in", "Terms: Tick this box"]
+    == ["Name: Fill this in", "Terms: Tick this box", "Items: Give 1 or more"]
 }
 
 test "adding or removing a row says nothing of rules" {
