@@ -4,8 +4,9 @@ import url
 import webform { BadSubmission, Mismatch, Reason, Value }
 import ./audit
 import ./browser
-import ./outcomes { completed, untouched }
-import ./samples { Shape, crowded_sample, places, sample }
+import ./outcomes { completed, unfinished, untouched }
+import ./rulebook { Rulebook }
+import ./samples { Shape, crowded_sample, places, ruled_sample, sample }
 
 test "an untouched form decodes to the values that it was given" (seed: u64, scraps: List<Text>) {
   given = sample(seed, scraps)
@@ -95,6 +96,34 @@ test "a forged submission is refused, sent back or fits the form" (
           audit.check(again.html)
           expect given.form.decode(browser.open(again.html).submit()) succeeds
         }
+      }
+    }
+  }
+}
+
+test "a check refuses the same forgeries as decoding, and lets none past a rule" (
+  seed: u64,
+  rules: Rulebook,
+  changes: List<Damage>,
+) {
+  given = ruled_sample(seed, rules)
+  honest = browser.open(given.form.render(given.values)).submit()
+  for change in changes {
+    var pairs = copy honest
+    damage(edit pairs, change)
+    decoded = given.form.decode(pairs) catch refusal {
+      expect given.form.check(pairs) fails refusal
+      continue
+    }
+
+    checked = given.form.check(pairs)
+    match decoded {
+      :complete(values) if given.form.check_values(values).is_empty() =>
+        expect completed(checked) == values
+      :complete(values) => expect unfinished(checked).errors == given.form.check_values(values)
+      :unfinished(again) => {
+        errors = unfinished(checked).errors
+        expect again.errors.all(error => errors.has(error))
       }
     }
   }

@@ -3,6 +3,7 @@
 import random
 import time
 import webform { Field, Form, Option, Value, Wording }
+import ./rulebook { Rulebook }
 
 pub type Shape =
   | line
@@ -68,6 +69,13 @@ pub fn sample(seed: u64, own_scraps: [Text] = []) -> Sample {
   Sample { form: Form.new("f", fields_of(shapes), wording), shape: :group(shapes), values }
 }
 
+// Gives some of a sample's fields rules, which its values may break.
+pub fn ruled_sample(seed: u64, rules: Rulebook) -> Sample {
+  plain = sample(seed)
+  :group(shapes) = plain.shape else panic("a form is a group")
+  Sample { ..plain, form: Form.new("f", fields_of(shapes, rules), wording) }
+}
+
 // Puts a sample beside a list that uses up all of the allowance but `spare` rows. If that's
 // negative, the values go over.
 pub fn crowded_sample(seed: u64, spare: Int) -> Sample {
@@ -110,8 +118,8 @@ fn places_in(shape: Shape, value: Value, path: Str, word: Str, number: Str) -> L
   found
 }
 
-fn fields_of(shapes: [Shape]) -> List<Field> {
-  List.filled_by(shapes.size, i => field_of(shapes[i], keys[i], word: keys[i]))
+fn fields_of(shapes: [Shape], rules: Rulebook? = none) -> List<Field> {
+  List.filled_by(shapes.size, i => field_of(shapes[i], keys[i], word: keys[i], rules: rules))
 }
 
 fn label_of(shape: Shape, word: Str) -> Text {
@@ -135,10 +143,10 @@ pub fn row_labels(shapes: [Shape]) -> Map<Text, Text> {
   labels
 }
 
-fn field_of(shape: Shape, key: Str, word: Str) -> Field {
+fn field_of(shape: Shape, key: Str, word: Str, rules: Rulebook? = none) -> Field {
   label = label_of(shape, word)
   hint = if key == "a" { hostile } else { "" }
-  match shape {
+  field = match shape {
     :line => Field.text(key, label, hint, autocomplete: hostile)
     :multiline => Field.multiline(key, label, hint)
     :integer => Field.integer(key, label, hint)
@@ -148,12 +156,14 @@ fn field_of(shape: Shape, key: Str, word: Str) -> Field {
     :choice(options) => Field.choice(key, label, options, hint)
     :choices(options) => Field.choices(key, label, options, hint)
     :hidden(inner) => field_of(inner, key, word).hidden()
-    :group(shapes) => Field.group(key, label, fields_of(shapes), hint)
+    :group(shapes) => Field.group(key, label, fields_of(shapes, rules), hint)
     :rows(inner, limits) => {
-      field_of(inner, key, row_word(word))
+      field_of(inner, key, row_word(word), rules)
         .repeated(label, hint, limits.max_rows, limits.has_buttons)
     }
   }
+
+  if rules is some(book) { book.apply(field, shape, label) } else { field }
 }
 
 type Maker { rng: random.Rng, scraps: List<Text> }

@@ -6,8 +6,9 @@ import webform { BadSubmission, FieldError, Form, Option, Value }
 import ./audit
 import ./browser
 import ./outcomes { completed, unfinished }
+import ./rulebook { Rulebook }
 import ./samples {
-  Place, Sample, Shape, crowded_sample, hostile, places, sample, spare_rows, wording,
+  Place, Sample, Shape, crowded_sample, hostile, places, ruled_sample, sample, spare_rows, wording,
 }
 
 // Something that a visitor can do to one field. `enter` has what they type, and what that means.
@@ -208,25 +209,64 @@ test "what's entered in one field changes that value and no other" (seed: u64) {
 // The number wraps around the edits of that sort that the page allows.
 type Step = fill_in(u16) | press_button(u16) | submit
 
+fn Visit.follow(edit self, step: Step) {
+  match step {
+    :fill_in(number) | :press_button(number) => {
+      edits =
+        @edits().filter(((place, _)) => (place.shape is :rows(_, _)) == (step is :press_button(_)))
+      if edits.is_empty() { return }
+      (place, change) = edits[Int(number) % edits.size]
+      @make(place, change)
+    }
+    :submit => @submit()
+  }
+}
+
 test "a form agrees with the model through any edits, typos, row buttons and pages" (
   seed: u64,
   steps: [Step; 24],
 ) {
   var visit = Visit.start(sample(seed))
   for step in steps {
-    match step {
-      :fill_in(number) | :press_button(number) => {
-        edits = visit.edits()
-          .filter(((place, _)) => (place.shape is :rows(_, _)) == (step is :press_button(_)))
-        if edits.is_empty() { continue }
-        (place, change) = edits[Int(number) % edits.size]
-        visit.make(place, change)
-      }
-      :submit => visit.submit()
-    }
-
+    visit.follow(step)
     visit.check()
   }
+}
+
+test "checks agree with the model of the rules at each step of a visit, and decoding ignores them" (
+  seed: u64,
+  rules: Rulebook,
+  steps: [Step; 12],
+) {
+  var visit = Visit.start(ruled_sample(seed, rules))
+  for step in steps {
+    visit.check_rules(rules.errors(visit.shape, visit.values))
+    visit.follow(step)
+    visit.check()
+  }
+
+  for button in visit.edits().filter_map(((place, change)) => change.button(place.path)) {
+    checked = unfinished(visit.form.check(visit.tab.submit(button)))
+    decoded = unfinished(visit.form.decode(visit.tab.submit(button)))
+    expect checked.errors == decoded.errors and checked.html.text() == decoded.html.text()
+  }
+}
+
+fn Visit.check_rules(self, expected: [FieldError]) {
+  if @typos().is_empty() { expect @form.check_values(@values) == expected }
+  submission = @form.check(@tab.submit())
+  if expected.is_empty() {
+    expect completed(submission) == @values
+    return
+  }
+
+  again = unfinished(submission)
+  expect again.errors == expected and audit.links_in(again.html).size == expected.size
+
+  // The page that comes back holds all that was entered.
+  var next = copy self
+  next.open(again.html)
+  next.check()
 }
 
 test "near the allowance, each button that's shown works, and each Add that isn't is refused" (
