@@ -4,14 +4,12 @@
 import json { Json }
 import markup
 import time
-import webform { BadSubmission, Field, FieldError, Form, Option }
+import webform { BadSubmission, Field, Form, Option }
 
-type Name = Text where not it.is_blank(), "Enter your name"
-type Quantity = Int where 1 <= it <= 20, "Order from 1 to 20"
 type Loaf = rye | sourdough | spelt
 
-data Item { loaf: Loaf, quantity: Quantity }
-data Order is Json { name: Name, pickup: time.Date?, is_sliced: Bool, items: List<Item> }
+data Item { loaf: Loaf, quantity: Int }
+data Order is Json { name: Text, pickup: time.Date?, is_sliced: Bool, items: List<Item> }
 
 fn order_form() -> Form {
   loaves = [
@@ -20,15 +18,15 @@ fn order_form() -> Form {
     Option.text("spelt", "Spelt"),
   ]
   item = Field.group("items", "Item", [
-    Field.choice("loaf", "Loaf", loaves),
-    Field.integer("quantity", "Quantity"),
+    Field.choice("loaf", "Loaf", loaves).required(),
+    Field.integer("quantity", "Quantity").required().range(:int(1), :int(20), "Order from 1 to 20"),
   ])
 
   Form.new("order", [
-    Field.text("name", "Your name", autocomplete: "name"),
+    Field.text("name", "Your name", autocomplete: "name").required("Enter your name"),
     Field.date("pickup", "Pickup date", hint: "Leave this empty to pick it up today."),
     Field.checkbox("is_sliced", "Slice my bread"),
-    item.repeated("Items", max_rows: 10),
+    item.repeated("Items", max_rows: 10).count(least: 1, message: "Add an item"),
   ])
 }
 
@@ -44,15 +42,12 @@ fn get(form: Form) -> Html {
 }
 
 fn post(form: Form, body: [u8]) -> Html {
-  values = match form.decode_body(body) {
+  values = match form.check_body(body) {
     :complete(values) => values
     :unfinished(again) => return form_page(again.html)
   }
 
-  order = form.to_record<Order>(values) catch FieldError(error) {
-    return form_page(form.render(values, [error]))
-  }
-
+  order = form.to_record<Order>(values)
   page("<p>Thank you. We have this order:</p>\n<pre>{json.encode(order)}</pre>")
 }
 
