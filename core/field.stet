@@ -215,6 +215,8 @@ fn check(field: Field, path: Str) {
 }
 
 fn check_rules(field: Field, path: Str) {
+  claim succeeds == rules.has_valid_rules(field)
+
   if field.is_hidden and not field.rules.is_empty() {
     fail BadForm { path, flaw: :hidden_with_rule }
   }

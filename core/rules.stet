@@ -3,7 +3,8 @@
 import time
 import ./decimals
 import ./draft { Node, Pressed }
-import ./field { Field, Rows, Single }
+import ./field { Field, Kind, Rows, Single }
+import ./field_rules { Bound }
 import ./option { Option }
 import ./paths
 import ./value { Value }
@@ -18,12 +19,49 @@ pub spec fn are_valid(fields: [Field]) -> Bool {
 
 pub spec fn is_valid(field: Field) -> Bool {
   if field.label.is_blank() or (field.is_hidden and field.kind is not :single(_)) { return false }
+  if not has_valid_rules(field) { return false }
   match field.kind {
     :single(kind) => is_valid_single(kind)
     :choices(options) => are_valid_options(options)
       and every option in options { option.code() != "" }
     :group(fields) => are_valid(fields)
     :rows(rows) => is_valid(rows.row.value)
+  }
+}
+
+// Each rule suits the field, which isn't hidden, and no least is above a most.
+pub spec fn has_valid_rules(field: Field) -> Bool {
+  bounds = field.rules.bounds
+  (field.rules.required is none or (not field.is_hidden and field.kind is :single(_)))
+    and (every bound in bounds { not field.is_hidden and suits(bound, field.kind) })
+    and every least in bounds {
+      every most in bounds {
+        if least.side is :least and most.side is :most { not is_above(least.limit, most.limit) }
+      }
+    }
+}
+
+spec fn suits(bound: Bound, kind: Kind) -> Bool {
+  match kind {
+    :single(:integer) => bound.measure is :value and bound.limit is :int(_)
+    :single(:date) => bound.measure is :value and bound.limit is :date(_)
+    :single(:decimal) =>
+      bound.measure is :value and bound.limit is :decimal(digits) and decimals.is_decimal(digits)
+    :single(:line(_) | :multiline) => bound.measure is :length and bound.limit is :int(_)
+    :choices(_) => bound.measure is :count and bound.limit is :int(_)
+    :rows(rows) => (bound.measure, bound.side, bound.limit) is (:count, :least, :int(least))
+      and has_room(rows, least)
+      and share(rows, least) <= 1000
+    :single(:checkbox | :choice(_)) | :group(_) => false
+  }
+}
+
+pub spec fn is_above(a: Value, b: Value) -> Bool {
+  match (a, b) {
+    (:int(ours), :int(theirs)) => ours > theirs
+    (:date(ours), :date(theirs)) => ours > theirs
+    (:decimal(ours), :decimal(theirs)) => decimals.is_less(theirs, ours)
+    else => false
   }
 }
 
