@@ -14,6 +14,7 @@ import ./core/draft
 import ./core/entry
 import ./core/field
 import ./core/inbox
+import ./core/kept
 import ./core/lemmas
 import ./core/option
 import ./core/page
@@ -201,8 +202,12 @@ fn Form.receive(self, pairs: [(Text, Text)], checks_rules: Bool) -> Submission {
 // Returns an error for each field whose value breaks a rule, in the order of the page and ready for
 // `render`. It fails as `render` does if the form can't show the values.
 pub fn Form.check_values(self, values: Value) -> List<FieldError> fails Mismatch uses nothing {
+  claim succeeds == (rules.fit(@fields, values) and rules.fit_allowance(@fields, values))
+  claim if succeeds { result.is_empty() == kept.by_all(@fields, values) }
+
   nodes = draft.fill_all(@fields, "", values)
   _ = allowance.spare_rows(nodes)
+  proof lemmas.finds_every_break(nodes, @fields)
   checks.errors_in(nodes, @wording)
 }
 

@@ -3,13 +3,20 @@
 import ./draft { FieldError, Node }
 import ./entry
 import ./field { Field, Single }
+import ./kept
+import ./rules
 import ./value { Value }
 import ./wording { Wording }
 
 // Returns one error for each field that's wrong, in the order of the page.
 pub fn errors_in(nodes: [Node], wording: Wording) -> List<FieldError> {
+  proved require every node in nodes { rules.is_valid_draft(node) }
+  claim result.map(error => error.path) == kept.wrong_paths(nodes)
+
   var errors = List<FieldError>()
-  for node in nodes {
+  for at, node in nodes {
+    invariant errors.map(error => error.path) == kept.wrong_paths(nodes[..at])
+
     if own_error(node, wording) is some(message) {
       errors.push(FieldError { path: node.path, message })
     }
@@ -22,6 +29,9 @@ pub fn errors_in(nodes: [Node], wording: Wording) -> List<FieldError> {
 
 // Says what's wrong with a field itself, whatever is wrong with those inside it.
 fn own_error(node: Node, wording: Wording) -> Text? {
+  proved require rules.is_valid_draft(node)
+  claim (result is none) == kept.is_right(node)
+
   {
     match node.state {
       :single(kind, held) => broken_rule(node.field, kind, entry.to_value(kind, held), wording)

@@ -43,6 +43,7 @@ pub fn fill_all(fields: [Field], parent: Str, values: Value) -> List<Node> {
     rules.are_sound(result) and rules.hold(result, values)
   }
 
+  claim if rules.are_valid(fields) and succeeds { rules.are_drafts_of(result, fields) }
   claim if succeeds {
     rules.drafted_rows(result) == rules.shared_rows(fields, values)
   }
@@ -78,6 +79,7 @@ fn fill(field: Field, take path: Text, value: Value) -> Node {
     rules.is_sound(result) and rules.holds(result, value)
   }
 
+  claim if rules.is_valid(field) and succeeds { rules.is_draft_of(result, field) }
   claim if succeeds { result.field.key == field.key }
   claim if succeeds {
     rules.drafted_rows_in(result) == rules.shared_rows_in(field, value)
@@ -104,6 +106,7 @@ fn fill_rows(rows: Rows, path: Str, value: Value) -> List<Node> {
     rules.hold_rows(result, value) and every node in result { rules.is_sound(node) }
   }
 
+  claim if rules.is_valid(rows.row.value) and succeeds { rules.are_rows_of(result, none, rows) }
   claim if succeeds {
     value is :list(given)
       and result.size == given.size

@@ -1,7 +1,8 @@
-// Facts about the terms in rules.stet that take an induction over a draft.
+// Facts about the terms in rules.stet and kept.stet that take an induction over a draft.
 
 import ./draft { Node }
 import ./field { Field }
+import ./kept
 import ./rules
 import ./value { Value }
 
@@ -103,4 +104,57 @@ proof fn group_counts_every_row(nodes: [Node], fields: [Field], values: Value, c
 proof fn node_counts_every_row(node: Node, field: Field, value: Value) {
   require rules.is_draft_of(node, field) and rules.holds(node, value)
   claim rules.drafted_rows_in(node) >= rules.shared_rows_in(field, value)
+}
+
+// A draft that can be read has no field that's wrong exactly when its values break no rule.
+pub proof fn finds_every_break(nodes: [Node], fields: [Field]) {
+  require rules.are_valid(fields) and rules.are_drafts_of(nodes, fields)
+  claim every values: Value {
+    if rules.hold(nodes, values) {
+      (kept.wrong_paths(nodes).size == 0) == kept.by_all(fields, values)
+    }
+  } by {
+    group_finds_every_break(nodes, fields, values)
+  }
+}
+
+proof fn group_finds_every_break(nodes: [Node], fields: [Field], values: Value) {
+  require rules.are_valid(fields)
+    and rules.are_drafts_of(nodes, fields)
+    and rules.hold(nodes, values)
+  claim (kept.wrong_paths(nodes).size == 0) == kept.by_all(fields, values)
+
+  has_each_nodes_paths(nodes)
+  if values is :group(members) {
+    prove every i, node in nodes {
+      (kept.wrong_paths_in(node).size == 0) == kept.throughout(fields[i], members[fields[i].key])
+    } by {
+      node_finds_every_break(node, fields[i], members[fields[i].key])
+    }
+  }
+}
+
+proof fn node_finds_every_break(node: Node, field: Field, value: Value) {
+  require rules.is_valid(field) and rules.is_draft_of(node, field) and rules.holds(node, value)
+  claim (kept.wrong_paths_in(node).size == 0) == kept.throughout(field, value)
+
+  if node.state is :group(nodes) and field.kind is :group(fields) {
+    group_finds_every_break(nodes, fields, value)
+  }
+
+  if node.state is :rows(_, nodes, _) and field.kind is :rows(rows) and value is :list(items) {
+    has_each_nodes_paths(nodes)
+    prove every i, row in nodes {
+      (kept.wrong_paths_in(row).size == 0) == kept.throughout(rows.row.value, items[i])
+    } by {
+      node_finds_every_break(row, rows.row.value, items[i])
+    }
+  }
+}
+
+proof fn has_each_nodes_paths(nodes: [Node]) {
+  claim (kept.wrong_paths(nodes).size == 0)
+    == every node in nodes { kept.wrong_paths_in(node).size == 0 }
+
+  if nodes.size > 0 { has_each_nodes_paths(nodes[..nodes.size - 1]) }
 }

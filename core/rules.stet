@@ -254,6 +254,7 @@ pub spec fn are_drafts_of(nodes: [Node], fields: [Field]) -> Bool {
 }
 
 pub spec fn is_draft_of(node: Node, field: Field) -> Bool {
+  if not identical(node.field, field) { return false }
   match node.state {
     :single(kind, _) => field.kind is :single(own) and identical(kind, own)
     :choices(options, codes) =>
@@ -262,6 +263,10 @@ pub spec fn is_draft_of(node: Node, field: Field) -> Bool {
     :rows(rows, nodes, pressed) =>
       field.kind is :rows(own) and identical(rows, own) and are_rows_of(nodes, pressed, own)
   }
+}
+
+pub spec fn is_valid_draft(node: Node) -> Bool {
+  is_valid(node.field) and is_draft_of(node, node.field)
 }
 
 pub spec fn are_rows_of(nodes: [Node], pressed: Pressed?, rows: Rows) -> Bool {
