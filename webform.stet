@@ -163,11 +163,49 @@ pub fn Form.decode_body(self, body: [u8]) -> Submission fails BadSubmission uses
 // Does what `decode` does, but also sends the page back if a rule is broken, with an error for each
 // field that's wrong. Rules don't count while a row is being added or removed.
 pub fn Form.check(self, pairs: [(Text, Text)]) -> Submission fails BadSubmission uses nothing {
+  // Whatever is submitted, no value gets past a rule.
+  claim if succeeds and result is :complete(values) {
+    rules.fit(@fields, values)
+      and rules.fit_allowance(@fields, values)
+      and kept.by_all(@fields, values)
+  }
+
+  claim before page.render(nodes: nodes) {
+    rules.are_drafts_of(nodes, @fields) and rules.drafts_fit_allowance(nodes)
+  }
+
+  spec is_honest =
+    sent.is_whole(pairs, @name, @fields) and sent.fits_allowance(pairs, @name, @fields)
+
+  claim if is_honest { succeeds }
+  claim if succeeds and result is :complete(values) {
+    is_honest and sent.says_group(pairs, @name, @fields, values)
+  }
+
+  // A submission that can be read is only sent back if it breaks a rule.
+  claim every given: Value {
+    if is_honest and sent.says_group(pairs, @name, @fields, given) {
+      succeeds and (result is :complete(_)) == kept.by_all(@fields, given)
+    }
+  }
+
+  // Its page has one error for each field that's wrong, and none for any other.
+  claim before page.render(nodes: nodes, errors: errors) {
+    if is_honest { errors.map(error => error.path) == kept.wrong_paths(nodes) }
+  }
+
   @receive(pairs, checks_rules: true)
 }
 
 // Checks a body such as `decode_body` takes.
 pub fn Form.check_body(self, body: [u8]) -> Submission fails BadSubmission uses nothing {
+  claim before Form.check(_, pairs) { last inbox.pairs_of returned split and split == pairs }
+  claim if succeeds {
+    last Form.check returned submission and identical(submission, result)
+  }
+
+  claim if fails { inbox.pairs_of failed or Form.check failed }
+
   @check(inbox.pairs_of(@name, body))
 }
 
@@ -180,6 +218,7 @@ fn Form.receive(self, pairs: [(Text, Text)], checks_rules: Bool) -> Submission {
   proof lemmas.group_fits(received.nodes, @fields)
   proof lemmas.holds_one(received.nodes)
   proof lemmas.counts_every_row(received.nodes, @fields)
+  proof lemmas.finds_every_break(received.nodes, @fields)
   var errors = List<FieldError>()
   if checks_rules and not received.changed_rows {
     errors = checks.errors_in(received.nodes, @wording)

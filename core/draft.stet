@@ -2,6 +2,7 @@
 
 import ./entry { Entry, Reason }
 import ./field { Field, Rows, Single }
+import ./kept
 import ./option { Option }
 import ./paths
 import ./rules
@@ -163,6 +164,10 @@ fn read_group(nodes: [Node], wording: Wording, edit errors: List<FieldError>) ->
     if rules.are_sound(nodes) and rules.hold(nodes, values) { errors.size == old errors.size }
   }
 
+  claim if rules.are_sound(nodes) and kept.wrong_paths(nodes).size == 0 {
+    errors.size == old errors.size
+  }
+
   var members = Map<Text, Value>()
   for node in nodes {
     members[node.field.key] = read_node(node, wording, edit errors)
@@ -176,6 +181,10 @@ fn read_node(node: Node, wording: Wording, edit errors: List<FieldError>) -> Val
   claim if rules.is_sound(node) and errors.size == old errors.size { rules.holds(node, result) }
   claim every value: Value {
     if rules.is_sound(node) and rules.holds(node, value) { errors.size == old errors.size }
+  }
+
+  claim if rules.is_sound(node) and kept.wrong_paths_in(node).size == 0 {
+    errors.size == old errors.size
   }
 
   {

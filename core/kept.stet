@@ -69,6 +69,8 @@ pub spec fn is_right(node: Node) -> Bool {
 
 // The path of each field that's wrong, in the order of the page.
 pub spec fn wrong_paths(nodes: [Node]) -> [Text] {
+  claim (result.size == 0) == every node in nodes { wrong_paths_in(node).size == 0 }
+
   last = nodes.last() else return []
   wrong_paths(nodes[..nodes.size - 1]) + wrong_paths_in(last)
 }

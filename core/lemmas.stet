@@ -124,7 +124,6 @@ proof fn group_finds_every_break(nodes: [Node], fields: [Field], values: Value) 
     and rules.hold(nodes, values)
   claim (kept.wrong_paths(nodes).size == 0) == kept.by_all(fields, values)
 
-  has_each_nodes_paths(nodes)
   if values is :group(members) {
     prove every i, node in nodes {
       (kept.wrong_paths_in(node).size == 0) == kept.throughout(fields[i], members[fields[i].key])
@@ -143,18 +142,10 @@ proof fn node_finds_every_break(node: Node, field: Field, value: Value) {
   }
 
   if node.state is :rows(_, nodes, _) and field.kind is :rows(rows) and value is :list(items) {
-    has_each_nodes_paths(nodes)
     prove every i, row in nodes {
       (kept.wrong_paths_in(row).size == 0) == kept.throughout(rows.row.value, items[i])
     } by {
       node_finds_every_break(row, rows.row.value, items[i])
     }
   }
-}
-
-proof fn has_each_nodes_paths(nodes: [Node]) {
-  claim (kept.wrong_paths(nodes).size == 0)
-    == every node in nodes { kept.wrong_paths_in(node).size == 0 }
-
-  if nodes.size > 0 { has_each_nodes_paths(nodes[..nodes.size - 1]) }
 }

@@ -1,5 +1,6 @@
 // Laws about several calls. Nothing imports this file, which is only here for its proofs.
 
+import ../webform { Form, Submission }
 import ./draft
 import ./entry
 import ./field { Field, Single }
@@ -30,6 +31,22 @@ pub fn form_reads_back(fields: [Field], values: Value, wording: Wording) -> Proo
   :values(back) = draft.read_all(nodes, wording) else return proof_only(false)
   proof lemmas.holds_one(nodes)
   proof_only(rules.is_same(back, values))
+}
+
+// A check completes exactly when decoding does and its values break no rule, and with those values.
+pub fn check_agrees_with_decode(form: Form, pairs: [(Text, Text)]) -> ProofOnly<Bool> {
+  claim result
+
+  decoded = values_in(form.decode(pairs)) catch _ { none }
+  checked = values_in(form.check(pairs)) catch _ { none }
+  values = decoded else return proof_only(checked is none)
+  errors = form.check_values(values) catch _ { return proof_only(false) }
+  if not errors.is_empty() { return proof_only(checked is none) }
+  proof_only(checked is some(same) and rules.is_same(values, same))
+}
+
+fn values_in(submission: Submission) -> Value? {
+  if submission is :complete(values) { values } else { none }
 }
 
 // Two fields have the same name only if they have the same key in the same group.
