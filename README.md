@@ -1,34 +1,35 @@
 # webform
-Renders a typed description of a form as HTML controls, and decodes what a browser submits back into nested values. It picks each field's control, names it by its path, labels it, links errors to it, and adds the hidden inputs that unticked boxes and empty lists need. It needs no script, and keeps nothing between requests.
+Renders a typed description of a form as HTML controls, and decodes what a browser submits back into nested values. It picks each field's control, names it by its path, labels it, links errors to it, and adds the hidden inputs that unticked boxes and empty lists need. It checks the rules that you give each field, and shows every mistake on one page. It needs no script, and keeps nothing between requests.
 
 ```stet
 import markup
 import acme/webform { Field, FieldError, Form, Option }
 
 fn order_form() -> Form {
+  loaves = [Option.text("rye", "Rye"), Option.text("spelt", "Spelt")]
   item = Field.group("items", "Item", [
-    Field.choice("loaf", "Loaf", [Option.text("rye", "Rye"), Option.text("spelt", "Spelt")]),
-    Field.integer("quantity", "Quantity"),
+    Field.choice("loaf", "Loaf", loaves).required(),
+    Field.integer("quantity", "Quantity").required().range(:int(1), :int(20)),
   ])
 
   Form.new("order", [
-    Field.text("name", "Your name"),
+    Field.text("name", "Your name").required(),
     Field.checkbox("is_sliced", "Slice my bread"),
-    item.repeated("Items", max_rows: 10),
+    item.repeated("Items", max_rows: 10).count(least: 1, message: "Add an item"),
   ])
 }
 
 fn get(form: Form) -> Html { page(form.render(form.blank())) }
 
 // If this fails with a BadSubmission, respond with 400.
-fn post(form: Form, body: [u8]) -> Html {
-  values = match form.decode_body(body) {
+fn post(form: Form, body: [u8], can_slice: Bool) -> Html {
+  values = match form.check_body(body) {
     :complete(values) => values
-    :unfinished(again) => return page(again.html)  // There's a typo, or a row was added or removed.
+    :unfinished(again) => return page(again.html)  // There's a mistake, or a row was added or removed.
   }
 
-  if values.at("items") == :list([]) {
-    return page(form.render(values, [FieldError { path: "items", message: "Add an item" }]))
+  if values.at("is_sliced") == :bool(true) and not can_slice {
+    return page(form.render(values, [FieldError { path: "is_sliced", message: "Not today" }]))
   }
 
   "<p>Thank you.</p>"
@@ -56,9 +57,31 @@ Run `stet add PATH/TO/webform acme/webform`, with any scope that you like, and w
 | `field.repeated(label)` | Rows, with buttons to add and remove them | A `:list` |
 | `field.hidden()` | A hidden input | The field's own |
 
-A path such as `items.0.quantity` names a field in `values.at`, `values.set` and a `FieldError`. Its control's name and id are `order.items.0.quantity`. Submitted names that don't start with `order.` are ignored, so the `<form>` can also hold your own CSRF token, password or file input. If your server has already split the body, pass the pairs to `form.decode`. To translate the built-in words, give `Form.new` a `Wording`.
+A path such as `items.0.quantity` names a field in `values.at`, `values.set` and a `FieldError`. Its control's name and id are `order.items.0.quantity`. Submitted names that don't start with `order.` are ignored, so the `<form>` can also hold your own CSRF token, password or file input. If your server has already split the body, pass the pairs to `form.check` or `form.decode`. To translate the built-in words, give `Form.new` a `Wording`.
 
-The package checks each value's kind, and leaves rules such as "required" to you. You can state them in a record that `is Json`: `form.values_of(record)` gives its values, and `form.to_record<Order>(values)` gives the record back, or fails with a `FieldError` for the first rule that's broken. Give each rule a message of its own, since the others are in English whatever the `Wording`. A field that may be `:empty`, such as a new row's hidden id, has to be optional in the record.
+## Rules
+| Rule | For | Its errors |
+|-|-|-|
+| `.required()` | A field of one value. Text can't be blank, a number or date can't be empty, a choice can't be `:empty` or `""`, and a checkbox has to be ticked | "Fill this in", "Choose one", "Tick this box" |
+| `.range(least, most)` | A whole number, a decimal or a date. Each bound is a value of the field's own kind, such as `:int(1)` or `:decimal("0.01")`. Decimals compare exactly | "Enter 1 or more", "Enter 20 or less", "Enter 2027-01-08 or later", "Enter 2027-12-31 or earlier" |
+| `.length(least, most)` | Either kind of text, in Unicode code points. A line break counts as one | "Use 2 or more characters", "Use 3 or fewer characters" |
+| `.count(least, most)` | The ticks in a list of choices | "Choose 2 or more", "Choose 3 or fewer" |
+| `.count(least)` | The rows in a list. Their most is `max_rows` | "Give 1 or more" |
+
+Bounds are inclusive, and either can be left out, as in `.length(most: 80)`. A field with nothing at all in it breaks no range or length, but an empty list is held to its count. A rule that comes before `repeated` applies in every row, and one that comes after it applies to the list. Each rule takes a `message` of your own, and `Wording` translates the built-in ones.
+
+A required field's label or legend ends in " (required)". Nothing in the markup stops a browser from submitting, or cuts what's typed.
+
+| To | Call | It gives |
+|-|-|-|
+| Check a submission | `form.check(pairs)`, `form.check_body(body)` | The values, if they can all be read and break no rule. Otherwise the page, holding all that was entered, with every mistake linked in the page's order |
+| Check values that you hold | `form.check_values(values)` | The same errors in the same order, which you can pass to `render` along with your own |
+| Accept a half-finished draft | `form.decode(pairs)`, `form.decode_body(body)` | The values, if they can all be read. Like `render`, these enforce no rule |
+
+A field gets one error at most: for an entry that can't be read, or else for `required`, or else for a bound. A list's own error doesn't hide those in its rows. When a row is added or removed, a check gives just what decoding does, so rows can be removed below the least.
+
+## Records
+You can keep a form's values, and state other rules, in a record that `is Json`: `form.values_of(record)` gives its values, and `form.to_record<Order>(values)` gives the record back, or fails with a `FieldError` for the first rule that's broken. Give each rule a message of its own, since the others are in English whatever the `Wording`. A field that may be `:empty`, such as a new row's hidden id, has to be optional in the record.
 
 Each field's kind has to suit its type in the record, such as `Field.integer` for an `Int`. If it doesn't, as with `Field.text` for an `Int`, `to_record` can't tell your mistake from the visitor's. It fails with a `FieldError`, such as "must be a whole number", that they can't mend, even by typing 3. `render` reports that record's values as a `Mismatch`, so render one in a test.
 
@@ -73,9 +96,9 @@ Values with too many rows are a `Mismatch`. A submission that has too many, once
 ## Failures
 | Failure | From | Meaning |
 |-|-|-|
-| `BadForm` | `Form.new` | A key is malformed or repeated, a label is blank, or two options can't be told apart. |
-| `Mismatch` | `render`, `to_record` | A value or an error doesn't fit the form. From `to_record`, the record lacks one of the form's fields, or needs one that the form lacks. For a current choice that's missing from the options, its `reason` is `:not_an_option(value)`. Add the option, or clear the choice with `values.set(mismatch.path, :empty)`, or `:list([])` for a list of choices. |
-| `BadSubmission` | `decode`, `decode_body` | A name is missing, repeated or unknown, or there are too many rows. The request was forged, or the form has changed since its page was rendered. |
+| `BadForm` | `Form.new` | A key is malformed or repeated, a label is blank, or two options can't be told apart. Or a rule is on a hidden field or a kind that it doesn't suit, a decimal bound isn't a decimal, or a least is above its most or its list's limit on rows. |
+| `Mismatch` | `render`, `check_values`, `to_record` | A value or an error doesn't fit the form. From `to_record`, the record lacks one of the form's fields, or needs one that the form lacks. For a current choice that's missing from the options, its `reason` is `:not_an_option(value)`. Add the option, or clear the choice with `values.set(mismatch.path, :empty)`, or `:list([])` for a list of choices. |
+| `BadSubmission` | `decode`, `decode_body`, `check`, `check_body` | A name is missing, repeated or unknown, or there are too many rows. The request was forged, or the form has changed since its page was rendered. |
 
 ## What's proved
 These hold for every form, however its groups and rows are nested. The proofs stop at the markup, and say nothing about what a page holds or what a browser sends for it.
@@ -87,21 +110,26 @@ These hold for every form, however its groups and rows are nested. The proofs st
 - **Each value's source.** Each value from `decode` is what was sent under its own field's names. No two fields or rows share a name, whatever keys the rows were sent under. A row's number is such a key, and gives the same name as its path does.
 - **Order.** `decode` gives rows in the order that their keys were sent. In a list of choices, those that are still ticked come first, in the order that the hidden inputs say they had, and the others follow as they were sent.
 - **Honest submissions.** `decode` completes if every field is there, none is repeated or unknown, each has a value that fits, there aren't too many rows, and no row's button was pressed. Otherwise it never does. If all that's wrong is a value that doesn't fit, the page is sent back, and never refused. `decode_body` gives what `decode` does for the pairs that it finds.
+- **Checked values.** `check_values` fails for just the values that `render` can't show. For the rest, it gives no error exactly when no rule is broken, in any row or at any depth.
+- **Checked submissions.** `check` completes exactly when `decode` does and its values break no rule, and it gives those same values. It never refuses a submission for a typo or a broken rule, and the draft of a page that it sends back keeps to the limits on rows. `check_body` gives what `check` does for the pairs that it finds.
+- **Every mistake at once.** Unless a row's button was pressed, `check` lays its page out with one error for each field of the draft that can't be read or breaks a rule, in the draft's order, and none for any other.
 - No index or sum can fail.
 
-The main claims are in webform.stet and core/proved.stet, and their terms are in core/rules.stet and core/sent.stet.
+The main claims are in webform.stet and core/proved.stet, and their terms are in core/rules.stet, core/sent.stet and core/kept.stet.
 
 ## What's checked at run time
-Four panics for the package's own bugs, and the stack's depth, are checked at run time, and the proofs are about calls that return. The depth follows the description, whatever is submitted. Stet's `Html` type does the escaping.
+Five panics for the package's own bugs, and the stack's depth, are checked at run time, and the proofs are about calls that return. The depth follows the description, whatever is submitted. Stet's `Html` type does the escaping.
 
 ## What's only tested
 The rest is tested by examples, and most of it on generated forms too.
 - The trip from a draft through markup and a browser to the submitted pairs, including the names and hidden inputs on the page. So it's only tested that an untouched page gives its values back, and that an edit changes one value.
-- What a page holds when it's sent back for a typo, and all that a row's button does. tests/visits.tests follows whole visits beside a plain model.
+- What a page holds when it's sent back for a typo or a broken rule, and all that a row's button does. tests/visits.tests follows whole visits beside a plain model.
 - Which lists have an Add button, and so that no page is refused when it's submitted by one of its own buttons.
 - That each control has its own label, that `render` accepts an error for any field and links it there, what each link says, and which path and reason a failure names.
-- That `Field.text`, `repeated` and the like describe what they're asked to.
+- Which message a wrong field gets, the word after a required label, and that `check_values` gives the same errors as `check`.
+- That `check` refuses what `decode` does, and gives the same page for a row's button.
+- That `Field.text`, `repeated`, `range` and the like describe what they're asked to.
 - How `decode_body` splits a body, `values.at` and `values.set`, and records.
-- The helpers that the claims share with the code. They say what a key or a decimal is, which options can be submitted and as what text, and how a typed decimal and line breaks are tidied.
+- The helpers that the claims share with the code. They say what a key or a decimal is, which options can be submitted and as what text, how a typed decimal and line breaks are tidied, and which of two decimals is the smaller.
 
 The tests use a model of a browser that follows the HTML standard (tests/browser.tests). No real browser has been tried.
