@@ -14,9 +14,7 @@ pub fn errors_in(nodes: [Node], wording: Wording) -> List<FieldError> {
   claim result.map(error => error.path) == kept.wrong_paths(nodes)
 
   var errors = List<FieldError>()
-  for at, node in nodes {
-    invariant errors.map(error => error.path) == kept.wrong_paths(nodes[..at])
-
+  for node in nodes {
     if own_error(node, wording) is some(message) {
       errors.push(FieldError { path: node.path, message })
     }
