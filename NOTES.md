@@ -1,7 +1,7 @@
 # Notes
 
 ## Open questions
-- Should a description be refused if nobody could meet its rules, for a reason that the ticket on rules doesn't list? Examples are more ticks than there are options, a required choice with no options, and two lists that each need 600 of the 1,000 shared rows. For now they're accepted, since options may come from data that changes, and a checked submission always comes back with the rule's error.
+- Should a description be refused if a list has no least, but one new row of it would go over the allowance? An example is "Teams", where each team has two lists of at least 600. For now it's accepted, since with no teams every list has its least rows. Such a list never has an Add button.
 
 ## Rules that must always hold
 1. If I submit a form without touching it, I get back exactly the values that it was given, including false and empty ones.
@@ -16,6 +16,8 @@
 10. Any page that the form gives me can be submitted, untouched or by any of its buttons, without being refused.
 11. A checked submission completes exactly when plain decoding completes and its values break no rule, and it gives those same values.
 12. Unless I pressed a row's button, a checked page that comes back has one error for each field that's wrong, and none for any other.
+13. Every list in a blank form, or inside a row that has just been added, has exactly its least number of rows, all blank.
+14. Pressing Add changes nothing that I had already entered.
 
 ## Other rules
 - **Decided:** A current choice that's missing from the options is reported by a failure to render, which names the field and the value.
@@ -27,6 +29,7 @@
 - **Decided:** A group, a list or a checkbox in a record can't be none.
 - **Decided:** A hidden value that can't be read keeps its error, so that nothing typed is lost.
 - **Decided:** A text field that was given `:empty` comes back as that whenever it's blank, even if it held text on a page that was sent back.
+- **Decided:** A rule that can't be met for lack of options is accepted, since options may come from data that changes.
 - A label that has only spaces, even zero-width ones, is blank.
 - A key, and a form's name, is made of ASCII letters, digits, `_` and `-`.
 - `render` needs a value for every field, and refuses a value or an error that has no field. It reports the first mismatch that it finds.
@@ -38,8 +41,9 @@
 - If a choice has an option whose value is `:text("")`, then choosing nothing means that option, and `:empty` is reported as missing from the options.
 - A choice whose option was withdrawn while the page was open comes back with an error, and is no longer chosen, even if it's hidden.
 - The error summary is in the order of the page. Errors on the whole form come first, and appear only there.
-- Adding or removing a row never completes a submission. A new row is blank, and a list that has `max_rows` rows has no Add button.
-- A failure for going over the allowance of rows is `:over_allowance`. It names the list where the allowance ran out, counting lists in the order of the page, each before those inside it. Rows in that name go by their position, whatever keys they were sent under.
+- Adding or removing a row never completes a submission. A list has no Add button if it has `max_rows` rows, or if a new row and the rows that start inside it would go over the allowance.
+- After Add, the new row alone takes the focus. After Remove, the list's Add button does, or the list itself if it has none.
+- A failure for going over the allowance of rows is `:over_allowance`. It names the list where the allowance ran out, counting lists in the order of the page, each before those inside it. Rows in that name go by their position, whatever keys they were sent under. That list may be inside a row that's being added, or for a description, inside a starting row.
 - In a form with row buttons, Enter presses a hidden button that has no name, so it never removes a row, and doesn't send the name of a later button of the page's own.
 - A script may add rows under any keys. They're decoded in the order that their keys were sent.
 - A record's `Text?` that was none stays none if it's left blank. Other blank text, as in a new row or a field that was cleared, is `""`, unless its type refuses that and is optional, as an `Email?` is. Then it's none.
