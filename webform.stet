@@ -62,6 +62,10 @@ pub fn Form.new(name: Str, take fields: List<Field>, take wording: Wording = Wor
   }
 
   field.check_all(fields, "")
+  _ = allowance.spare_after_blanks(fields, "") catch over {
+    fail BadForm { path: over.path, flaw: :over_allowance }
+  }
+
   Form { name, fields, wording }
 }
 

@@ -2,6 +2,8 @@
 // `max_rows` share one allowance of rows.
 
 import ./draft { Mismatch, Node }
+import ./field { Field, Rows }
+import ./paths
 import ./rules
 
 pub const total = 1000
@@ -22,15 +24,51 @@ pub fn spare_rows(nodes: [Node], available: Size = total) -> Size fails Mismatch
       :single(_, _) | :choices(_, _) => {}
       :group(inner) => spare = spare_rows(inner, spare)
       :rows(rows, inner, pressed) => {
-        if rows.max_rows is none {
-          spare = Size.of(spare - draft.row_count(inner, pressed))
-            else fail Mismatch { path: node.path, reason: :over_allowance }
-        }
-
+        spare = spare_after_own_rows(rows, node.path, draft.row_count(inner, pressed), spare)
         spare = spare_rows(inner, spare)
       }
     }
   }
 
   spare
+}
+
+// Does what `spare_rows` would for a blank draft of the group at `parent`, without building one.
+pub fn spare_after_blanks(fields: [Field], parent: Str, available: Size = total) -> Size
+    fails Mismatch {
+  var spare = available
+  for field in fields {
+    if field.kind is :group(_) | :rows(_) {
+      spare = spare_after_blank(field, paths.child(parent, field.key), spare)
+    }
+  }
+
+  spare
+}
+
+fn spare_after_blank(field: Field, path: Str, available: Size) -> Size fails Mismatch {
+  match field.kind {
+    :single(_) | :choices(_) => available
+    :group(fields) => spare_after_blanks(fields, path, available)
+    :rows(rows) => spare_after_blank_rows(rows, path, field.least_rows(), available)
+  }
+}
+
+// A least may be huge, so this doesn't visit each row. They all take as much as the first.
+fn spare_after_blank_rows(rows: Rows, path: Str, count: Int, available: Size) -> Size
+    fails Mismatch {
+  if count == 0 { return available }
+  spare = spare_after_own_rows(rows, path, count, available)
+  per_row = spare - spare_after_blank(rows.row.value, paths.row(path, 0), spare)
+  if per_row == 0 { return spare }
+  fitting = spare / per_row
+  if count <= fitting { return spare - count * per_row }
+
+  // This is the first row that doesn't fit, so it fails with the list where the allowance runs out.
+  spare_after_blank(rows.row.value, paths.row(path, fitting), spare % per_row)
+}
+
+fn spare_after_own_rows(rows: Rows, path: Str, count: Int, available: Size) -> Size {
+  if rows.max_rows is not none { return available }
+  Size.of(available - count) else fail Mismatch { path, reason: :over_allowance }
 }

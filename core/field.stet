@@ -155,6 +155,16 @@ pub fn Field.count(take self, least: Size? = none, most: Size? = none, message: 
 
 fn as_limit(size: Size?) -> Value? { :int(try size) }
 
+// The largest of a list's leasts, or 0 if it has none.
+internal fn Field.least_rows(self) -> Int {
+  var largest = 0
+  for bound in @rules.bounds {
+    if bound.side is :least and bound.limit is :int(least) { largest = max(largest, least) }
+  }
+
+  largest
+}
+
 // A mistake in the description of the field at `path`.
 pub data BadForm { path: Text, flaw: Flaw }
 
@@ -169,6 +179,7 @@ pub table Flaw     | words: Str {
   unsuitable_rule  | "has a rule that doesn't suit its kind"
   bad_bound        | "has a bound that isn't a decimal number, such as 0.5"
   least_above_most | "has a least that's above its most, or above its limit on rows"
+  over_allowance   | "has a least that {allowance.complaint}"
 }
 
 BadForm is Shown {

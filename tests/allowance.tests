@@ -2,7 +2,7 @@
 
 import markup
 import tasks
-import webform { BadSubmission, Field, Form, Mismatch, Option, Value }
+import webform { BadForm, BadSubmission, Field, Form, Mismatch, Option, Value }
 import ./browser
 import ./outcomes { completed, unfinished, untouched }
 
@@ -132,4 +132,42 @@ test "refusing a submission takes little memory, even if it presses every Add bu
     limits: limits,
     () => form.decode_body(body) is :complete(_),
   ) fails BadSubmission { .. }
+}
+
+test "a description is refused if its lists can't all have their least rows at once" {
+  expect Form.new("f", [list("a").count(600), list("b").count(400)]) succeeds
+  expect Form.new("f", [list("a").count(600), list("b", max_rows: 600).count(600)]) succeeds
+
+  flaw = BadForm { path: "g.b", flaw: :over_allowance }
+  group = Field.group("g", "Group", [list("b").count(401).count(1)])
+  expect Form.new("f", [list("a").count(600), group, list("c").count(1)]) fails flaw
+  expect "{flaw}".starts_with("'g.b' has a least that takes the form over the 1000 rows")
+}
+
+// Returns the list that's named if a grid with these leasts is refused.
+fn refused_at(max_rows: Size?, least_rows: Size, least_cells: Size) -> Text? {
+  rows = list("a").count(least_cells).repeated("Grid", max_rows: max_rows).count(least_rows)
+  _ = Form.new("f", [rows]) catch bad {
+    expect bad.flaw == :over_allowance
+    return bad.path
+  }
+
+  none
+}
+
+test refused_at {
+  none, 10, 99           => none
+  none, 10, 100          => "a.9"
+  none, 1000, 1          => "a.0"
+  none, 0, 1000          => none
+  10, 10, 100            => none
+  10, 10, 300            => "a.3"
+  1 << 56, 1 << 56, 0    => none
+  1 << 56, 1 << 56, 1000 => "a.1"
+}
+
+test "leasts that multiply past any number are accepted, if their lists set max_rows" {
+  huge: Size = 1 << 56
+  rows = list("a", max_rows: huge).count(huge).repeated("Grid", max_rows: huge).count(huge)
+  expect Form.new("f", [rows]) succeeds
 }

@@ -19,6 +19,10 @@ test of_ticks {
   4 => "Choose 3 or fewer"
 }
 
+test "a count that can't be met for lack of options is accepted" {
+  expect verdict(toppings().count(6), ticks(5)) == "Choose 6 or more"
+}
+
 test "a count's own message is shown once, as plain text" {
   field = toppings().count(2, 3, message: "Pick <two> or three")
   expect verdict(field, ticks(each(2, 3))) is none
