@@ -69,7 +69,8 @@ pub fn Form.new(name: Str, take fields: List<Field>, take wording: Wording = Wor
   Form { name, fields, wording }
 }
 
-// Returns the values of a form in which nothing has been filled in.
+// Returns the values of a form in which nothing has been filled in. Each list has its least number
+// of rows.
 pub fn Form.blank(self) -> Value uses nothing {
   claim rules.fit(@fields, result)
 

@@ -26,11 +26,20 @@ pub fn spare_rows(nodes: [Node], available: Size = total) -> Size fails Mismatch
       :rows(rows, inner, pressed) => {
         spare = spare_after_own_rows(rows, node.path, draft.row_count(inner, pressed), spare)
         spare = spare_rows(inner, spare)
+        if pressed == :add {
+          spare = spare_after_blank(rows.row.value, paths.row(node.path, inner.size), spare)
+        }
       }
     }
   }
 
   spare
+}
+
+// Says whether a list's next row fits in `spare`, along with the rows that start inside it.
+pub fn covers_new_row(rows: Rows, spare: Size) -> Bool {
+  _ = spare_after_blank_rows(rows, "", 1, spare) catch _ { return false }
+  true
 }
 
 // Does what `spare_rows` would for a blank draft of the group at `parent`, without building one.

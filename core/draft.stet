@@ -124,7 +124,7 @@ fn fill_rows(rows: Rows, path: Str, value: Value) -> List<Node> {
   nodes
 }
 
-// Returns a field with nothing entered, ticked or chosen, and no rows.
+// Returns a field with nothing entered, ticked or chosen, and with its least rows in each list.
 pub fn blank(field: Field, take path: Text) -> Node {
   from field
   claim result.field.key == field.key and rules.is_draft_of(result, field)
@@ -133,7 +133,7 @@ pub fn blank(field: Field, take path: Text) -> Node {
     :single(kind) => :single(kind, entry.blank(kind))
     :choices(options) => :choices(options, Set())
     :group(fields) => :group(blank_all(fields, path))
-    :rows(rows) => :rows(rows, [], none)
+    :rows(rows) => :rows(rows, blank_rows(rows, path, field.least_rows()), none)
   }
 
   Node { field, path, state }
@@ -145,6 +145,14 @@ pub fn blank_all(fields: [Field], parent: Str) -> List<Node> {
 
   var nodes = List<Node>()
   for field in fields { nodes.push(blank(field, paths.child(parent, field.key))) }
+  nodes
+}
+
+fn blank_rows(rows: Rows, path: Str, count: Int) -> List<Node> {
+  from rows
+
+  var nodes = List<Node>()
+  for index in 0..count { nodes.push(blank(rows.row.value, paths.row(path, index))) }
   nodes
 }
 

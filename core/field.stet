@@ -148,6 +148,8 @@ pub fn Field.length(
 
 // Makes a check hold a list of choices to a number of ticks, or a list of rows to a least number of
 // them, even if it's empty. The most rows is `max_rows`, and can't be given here.
+//
+// In a blank form, or inside a row that has just been added, a list starts with its least rows.
 pub fn Field.count(take self, least: Size? = none, most: Size? = none, message: Str = "") -> Field {
   @rules.add_bounds(:count, as_limit(least), as_limit(most), message)
   self

@@ -1,6 +1,7 @@
 // Lays a draft out as HTML, with each error beside its field and linked from a summary.
 
 import markup
+import ./allowance
 import ./controls { Control }
 import ./draft { FieldError, Mismatch, Node, Pressed }
 import ./field { Rows }
@@ -61,7 +62,7 @@ fn Page.group(edit self, nodes: [Node], trail: Str) -> List<Html> {
   for node in nodes {
     has_twin = node.field.kind is :rows(rows) and row_labels.get(rows.row.value.label) != 1
 
-    // allow(may-not-terminate): it follows the draft down, and a new blank row has no rows in it.
+    // allow(may-not-terminate): it follows the draft down, and no Add is pressed inside a new row.
     fields.push(@node(node, node.field.label, trail, names_list: has_twin))
   }
 
@@ -109,8 +110,9 @@ fn Page.rows(
   }
 
   var add_button: Html = ""
-  has_room = if rows.max_rows is some(most) { shown.size < most } else { @spare_rows > 0 }
-  if rows.has_buttons and has_room {
+  if rows.has_buttons
+      and rows.allows(shown.size + 1)
+      and allowance.covers_new_row(rows, @spare_rows) {
     words = @wording.add_row.replace("%s", rows.row.value.label)
     add_button = controls.row_button("{list.name}:add", words, has_focus: pressed == :remove)
   }

@@ -171,3 +171,53 @@ test "leasts that multiply past any number are accepted, if their lists set max_
   rows = list("a", max_rows: huge).count(huge).repeated("Grid", max_rows: huge).count(huge)
   expect Form.new("f", [rows]) succeeds
 }
+
+test "a blank form may use up the allowance" {
+  form = Form.new("f", [list("a").count(99).repeated("Grid").count(10)])
+  expect add_buttons(form.render(form.blank())).is_empty()
+  expect untouched(form, form.blank()) == form.blank()
+}
+
+test "Add needs room for the rows that start inside its row, even if its list sets max_rows" {
+  (max_rows, needed) = each<(Size?, Size)>((none, 3), (5, 2))
+  form = Form.new("f", [list("a"), list("b").count(2).repeated("Grid", max_rows: max_rows)])
+  roomy = form.render(Value.of([("a", cells(1000 - needed)), ("b", :list([]))]))
+  full = after_pressing(form, roomy, "f.b:add")
+  expect add_buttons(full).is_empty()
+  expect form.decode(browser.open(full).submit()) is :complete(_)
+
+  tight = form.render(Value.of([("a", cells(1001 - needed)), ("b", :list([]))]))
+  expect add_buttons(tight) == ["f.a:add"]
+
+  forged = browser.open(tight).submit() + [("f.b:add", "")]
+  expect form.decode(forged) fails BadSubmission { name: "f.b.0", fault: :over_allowance }
+  expect form.check(forged) fails BadSubmission { name: "f.b.0", fault: :over_allowance }
+}
+
+test "a list whose new row could never fit has no Add button, but shows the rows that it's given" {
+  form = Form.new("f", [list("a").count(1000).repeated("Grid")])
+  expect add_buttons(form.render(form.blank())).is_empty()
+  expect untouched(form, grid_values([3])) == grid_values([3])
+}
+
+test "Add buttons that are pressed at once share the allowance" {
+  rows = list("a").count(500).repeated("Grid", max_rows: 1).repeated("Grids", max_rows: 3)
+  presses = List.filled_by(3, i => "f.a={i}&f.a.{i}=&f.a.{i}:add=")
+  form = Form.new("f", [rows])
+  expect form.decode_body(presses[..2].join("&")) succeeds
+  expect form.decode_body(presses.join("&")) fails BadSubmission {
+    name: "f.a.2.0",
+    fault: :over_allowance,
+  }
+}
+
+test "a submission is refused before any starting rows are built" {
+  rows = list("a").count(500).repeated("Grid", max_rows: 1).repeated("Grids", max_rows: 6000)
+  form = Form.new("f", [rows])
+  body = List.filled_by(6000, i => "f.a={i}&f.a.{i}=&f.a.{i}:add=").join("&")
+  limits = tasks.Limits { memory: 32 << 20 }
+  expect tasks.isolated(
+    limits: limits,
+    () => form.decode_body(body) is :complete(_),
+  ) fails BadSubmission { .. }
+}

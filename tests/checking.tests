@@ -68,10 +68,15 @@ test "a blank form renders and decodes, and only a check objects to it" {
   expect links_in(page).is_empty()
 
   tab = browser.open(page)
-  expect tab.labels.values() == ["Name (required)", "Pickup", "Terms (required)"]
+  expect tab.labels.values()
+    == ["Name (required)", "Pickup", "Terms (required)", "Rye", "Spelt", "Quantity (required)"]
   expect completed(order().decode(tab.submit())) == order().blank()
-  expect links_in(unfinished(order().check(tab.submit())).html)
-    == ["Name: Fill this in", "Terms: Tick this box", "Items: Give 1 or more"]
+  expect links_in(unfinished(order().check(tab.submit())).html) == [
+    "Name: Fill this in",
+    "Terms: Tick this box",
+    "Item 1, Loaf: Choose one",
+    "Item 1, Quantity: Fill this in",
+  ]
 }
 
 test "adding or removing a row says nothing of rules" {
@@ -81,7 +86,7 @@ test "adding or removing a row says nothing of rules" {
 
   tab = browser.open(added.html)
   expect completed(order().decode(tab.submit())).at("items")
-    == :list([Value.of([("loaf", :empty), ("quantity", :empty)])])
+    == :list(List.filled(2, Value.of([("loaf", :empty), ("quantity", :empty)])))
 
   removed = unfinished(order().check(tab.submit("f.items.0:remove")))
   expect removed.errors.is_empty() and links_in(removed.html).is_empty()

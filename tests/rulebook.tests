@@ -33,7 +33,6 @@ pub fn Rulebook.apply(self, take field: Field, shape: Shape, label: Str) -> Fiel
       :decimal => field.range(least: :decimal("-1e-1"))
       :date => field.range(least: :date(time.Date { year: 1, month: 2, day: 28 }))
       :choices(_) => field.count(least: 2)
-      :rows(_, limits) if limits.max_rows is not some(0 | 1) => field.count(least: 2)
       else => field
     }
   }
@@ -53,7 +52,7 @@ pub fn Rulebook.apply(self, take field: Field, shape: Shape, label: Str) -> Fiel
 pub fn Rulebook.errors(self, shape: Shape, values: Value) -> List<FieldError> {
   places(shape, values).filter_map(place => {
     picks = @picks(place.label)
-    var messages: List<Text?> = [typo(place)]
+    var messages: List<Text?> = [typo(place), too_few_rows(place)]
     if picks.is_required { messages.push(unanswered(place)) }
     if picks.has_least { messages.push(too_low(place)) }
     if picks.has_most { messages.push(too_high(place)) }
@@ -68,6 +67,12 @@ fn typo(place: Place) -> Text? {
     (:date, :text(_)) => "Enter a date, such as 2030-12-31"
     else => none
   }
+}
+
+// A list's least is part of its shape, since its blank value depends on it.
+fn too_few_rows(place: Place) -> Text? {
+  (:rows(_, limits), :list(rows)) = (place.shape, place.value) else return none
+  if rows.size < limits.least { "Give {limits.least} or more" } else { none }
 }
 
 fn unanswered(place: Place) -> Text? {
@@ -87,8 +92,6 @@ fn too_low(place: Place) -> Text? {
     (:decimal, :decimal("-0.5")) => "Enter -1e-1 or more"
     (:date, :date(date)) if date.year == 0 => "Enter 0001-02-28 or later"
     (:choices(_), :list(ticks)) if ticks.size < 2 => "Choose 2 or more"
-    (:rows(_, limits), :list(rows)) if rows.size < 2 and limits.max_rows is not some(0 | 1) =>
-      "Give 2 or more"
     else => none
   }
 }

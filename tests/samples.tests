@@ -37,11 +37,12 @@ pub fn Shape.blank(self) -> Value {
     :choice(_) => if @may_be_empty() { :empty } else { :text("") }
     :hidden(inner) => inner.blank()
     :group(shapes) => Value.of(List.filled_by(shapes.size, i => (keys[i], shapes[i].blank())))
-    :choices(_) | :rows(_, _) => :list([])
+    :choices(_) => :list([])
+    :rows(inner, limits) => :list(List.filled(limits.least, inner.blank()))
   }
 }
 
-pub data Limits { max_rows: Size?, has_buttons: Bool }
+pub data Limits { max_rows: Size?, has_buttons: Bool, least: Size = 0 }
 
 // `shape` is the whole form's, as a group.
 pub data Sample { form: Form, shape: Shape, values: Value }
@@ -90,8 +91,10 @@ pub fn crowded_sample(seed: u64, spare: Int) -> Sample {
 }
 
 // What's left of the 1,000 rows that are shared by the lists that set no `max_rows`.
-pub fn spare_rows(shape: Shape, values: Value) -> Int {
-  1000 - places(shape, values).sum(place => match (place.shape, place.value) {
+pub fn spare_rows(shape: Shape, values: Value) -> Int { 1000 - shared_rows(shape, values) }
+
+pub fn shared_rows(shape: Shape, values: Value) -> Int {
+  places(shape, values).sum(place => match (place.shape, place.value) {
     (:rows(_, limits), :list(rows)) if limits.max_rows is none => rows.size
     else => 0
   })
@@ -158,8 +161,9 @@ fn field_of(shape: Shape, key: Str, word: Str, rules: Rulebook? = none) -> Field
     :hidden(inner) => field_of(inner, key, word).hidden()
     :group(shapes) => Field.group(key, label, fields_of(shapes, rules), hint)
     :rows(inner, limits) => {
-      field_of(inner, key, row_word(word), rules)
+      list = field_of(inner, key, row_word(word), rules)
         .repeated(label, hint, limits.max_rows, limits.has_buttons)
+      if limits.least == 0 { list } else { list.count(limits.least) }
     }
   }
 
@@ -179,9 +183,11 @@ fn Maker.shape(edit self, depth: Int) -> Shape {
 }
 
 fn Maker.limits(edit self) -> Limits {
+  max_rows: Size? = if @rng.below(2) == 0 { @rng.below(4) } else { none }
   Limits {
-    max_rows: if @rng.below(2) == 0 { @rng.below(4) } else { none },
+    max_rows,
     has_buttons: @rng.below(4) != 0,
+    least: if @rng.below(3) == 0 { 0 } else { @rng.below(1 + (max_rows else 3)) },
   }
 }
 

@@ -8,7 +8,8 @@ import ./browser
 import ./outcomes { completed, unfinished }
 import ./rulebook { Rulebook }
 import ./samples {
-  Place, Sample, Shape, crowded_sample, hostile, places, ruled_sample, sample, spare_rows, wording,
+  Place, Sample, Shape, crowded_sample, hostile, places, ruled_sample, sample, shared_rows,
+  spare_rows, wording,
 }
 
 // Something that a visitor can do to one field. `enter` has what they type, and what that means.
@@ -42,11 +43,11 @@ fn edits_of(place: Place, spare: Int) -> List<Edit> {
     :checkbox => [:flip]
     :choice(options) => options.map(option => Edit.pick(option))
     :choices(options) => options.map(option => Edit.toggle(option))
-    :rows(_, limits) if limits.has_buttons => {
+    :rows(inner, limits) if limits.has_buttons => {
       count = items_of(place.value).size
       var presses = List.filled_by(count, row => Edit.remove_row(row))
-      has_room = if limits.max_rows is some(most) { count < most } else { spare > 0 }
-      if has_room { presses.push(:add_row) }
+      needed = shared_rows(place.shape, :list([inner.blank()]))
+      if limits.max_rows != count and needed <= spare { presses.push(:add_row) }
       presses
     }
     :rows(_, _) | :hidden(_) | :group(_) => []
@@ -274,7 +275,21 @@ test "near the allowance, each button that's shown works, and each Add that isn'
   is_full: Bool,
   presses: [u16; 3],
 ) {
-  var visit = Visit.start(crowded_sample(seed, spare: if is_full { 0 } else { 1 }))
+  press_near_allowance(seed, if is_full { 0 } else { 1 }, presses)
+}
+
+type FewRows = Int where 2 <= it <= 6
+
+test "the same holds when a new row would fit, but the rows that start inside it might not" (
+  seed: u64,
+  spare: FewRows,
+  presses: [u16; 3],
+) {
+  press_near_allowance(seed, spare, presses)
+}
+
+fn press_near_allowance(seed: u64, spare: Int, presses: [u16]) {
+  var visit = Visit.start(crowded_sample(seed, spare))
   for number in presses {
     visit.check_buttons()
     visit.check_forged_adds()
