@@ -42,7 +42,7 @@
 - A choice whose option was withdrawn while the page was open comes back with an error, and is no longer chosen, even if it's hidden.
 - The error summary is in the order of the page. Errors on the whole form come first, and appear only there.
 - Adding or removing a row never completes a submission. A list has no Add button if it has `max_rows` rows, or if a new row and the rows that start inside it would go over the allowance.
-- After Add, the new row alone takes the focus. After Remove, the list's Add button does, or the list itself if it has none.
+- After Add, the new row alone takes the focus. After Remove, the list's Add button does, or the end of the list if it has none.
 - A failure for going over the allowance of rows is `:over_allowance`. It names the list where the allowance ran out, counting lists in the order of the page, each before those inside it. Rows in that name go by their position, whatever keys they were sent under. That list may be inside a row that's being added, or for a description, inside a starting row.
 - In a form with row buttons, Enter presses a hidden button that has no name, so it never removes a row, and doesn't send the name of a later button of the page's own.
 - A script may add rows under any keys. They're decoded in the order that their keys were sent.

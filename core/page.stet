@@ -115,6 +115,9 @@ fn Page.rows(
       and allowance.covers_new_row(rows, @spare_rows) {
     words = @wording.add_row.replace("%s", rows.row.value.label)
     add_button = controls.row_button("{list.name}:add", words, has_focus: pressed == :remove)
+  } else if pressed == :remove {
+    // The row freed less of the allowance than a new one needs, so this takes the button's place.
+    add_button = "<div tabindex=\"-1\" autofocus></div>\n"
   }
 
   if rows.has_buttons { @has_buttons = true }

@@ -221,3 +221,14 @@ test "a submission is refused before any starting rows are built" {
     () => form.decode_body(body) is :complete(_),
   ) fails BadSubmission { .. }
 }
+
+test "if Remove leaves no room for a new row, the focus still comes back to the list" {
+  form = Form.new("f", [list("a").count(2).repeated("Grid")])
+  (counts, focused) = each<(List<Size>, Text)>(
+    ([996, 2], `name="f.a:add" value="" formnovalidate autofocus`),
+    ([997, 1], "<div tabindex=\"-1\" autofocus></div>\n</fieldset>"),
+  )
+
+  page = after_pressing(form, form.render(grid_values(counts)), "f.a.1:remove").into_text()
+  expect page.contains(focused) and page.count("autofocus") == 1
+}
