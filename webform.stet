@@ -40,14 +40,17 @@ pub type Fault = inbox.Fault
 
 // A description that has been checked.
 pub type Form { name: Text, fields: List<Field>, wording: Wording }
-  claim paths.is_key(@name) and rules.are_valid(@fields)
+  claim paths.is_key(@name) and rules.are_valid(@fields) and rules.starting_rows(@fields) <= 1000
 
 // `name` starts every name and id in the markup, so give each form on a page its own.
 pub fn Form.new(name: Str, take fields: List<Field>, take wording: Wording = Wording {}) -> Form
     fails BadForm uses nothing {
   // A description is refused exactly when it has a flaw.
   claim succeeds
-    == (paths.is_key(name) and rules.are_valid(old fields) and rules.labels_buttons(old wording))
+    == (paths.is_key(name)
+      and rules.are_valid(old fields)
+      and rules.starting_rows(old fields) <= 1000
+      and rules.labels_buttons(old wording))
 
   // So what's claimed of a form is claimed of the description that it was given.
   claim if succeeds {

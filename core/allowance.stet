@@ -38,6 +38,8 @@ pub fn spare_rows(nodes: [Node], available: Size = total) -> Size fails Mismatch
 
 // Says whether a list's next row fits in `spare`, along with the rows that start inside it.
 pub fn covers_new_row(rows: Rows, spare: Size) -> Bool {
+  claim result == (rules.share_of_new_row(rows) <= spare)
+
   _ = spare_after_blank_rows(rows, "", 1, spare) catch _ { return false }
   true
 }
@@ -45,8 +47,13 @@ pub fn covers_new_row(rows: Rows, spare: Size) -> Bool {
 // Does what `spare_rows` would for a blank draft of the group at `parent`, without building one.
 pub fn spare_after_blanks(fields: [Field], parent: Str, available: Size = total) -> Size
     fails Mismatch {
+  claim succeeds == (rules.starting_rows(fields) <= available)
+  claim if succeeds { result == available - rules.starting_rows(fields) }
+
   var spare = available
-  for field in fields {
+  for at, field in fields {
+    invariant spare == available - rules.starting_rows(fields[..at])
+
     if field.kind is :group(_) | :rows(_) {
       spare = spare_after_blank(field, paths.child(parent, field.key), spare)
     }
@@ -56,6 +63,9 @@ pub fn spare_after_blanks(fields: [Field], parent: Str, available: Size = total)
 }
 
 fn spare_after_blank(field: Field, path: Str, available: Size) -> Size fails Mismatch {
+  claim succeeds == (rules.starting_rows_in(field) <= available)
+  claim if succeeds { result == available - rules.starting_rows_in(field) }
+
   match field.kind {
     :single(_) | :choices(_) => available
     :group(fields) => spare_after_blanks(fields, path, available)
@@ -66,6 +76,10 @@ fn spare_after_blank(field: Field, path: Str, available: Size) -> Size fails Mis
 // A least may be huge, so this doesn't visit each row. They all take as much as the first.
 fn spare_after_blank_rows(rows: Rows, path: Str, count: Int, available: Size) -> Size
     fails Mismatch {
+  proved require count >= 0
+  claim succeeds == (count * rules.share_of_new_row(rows) <= available)
+  claim if succeeds { result == available - count * rules.share_of_new_row(rows) }
+
   if count == 0 { return available }
   spare = spare_after_own_rows(rows, path, count, available)
   per_row = spare - spare_after_blank(rows.row.value, paths.row(path, 0), spare)
@@ -78,6 +92,8 @@ fn spare_after_blank_rows(rows: Rows, path: Str, count: Int, available: Size) ->
 }
 
 fn spare_after_own_rows(rows: Rows, path: Str, count: Int, available: Size) -> Size {
+  proved require count >= 0
+
   if rows.max_rows is not none { return available }
   Size.of(available - count) else fail Mismatch { path, reason: :over_allowance }
 }

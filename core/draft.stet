@@ -127,7 +127,8 @@ fn fill_rows(rows: Rows, path: Str, value: Value) -> List<Node> {
 // Returns a field with nothing entered, ticked or chosen, and with its least rows in each list.
 pub fn blank(field: Field, take path: Text) -> Node {
   from field
-  claim result.field.key == field.key and rules.is_draft_of(result, field)
+  claim result.field.key == field.key
+  claim if rules.is_valid(field) { rules.is_draft_of(result, field) }
 
   state: State = match field.kind {
     :single(kind) => :single(kind, entry.blank(kind))
@@ -141,7 +142,7 @@ pub fn blank(field: Field, take path: Text) -> Node {
 
 pub fn blank_all(fields: [Field], parent: Str) -> List<Node> {
   from fields
-  claim rules.are_drafts_of(result, fields)
+  claim if rules.are_valid(fields) { rules.are_drafts_of(result, fields) }
 
   var nodes = List<Node>()
   for field in fields { nodes.push(blank(field, paths.child(parent, field.key))) }
@@ -150,6 +151,11 @@ pub fn blank_all(fields: [Field], parent: Str) -> List<Node> {
 
 fn blank_rows(rows: Rows, path: Str, count: Int) -> List<Node> {
   from rows
+  proved require count >= 0
+  claim result.size == count
+  claim if rules.is_valid(rows.row.value) {
+    every node in result { rules.is_draft_of(node, rows.row.value) }
+  }
 
   var nodes = List<Node>()
   for index in 0..count { nodes.push(blank(rows.row.value, paths.row(path, index))) }

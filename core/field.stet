@@ -159,8 +159,12 @@ fn as_limit(size: Size?) -> Value? { :int(try size) }
 
 // The largest of a list's leasts, or 0 if it has none.
 internal fn Field.least_rows(self) -> Int {
+  claim result == rules.least_rows(@rules.bounds)
+
   var largest = 0
-  for bound in @rules.bounds {
+  for at, bound in @rules.bounds {
+    invariant largest == rules.least_rows(@rules.bounds[..at])
+
     if bound.side is :least and bound.limit is :int(least) { largest = max(largest, least) }
   }
 

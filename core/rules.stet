@@ -293,6 +293,41 @@ pub spec fn drafted_rows_in(node: Node) -> Int {
   match node.state {
     :single(_, _) | :choices(_, _) => 0
     :group(nodes) => drafted_rows(nodes)
-    :rows(rows, nodes, pressed) => share(rows, nodes.size + added(pressed)) + drafted_rows(nodes)
+    :rows(rows, nodes, pressed) => {
+      inside_new_row = if pressed == :add { starting_rows_in(rows.row.value) } else { 0 }
+      share(rows, nodes.size + added(pressed)) + drafted_rows(nodes) + inside_new_row
+    }
   }
+}
+
+// The fewest rows that meet each of a list's leasts.
+pub spec fn least_rows(bounds: [Bound]) -> Int {
+  claim result >= 0
+
+  last = bounds.last() else return 0
+  earlier = least_rows(bounds[..bounds.size - 1])
+  if (last.side, last.limit) is (:least, :int(least)) and least > earlier { least } else { earlier }
+}
+
+// How much of the allowance is taken when every list has its least rows.
+pub spec fn starting_rows(fields: [Field]) -> Int {
+  claim result >= 0
+
+  fields.sum(field => starting_rows_in(field))
+}
+
+pub spec fn starting_rows_in(field: Field) -> Int {
+  claim result >= 0
+
+  match field.kind {
+    :single(_) | :choices(_) => 0
+    :group(fields) => starting_rows(fields)
+    :rows(rows) => least_rows(field.rules.bounds) * share_of_new_row(rows)
+  }
+}
+
+pub spec fn share_of_new_row(rows: Rows) -> Int {
+  claim result >= 0
+
+  share(rows, 1) + starting_rows_in(rows.row.value)
 }
