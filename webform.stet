@@ -75,10 +75,15 @@ pub fn Form.new(name: Str, take fields: List<Field>, take wording: Wording = Wor
 // Returns the values of a form in which nothing has been filled in. Each list has its least number
 // of rows.
 pub fn Form.blank(self) -> Value uses nothing {
-  claim rules.fit(@fields, result)
+  claim rules.are_blank(@fields, result)
+
+  // A blank form can always be rendered.
+  claim rules.fit(@fields, result) and rules.fit_allowance(@fields, result)
 
   nodes = draft.blank_all(@fields, "")
   proof lemmas.group_fits(nodes, @fields)
+  proof lemmas.counts_every_row(nodes, @fields)
+  proof lemmas.group_is_blank(nodes, @fields)
   :values(values) = draft.read_all(nodes, @wording) else panic("any field may be blank")
 
   values

@@ -127,7 +127,8 @@ fn fill_rows(rows: Rows, path: Str, value: Value) -> List<Node> {
 // Returns a field with nothing entered, ticked or chosen, and with its least rows in each list.
 pub fn blank(field: Field, take path: Text) -> Node {
   from field
-  claim result.field.key == field.key
+  claim result.field.key == field.key and rules.is_blank_draft(result)
+  claim rules.drafted_rows_in(result) == rules.starting_rows_in(field)
   claim if rules.is_valid(field) { rules.is_draft_of(result, field) }
 
   state: State = match field.kind {
@@ -142,6 +143,8 @@ pub fn blank(field: Field, take path: Text) -> Node {
 
 pub fn blank_all(fields: [Field], parent: Str) -> List<Node> {
   from fields
+  claim every node in result { rules.is_blank_draft(node) }
+  claim rules.drafted_rows(result) == rules.starting_rows(fields)
   claim if rules.are_valid(fields) { rules.are_drafts_of(result, fields) }
 
   var nodes = List<Node>()
@@ -152,7 +155,8 @@ pub fn blank_all(fields: [Field], parent: Str) -> List<Node> {
 fn blank_rows(rows: Rows, path: Str, count: Int) -> List<Node> {
   from rows
   proved require count >= 0
-  claim result.size == count
+  claim result.size == count and every node in result { rules.is_blank_draft(node) }
+  claim rules.drafted_rows(result) == count * rules.starting_rows_in(rows.row.value)
   claim if rules.is_valid(rows.row.value) {
     every node in result { rules.is_draft_of(node, rows.row.value) }
   }

@@ -149,3 +149,37 @@ proof fn node_finds_every_break(node: Node, field: Field, value: Value) {
     }
   }
 }
+
+// A blank draft can only stand for blank values.
+pub proof fn group_is_blank(nodes: [Node], fields: [Field]) {
+  require rules.are_drafts_of(nodes, fields) and every node in nodes { rules.is_blank_draft(node) }
+  claim every values: Value {
+    if rules.hold(nodes, values) { rules.are_blank(fields, values) }
+  }
+
+  prove every i, node in nodes {
+    every value: Value {
+      if rules.holds(node, value) { rules.is_blank(fields[i], value) }
+    }
+  } by {
+    node_is_blank(node, fields[i])
+  }
+}
+
+proof fn node_is_blank(node: Node, field: Field) {
+  require rules.is_draft_of(node, field) and rules.is_blank_draft(node)
+  claim every value: Value {
+    if rules.holds(node, value) { rules.is_blank(field, value) }
+  }
+
+  if node.state is :group(nodes) and field.kind is :group(fields) { group_is_blank(nodes, fields) }
+  if node.state is :rows(_, nodes, _) and field.kind is :rows(rows) {
+    prove every row in nodes {
+      every value: Value {
+        if rules.holds(row, value) { rules.is_blank(rows.row.value, value) }
+      }
+    } by {
+      node_is_blank(row, rows.row.value)
+    }
+  }
+}

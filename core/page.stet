@@ -6,6 +6,7 @@ import ./controls { Control }
 import ./draft { FieldError, Mismatch, Node, Pressed }
 import ./field { Rows }
 import ./paths
+import ./rules
 import ./wording { Wording }
 
 // `spare_rows` is how much of the allowance the draft leaves.
@@ -133,6 +134,11 @@ fn Page.row(
   trail: Str,
   has_focus: Bool = false,
 ) -> Html {
+  // Only a row that has just been added takes the focus.
+  proved require if has_focus and rules.is_valid(rows.row.value) {
+    rules.is_draft_of(node, rows.row.value) and rules.is_blank_draft(node)
+  }
+
   label = "{node.field.label} {index + 1}"
   var contents: List<Html> = [@node(node, label, trail, names_list: true)]
   if rows.has_buttons {

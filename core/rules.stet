@@ -303,6 +303,13 @@ pub spec fn drafted_rows_in(node: Node) -> Int {
 // The fewest rows that meet each of a list's leasts.
 pub spec fn least_rows(bounds: [Bound]) -> Int {
   claim result >= 0
+  claim every bound in bounds {
+    if (bound.side, bound.limit) is (:least, :int(least)) { least <= result }
+  }
+
+  claim result == 0 or any bound in bounds {
+    (bound.side, bound.limit) is (:least, :int(least)) and least == result
+  }
 
   last = bounds.last() else return 0
   earlier = least_rows(bounds[..bounds.size - 1])
@@ -330,4 +337,36 @@ pub spec fn share_of_new_row(rows: Rows) -> Int {
   claim result >= 0
 
   share(rows, 1) + starting_rows_in(rows.row.value)
+}
+
+// Nothing is filled in, and each list has exactly its least rows.
+pub spec fn are_blank(fields: [Field], values: Value) -> Bool {
+  :group(members) = values else return false
+  every field in fields {
+    members.get(field.key) is some(value) and is_blank(field, value)
+  }
+}
+
+pub spec fn is_blank(field: Field, value: Value) -> Bool {
+  match field.kind {
+    :single(:checkbox) => value is :bool(false)
+    :single(kind) => means(kind, "", false, value)
+    :choices(_) => value is :list(items) and items.size == 0
+    :group(fields) => are_blank(fields, value)
+    :rows(rows) => value is :list(items)
+      and items.size == least_rows(field.rules.bounds)
+      and every item in items { is_blank(rows.row.value, item) }
+  }
+}
+
+pub spec fn is_blank_draft(node: Node) -> Bool {
+  match node.state {
+    :single(:checkbox, held) => held.text == "false"
+    :single(_, held) => held.text == "" and not held.is_unset
+    :choices(_, codes) => codes.size == 0
+    :group(nodes) => every inner in nodes { is_blank_draft(inner) }
+    :rows(_, nodes, pressed) => pressed is none
+      and nodes.size == least_rows(node.field.rules.bounds)
+      and every row in nodes { is_blank_draft(row) }
+  }
 }
