@@ -4,6 +4,7 @@ import ../webform { Form, Submission }
 import ./draft
 import ./entry
 import ./field { Field, Single }
+import ./kept
 import ./lemmas
 import ./paths
 import ./rules
@@ -66,4 +67,37 @@ pub proof fn rows_are_named_by_keys(list: Str, index: Int, other_index: Int) {
 
   claim paths.is_key("{index}") and paths.row(list, index) == paths.child(list, "{index}")
   claim if paths.row(list, index) == paths.row(list, other_index) { index == other_index }
+}
+
+// Values that keep every rule take at least as much of the allowance as the starting rows do. So a
+// description is only refused for those rows if nobody could ever have completed its form.
+pub proof fn starting_rows_are_fewest(fields: [Field], values: Value) {
+  require rules.are_valid(fields) and kept.by_all(fields, values)
+  claim rules.shared_rows(fields, values) >= rules.starting_rows(fields)
+
+  if fields.last() is some(last) and values is :group(members) {
+    starting_rows_are_fewest(fields[..fields.size - 1], values)
+    starting_rows_are_fewest_in(last, members[last.key])
+  }
+}
+
+proof fn starting_rows_are_fewest_in(field: Field, value: Value) {
+  require rules.is_valid(field) and kept.throughout(field, value)
+  claim rules.shared_rows_in(field, value) >= rules.starting_rows_in(field)
+
+  if field.kind is :group(fields) { starting_rows_are_fewest(fields, value) }
+  if field.kind is :rows(rows) and value is :list(items) {
+    starting_rows_are_fewest_in_each(rows.row.value, items)
+    prove items.size >= rules.least_rows(field.rules.bounds)
+  }
+}
+
+proof fn starting_rows_are_fewest_in_each(row: Field, items: [Value]) {
+  require rules.is_valid(row) and every item in items { kept.throughout(row, item) }
+  claim rules.shared_rows_in_each(row, items) >= items.size * rules.starting_rows_in(row)
+
+  if items.last() is some(last) {
+    starting_rows_are_fewest_in_each(row, items[..items.size - 1])
+    starting_rows_are_fewest_in(row, last)
+  }
 }
