@@ -223,6 +223,15 @@ pub fn Form.check_body(self, body: [u8]) -> Submission fails BadSubmission uses 
 }
 
 fn Form.receive(self, pairs: [(Text, Text)], checks_rules: Bool) -> Submission {
+  // Pressing Add changes nothing that was entered. Its row isn't in the draft yet.
+  claim before page.render(nodes: nodes) {
+    if sent.removes_nothing(pairs) {
+      every values: Value {
+        rules.hold(nodes, values) == sent.says_group(pairs, @name, @fields, values)
+      }
+    }
+  }
+
   received = inbox.receive(@name, @fields, pairs)
   spare_rows = allowance.spare_rows(received.nodes) catch over {
     fail BadSubmission { name: paths.child(@name, over.path), fault: :over_allowance }

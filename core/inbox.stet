@@ -50,7 +50,7 @@ pub fn receive(form: Str, fields: [Field], pairs: [(Text, Text)]) -> Received {
   proved require paths.is_key(form) and rules.are_valid(fields)
   claim if succeeds { rules.are_drafts_of(result.nodes, fields) }
   claim (succeeds and not result.changed_rows) == sent.is_whole(pairs, form, fields)
-  claim if succeeds and not result.changed_rows {
+  claim if succeeds and (not result.changed_rows or sent.removes_nothing(pairs)) {
     every values: Value {
       rules.hold(result.nodes, values) == sent.says_group(pairs, form, fields, values)
     }
@@ -107,6 +107,8 @@ spec fn Inbox.has_left(self, is_wanted: fn(Text) -> Bool) -> Bool {
   }
 }
 
+spec fn Inbox.has_kept_rows(self) -> Bool { not @changed_rows or sent.removes_nothing(@pairs) }
+
 // Just these names have been taken since `earlier`.
 spec fn Inbox.has_taken(self, earlier: Inbox, is_taken: fn(Text) -> Bool) -> Bool {
   every name: Text {
@@ -116,7 +118,7 @@ spec fn Inbox.has_taken(self, earlier: Inbox, is_taken: fn(Text) -> Bool) -> Boo
 
 // This and the next three methods make the same claims, each for its own part of a form. If that
 // part's names are still unread, the method takes them and no others. It accepts the part if it's
-// all there, and unless a row's button was pressed, its draft stands for just what the pairs say.
+// all there, and unless a row was removed, its draft stands for just what the pairs say.
 fn Inbox.group(edit self, fields: [Field], name: Str, path: Str) -> List<Node> {
   from fields
   proved require not name.is_empty() and rules.are_valid(fields)
@@ -133,7 +135,7 @@ fn Inbox.group(edit self, fields: [Field], name: Str, path: Str) -> List<Node> {
     @has_taken(old self, other => sent.is_name_of_group(other, @pairs, name, fields))
   }
 
-  claim if succeeds and not @changed_rows {
+  claim if succeeds and @has_kept_rows() {
     every values: Value {
       rules.hold(result, values) == sent.says_group(@pairs, name, fields, values)
     }
@@ -150,7 +152,7 @@ fn Inbox.group(edit self, fields: [Field], name: Str, path: Str) -> List<Node> {
       other => sent.is_name_of_group(other, @pairs, name, fields[..at]),
     )
 
-    invariant if not @changed_rows {
+    invariant if @has_kept_rows() {
       every i in 0..at {
         every value: Value {
           rules.holds(nodes[i], value)
@@ -189,7 +191,7 @@ fn Inbox.node(edit self, field: Field, name: Str, take path: Text) -> Node {
     @has_taken(old self, other => sent.is_name_of(other, @pairs, name, field))
   }
 
-  claim if succeeds and not @changed_rows {
+  claim if succeeds and @has_kept_rows() {
     every value: Value {
       rules.holds(result, value) == sent.says(@pairs, name, field, value)
     }
@@ -231,7 +233,7 @@ fn Inbox.rows(edit self, rows: Rows, name: Str, path: Str) -> State {
     @has_taken(old self, other => sent.is_name_of_rows(other, @pairs, name, rows))
   }
 
-  claim if succeeds and not @changed_rows and result is :rows(_, found, _) {
+  claim if succeeds and @has_kept_rows() and result is :rows(_, found, _) {
     every value: Value {
       rules.hold_rows(found, value) == sent.says_rows(@pairs, name, rows, value)
     }
@@ -264,7 +266,8 @@ fn Inbox.rows(edit self, rows: Rows, name: Str, path: Str) -> State {
         })
     }
 
-    invariant if not @changed_rows and pressed is none {
+    invariant if sent.removes_nothing(@pairs) { pressed is none }
+    invariant if @has_kept_rows() and pressed is none {
       every i in 0..at {
         every value: Value {
           rules.holds(nodes[i], value)
@@ -314,7 +317,8 @@ fn Inbox.row(edit self, rows: Rows, name: Str, take path: Text) -> Node? {
     @has_taken(old self, other => sent.is_name_of_row(other, @pairs, name, rows))
   }
 
-  claim if succeeds and not @changed_rows and result is some(row) {
+  claim if succeeds and sent.removes_nothing(@pairs) { result is not none }
+  claim if succeeds and @has_kept_rows() and result is some(row) {
     every value: Value {
       rules.holds(row, value) == sent.says(@pairs, name, rows.row.value, value)
     }

@@ -40,6 +40,11 @@ pub spec fn has_row(pairs: [(Text, Text)], name: [u8], rows: Rows) -> Bool {
   has_field(pairs, name, rows.row.value) and not (rows.has_buttons and has(pairs, name + ":remove"))
 }
 
+// No Remove was pressed, though an Add may have been.
+pub spec fn removes_nothing(pairs: [(Text, Text)]) -> Bool {
+  every pair in pairs { not pair.0.ends_with(":remove") }
+}
+
 // The pairs have at most 1,000 rows' keys for the lists that set no `max_rows`.
 pub spec fn fits_allowance(pairs: [(Text, Text)], form: [u8], fields: [Field]) -> Bool {
   shared_rows(pairs, form, fields) <= 1000
