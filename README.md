@@ -66,7 +66,7 @@ A path such as `items.0.quantity` names a field in `values.at`, `values.set` and
 | `.range(least, most)` | A whole number, a decimal or a date. Each bound is a value of the field's own kind, such as `:int(1)` or `:decimal("0.01")`. Decimals compare exactly | "Enter 1 or more", "Enter 20 or less", "Enter 2027-01-08 or later", "Enter 2027-12-31 or earlier" |
 | `.length(least, most)` | Either kind of text, in Unicode code points. A line break counts as one | "Use 2 or more characters", "Use 3 or fewer characters" |
 | `.count(least, most)` | The ticks in a list of choices | "Choose 2 or more", "Choose 3 or fewer" |
-| `.count(least)` | The rows in a list. Their most is `max_rows` | "Give 1 or more" |
+| `.count(least)` | The rows in a list, which starts with that many. Their most is `max_rows` | "Give 1 or more" |
 
 Bounds are inclusive, and either can be left out, as in `.length(most: 80)`. A field with nothing at all in it breaks no range or length, but an empty list is held to its count. A rule that comes before `repeated` applies in every row, and one that comes after it applies to the list. Each rule takes a `message` of your own, and `Wording` translates the built-in ones.
 
@@ -80,6 +80,11 @@ A required field's label or legend ends in " (required)". Nothing in the markup 
 
 A field gets one error at most: for an entry that can't be read, or else for `required`, or else for a bound. A list's own error doesn't hide those in its rows. When a row is added or removed, a check gives just what decoding does, so rows can be removed below the least.
 
+## Starting rows
+In `form.blank()`, each list starts with its least number of rows. That's the largest if it has several, and none if it has no least. Add adds one row, which alone takes the focus, and each list inside that row starts as it would in a blank form. This goes to any depth, for lists with or without buttons.
+
+A starting row is an ordinary blank row. It shows no error until it's checked, it's decoded even if it's left blank, and its Remove button works. No other list is topped up: values that you give, and lists that a visitor has emptied, keep the rows that they have. A list of choices starts with no ticks.
+
 ## Records
 You can keep a form's values, and state other rules, in a record that `is Json`: `form.values_of(record)` gives its values, and `form.to_record<Order>(values)` gives the record back, or fails with a `FieldError` for the first rule that's broken. Give each rule a message of its own, since the others are in English whatever the `Wording`. A field that may be `:empty`, such as a new row's hidden id, has to be optional in the record.
 
@@ -90,13 +95,14 @@ A row that takes 20 bytes to send can take 10 KB to show again, so every list ha
 - The lists of a form that set no `max_rows` share one allowance of 1,000 rows. Each of their rows counts once, at any depth, with or without buttons. While it's used up, none of them has an Add button.
 - A list that sets `max_rows` is held to that alone, even above 1,000. Its own rows don't count against the allowance, but those of lists inside it that set none do.
 - The `max_rows` of nested lists multiply: 100 rows of 100 rows allow 10,000. Inside a list that sets none, a `max_rows` of 100 allows 100,000.
+- Starting rows count like any others. A list has no Add button unless the allowance has room for the rows that start inside a new one, even if that list sets `max_rows`. Nested leasts multiply too, so one Add can bring many rows.
 
-Values with too many rows are a `Mismatch`. A submission that has too many, once its Add or Remove has been done, is a `BadSubmission`.
+A description whose blank form would go over the allowance is a `BadForm`, which names the list where it runs out. Values with too many rows are a `Mismatch`. A submission that has too many, once its Add or Remove has been done, is a `BadSubmission`.
 
 ## Failures
 | Failure | From | Meaning |
 |-|-|-|
-| `BadForm` | `Form.new` | A key is malformed or repeated, a label is blank, or two options can't be told apart. Or a rule is on a hidden field or a kind that it doesn't suit, a decimal bound isn't a decimal, or a least is above its most or its list's limit on rows. |
+| `BadForm` | `Form.new` | A key is malformed or repeated, a label is blank, or two options can't be told apart. Or a rule is on a hidden field or a kind that it doesn't suit, a decimal bound isn't a decimal, or a least is above its most or its list's limit on rows. Or the lists can't all have their least rows at once. A rule that can't be met for lack of options is accepted. |
 | `Mismatch` | `render`, `check_values`, `to_record` | A value or an error doesn't fit the form. From `to_record`, the record lacks one of the form's fields, or needs one that the form lacks. For a current choice that's missing from the options, its `reason` is `:not_an_option(value)`. Add the option, or clear the choice with `values.set(mismatch.path, :empty)`, or `:list([])` for a list of choices. |
 | `BadSubmission` | `decode`, `decode_body`, `check`, `check_body` | A name is missing, repeated or unknown, or there are too many rows. The request was forged, or the form has changed since its page was rendered. |
 
@@ -105,8 +111,10 @@ These hold for every form, however its groups and rows are nested. The proofs st
 - **Descriptions.** `Form.new` refuses a description exactly when it has one of the flaws that `BadForm` names, and otherwise keeps it as it was given. So no form has two fields of a group with the same key, or two options of a field that are submitted as the same text.
 - **Rendering.** `render` reports every value that doesn't fit the form, such as a choice that's missing from the options, a missing or extra value, or more rows than a `max_rows` or the allowance permits. If it's given no errors, it accepts all other values, including false and empty ones.
 - **Reading back.** `render` lays its page out from a draft, which has the text for each control. That draft reads back as the values that were given, with their groups, their rows and the order of each list of choices.
-- **Forged values.** Whatever is submitted, the values from `decode` and `decode_body` fit the form. So do those from `blank`.
-- **Rows.** Whatever is submitted, the values from `decode` and `decode_body` keep to each `max_rows` and to the allowance. So does the draft of any page that they send back, counting a row that's being added.
+- **Forged values.** Whatever is submitted, the values from `decode` and `decode_body` fit the form.
+- **Starting rows.** In the values from `blank`, each list has exactly its least rows, and nothing is filled in or ticked. Those values fit the form and its limits on rows, so `render` accepts them. The row that takes the focus after Add is laid out from a draft that's blank in the same way. A description is only refused for its starting rows if no values could keep both its rules and the allowance.
+- **Add.** If no Remove was pressed and every entry can be read, the draft of a page that's sent back stands for just the values that were sent. The new row is put after them as the page is laid out, which is only tested.
+- **Rows.** Whatever is submitted, the values from `decode` and `decode_body` keep to each `max_rows` and to the allowance. So does the draft of any page that they send back, counting a row that's being added and those that start inside it.
 - **Each value's source.** Each value from `decode` is what was sent under its own field's names. No two fields or rows share a name, whatever keys the rows were sent under. A row's number is such a key, and gives the same name as its path does.
 - **Order.** `decode` gives rows in the order that their keys were sent. In a list of choices, those that are still ticked come first, in the order that the hidden inputs say they had, and the others follow as they were sent.
 - **Honest submissions.** `decode` completes if every field is there, none is repeated or unknown, each has a value that fits, there aren't too many rows, and no row's button was pressed. Otherwise it never does. If all that's wrong is a value that doesn't fit, the page is sent back, and never refused. `decode_body` gives what `decode` does for the pairs that it finds.
@@ -123,7 +131,7 @@ Five panics for the package's own bugs, and the stack's depth, are checked at ru
 ## What's only tested
 The rest is tested by examples, and most of it on generated forms too.
 - The trip from a draft through markup and a browser to the submitted pairs, including the names and hidden inputs on the page. So it's only tested that an untouched page gives its values back, and that an edit changes one value.
-- What a page holds when it's sent back for a typo or a broken rule, and all that a row's button does. tests/visits.tests follows whole visits beside a plain model.
+- What a page holds when it's sent back for a typo, a broken rule or a row's button. That includes that Add gives one row and keeps a typo, all that Remove does, and where the focus goes. tests/visits.tests follows whole visits beside a plain model.
 - Which lists have an Add button, and so that no page is refused when it's submitted by one of its own buttons.
 - That each control has its own label, that `render` accepts an error for any field and links it there, what each link says, and which path and reason a failure names.
 - Which message a wrong field gets, the word after a required label, and that `check_values` gives the same errors as `check`.
