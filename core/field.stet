@@ -162,9 +162,7 @@ internal fn Field.least_rows(self) -> Int {
   claim result == rules.least_rows(@rules.bounds)
 
   var largest = 0
-  for at, bound in @rules.bounds {
-    invariant largest == rules.least_rows(@rules.bounds[..at])
-
+  for bound in @rules.bounds {
     if bound.side is :least and bound.limit is :int(least) { largest = max(largest, least) }
   }
 

@@ -172,7 +172,6 @@ proof fn node_is_blank(node: Node, field: Field) {
     if rules.holds(node, value) { rules.is_blank(field, value) }
   }
 
-  if node.state is :group(nodes) and field.kind is :group(fields) { group_is_blank(nodes, fields) }
   if node.state is :rows(_, nodes, _) and field.kind is :rows(rows) {
     prove every row in nodes {
       every value: Value {

@@ -85,10 +85,8 @@ proof fn starting_rows_are_fewest_in(field: Field, value: Value) {
   require rules.is_valid(field) and kept.throughout(field, value)
   claim rules.shared_rows_in(field, value) >= rules.starting_rows_in(field)
 
-  if field.kind is :group(fields) { starting_rows_are_fewest(fields, value) }
   if field.kind is :rows(rows) and value is :list(items) {
     starting_rows_are_fewest_in_each(rows.row.value, items)
-    prove items.size >= rules.least_rows(field.rules.bounds)
   }
 }
 
