@@ -102,26 +102,27 @@ A description whose blank form would go over the allowance is a `BadForm`, which
 ## Failures
 | Failure | From | Meaning |
 |-|-|-|
-| `BadForm` | `Form.new` | A key is malformed or repeated, a label is blank, or two options can't be told apart. Or a rule is on a hidden field or a kind that it doesn't suit, a decimal bound isn't a decimal, or a least is above its most or its list's limit on rows. Or the lists can't all have their least rows at once. A rule that can't be met for lack of options is accepted. |
-| `Mismatch` | `render`, `check_values`, `to_record` | A value or an error doesn't fit the form. From `to_record`, the record lacks one of the form's fields, or needs one that the form lacks. For a current choice that's missing from the options, its `reason` is `:not_an_option(value)`. Add the option, or clear the choice with `values.set(mismatch.path, :empty)`, or `:list([])` for a list of choices. |
-| `BadSubmission` | `decode`, `decode_body`, `check`, `check_body` | A name is missing, repeated or unknown, or there are too many rows. The request was forged, or the form has changed since its page was rendered. |
+| `BadForm` | `Form.new` | A key is malformed or repeated, a label or a button's wording is blank, or a group or a list is hidden. Or two options can't be told apart, or one can't be submitted, as when its value has a line break. Or a rule is on a hidden field or a kind that it doesn't suit, a decimal bound isn't a decimal, or a least is above its most or its list's limit on rows. Or the lists can't all have their least rows at once. A rule that can't be met for lack of options is accepted. |
+| `Mismatch` | `render`, `check_values`, `to_record` | An error has no field, or a value doesn't fit the form: it's missing, extra or of the wrong kind, it isn't among the options or is chosen twice, or it has too many rows. These don't fit either: a null character, a line break in a `Field.text`, a malformed decimal, and `:empty` for a checkbox, a group or a list. From `to_record`, the record lacks one of the form's fields, or needs one that the form lacks. For a current choice that's missing from the options, its `reason` is `:not_an_option(value)`. Add the option, or clear the choice with `values.set(mismatch.path, :empty)`, or `:list([])` for a list of choices. |
+| `BadSubmission` | `decode`, `decode_body`, `check`, `check_body` | A name is missing, repeated or unknown, or there are too many rows. The request was forged, or the form has changed since its page was rendered. A body's text is also refused if it isn't UTF-8, so serve your page as that. |
 
 ## What's proved
-These hold for every form, however its groups and rows are nested. The proofs stop at the markup, and say nothing about what a page holds or what a browser sends for it.
-- **Descriptions.** `Form.new` refuses a description exactly when it has one of the flaws that `BadForm` names, and otherwise keeps it as it was given. So no form has two fields of a group with the same key, or two options of a field that are submitted as the same text.
-- **Rendering.** `render` reports every value that doesn't fit the form, such as a choice that's missing from the options, a missing or extra value, or more rows than a `max_rows` or the allowance permits. If it's given no errors, it accepts all other values, including false and empty ones.
-- **Reading back.** `render` lays its page out from a draft, which has the text for each control. That draft reads back as the values that were given, with their groups, their rows and the order of each list of choices.
-- **Forged values.** Whatever is submitted, the values from `decode` and `decode_body` fit the form.
-- **Starting rows.** In the values from `blank`, each list has exactly its least rows, and nothing is filled in or ticked. Those values fit the form and its limits on rows, so `render` accepts them. The row that takes the focus after Add is laid out from a draft that's blank in the same way. A description is only refused for its starting rows if no values could keep both its rules and the allowance.
-- **Add.** If no Remove was pressed and every entry can be read, the draft of a page that's sent back stands for just the values that were sent. The new row is put after them as the page is laid out, which is only tested.
-- **Rows.** Whatever is submitted, the values from `decode` and `decode_body` keep to each `max_rows` and to the allowance. So does the draft of any page that they send back, counting a row that's being added and those that start inside it.
-- **Each value's source.** Each value from `decode` is what was sent under its own field's names. No two fields or rows share a name, whatever keys the rows were sent under. A row's number is such a key, and gives the same name as its path does.
+These hold for every form, however its groups and rows are nested. A page is made in two steps. The package works out the *entries*, which are the rows to show and the text for each control, and then writes their markup. The proofs stop at the entries, and say nothing about the markup or what a browser sends for it.
+- **Descriptions.** `Form.new` refuses a description exactly when it has one of the flaws listed for `BadForm`, and otherwise keeps it as it was given. So no form has two fields of a group with the same key, or two options of a field that are submitted as the same text.
+- **Rendering.** `render` reports every value that doesn't fit the form, as listed for `Mismatch`, such as a choice that's missing from the options. If it's given no errors, it accepts all other values, including false, empty text and empty lists.
+- **Reading back.** The entries for `render`'s page read back as the values that were given, with their groups, their rows and the order of each list of choices.
+- **Starting rows.** In the values from `blank`, each list has exactly its least rows, and nothing is filled in or ticked. `render` accepts those values. The row that takes the focus after Add has entries that are blank in the same way. A description is only refused for its starting rows if no values could keep both its rules and the allowance.
+- **Add.** When a page comes back after Add, the entries that it already had still hold the values that were sent, provided that they can all be read.
+- **Forged values.** Whatever is submitted, the values from `decode` and `check` fit the form.
+- **Limits on rows.** Those values keep to each `max_rows` and to the allowance. So do the entries of any page that's sent back, counting a new row and those that start inside it.
+- **Each value's source.** Each value from `decode` is what was sent under its own field's name. No two fields or rows share a name, even if a script chose the rows' keys.
 - **Order.** `decode` gives rows in the order that their keys were sent. In a list of choices, those that are still ticked come first, in the order that the hidden inputs say they had, and the others follow as they were sent.
-- **Honest submissions.** `decode` completes if every field is there, none is repeated or unknown, each has a value that fits, there aren't too many rows, and no row's button was pressed. Otherwise it never does. If all that's wrong is a value that doesn't fit, the page is sent back, and never refused. `decode_body` gives what `decode` does for the pairs that it finds.
+- **Honest submissions.** `decode` completes exactly when every field is there, none is repeated or unknown, each has a value that fits, there aren't too many rows, and no row's button was pressed.
 - **Checked values.** `check_values` fails for just the values that `render` can't show. For the rest, it gives no error exactly when no rule is broken, in any row or at any depth.
-- **Checked submissions.** `check` completes exactly when `decode` does and its values break no rule, and it gives those same values. It never refuses a submission for a typo or a broken rule, and the draft of a page that it sends back keeps to the limits on rows. `check_body` gives what `check` does for the pairs that it finds.
-- **Every mistake at once.** Unless a row's button was pressed, `check` lays its page out with one error for each field of the draft that can't be read or breaks a rule, in the draft's order, and none for any other.
-- No index or sum can fail.
+- **Checked submissions.** `check` completes exactly when `decode` does and its values break no rule, and it gives those same values.
+- **Mistakes.** If all that's wrong is a typo or a broken rule, the submission is never refused. `check` gives its page one error for each field whose entry can't be read or breaks a rule, in order, and none for any other. Both are proved only when no row's button was pressed.
+- **Bodies.** Once a body has been split into pairs, `decode_body` gives what `decode` does for them, and `check_body` what `check` does.
+- No index or sum in the package's own code can fail.
 
 The main claims are in webform.stet and core/proved.stet, and their terms are in core/rules.stet, core/sent.stet and core/kept.stet.
 
@@ -130,11 +131,11 @@ Five panics for the package's own bugs, and the stack's depth, are checked at ru
 
 ## What's only tested
 The rest is tested by examples, and most of it on generated forms too.
-- The trip from a draft through markup and a browser to the submitted pairs, including the names and hidden inputs on the page. So it's only tested that an untouched page gives its values back, and that an edit changes one value.
-- What a page holds when it's sent back for a typo, a broken rule or a row's button. That includes that Add gives one row and keeps a typo, all that Remove does, and where the focus goes. tests/visits.tests follows whole visits beside a plain model.
-- Which lists have an Add button, and so that no page is refused when it's submitted by one of its own buttons.
+- The trip from the entries through markup and a browser to the submitted pairs, including the names and hidden inputs on the page. So it's only tested that an untouched page gives its values back, and that an edit changes one value.
+- What a page holds when it's sent back for a typo, a broken rule or a row's button. That includes that a typo loses nothing else that was entered, that Add gives one row and keeps a typo, all that Remove does, and where the focus goes. tests/visits.tests follows whole visits beside a plain model.
+- Which lists have an Add button, and that pressing a page's own Add or Remove is never refused, even if there's a typo.
 - That each control has its own label, that `render` accepts an error for any field and links it there, what each link says, and which path and reason a failure names.
-- Which message a wrong field gets, the word after a required label, and that `check_values` gives the same errors as `check`.
+- That each error from a check has the right path and message, the word after a required label, and that `check_values` gives the same errors as `check`.
 - That `check` refuses what `decode` does, and gives the same page for a row's button.
 - That `Field.text`, `repeated`, `range` and the like describe what they're asked to.
 - How `decode_body` splits a body, `values.at` and `values.set`, and records.
