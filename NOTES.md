@@ -1,7 +1,7 @@
 # Notes
 
 ## Open questions
-- Should a description be refused if a list has no least, but one new row of it would go over the allowance? An example is "Teams", where each team has two lists of at least 600. For now it's accepted, since with no teams every list has its least rows. Such a list never has an Add button.
+- Should a member that handwritten JSON leaves out count as none? It may as well be a default, and nothing tells which. For now it's reported, so that no blank is shown in place of a value. So such a type has to write null for a none.
 
 ## Rules that must always hold
 1. If I submit a form without touching it, I get back exactly the values that it was given, including false and empty ones.
@@ -30,6 +30,7 @@
 - **Decided:** A hidden value that can't be read keeps its error, so that nothing typed is lost.
 - **Decided:** A text field that was given `:empty` comes back as that whenever it's blank, even if it held text on a page that was sent back.
 - **Decided:** A rule that can't be met for lack of options is accepted, since options may come from data that changes.
+- **Decided:** A list with no least is accepted even if one new row of it could never fit the allowance. It has no Add button.
 - A label that has only spaces, even zero-width ones, is blank.
 - A key, and a form's name, is made of ASCII letters, digits, `_` and `-`.
 - `render` needs a value for every field, and refuses a value or an error that has no field. It reports the first mismatch that it finds.
@@ -47,6 +48,7 @@
 - In a form with row buttons, Enter presses a hidden button that has no name, so it never removes a row, and doesn't send the name of a later button of the page's own.
 - A script may add rows under any keys. They're decoded in the order that their keys were sent.
 - A record's `Text?` that was none stays none if it's left blank. Other blank text, as in a new row or a field that was cleared, is `""`, unless its type refuses that and is optional, as an `Email?` is. Then it's none.
+- A default that a record's JSON omits isn't among its values unless the form has a field for it. A key that a Map or a `json.Tree` lacks is `:empty`.
 - A `T??` that's none comes back as a null does.
 - If a record refuses a value whose key is over 100 bytes, that may be a `Mismatch`, since JSON's errors shorten such keys.
 - A record's number matches an option or an integer field by its value, so 10.00 is 10. Anything else has to be spelled as the record's JSON has it, so the option for a `time.TimeOfDay` is `"09:00:00"`.

@@ -88,6 +88,10 @@ A starting row is an ordinary blank row. It shows no error until it's checked, i
 ## Records
 You can keep a form's values, and state other rules, in a record that `is Json`: `form.values_of(record)` gives its values, and `form.to_record<Order>(values)` gives the record back, or fails with a `FieldError` for the first rule that's broken. Give each rule a message of its own, since the others are in English whatever the `Wording`. A field that may be `:empty`, such as a new row's hidden id, has to be optional in the record.
 
+A record's JSON may say `omits_defaults = true`, at any depth. Its page still shows those values, and a field that's cleared never goes back to its default. There are two omitted values that the package can't learn. For each, `render` fails with a `Mismatch` that names the field, and whose `reason` is `:missing`.
+- The default of a `Str` or a `Literal`. Make it a `Text`.
+- Any member that's left out of *handwritten* JSON, which is that of a type with its own `put_to`, or whose stand-in is a `json.Tree` or a `json.RawJson`. Write every member that the form has, with null for a none.
+
 Each field's kind has to suit its type in the record, such as `Field.integer` for an `Int`. If it doesn't, as with `Field.text` for an `Int`, `to_record` can't tell your mistake from the visitor's. It fails with a `FieldError`, such as "must be a whole number", that they can't mend, even by typing 3. `render` reports that record's values as a `Mismatch`, so render one in a test.
 
 ## Limits on rows

@@ -272,7 +272,9 @@ pub fn Form.check_values(self, values: Value) -> List<FieldError> fails Mismatch
   checks.errors_in(nodes, @wording)
 }
 
-// Returns the values of a record whose JSON has the form's keys. A none becomes `:empty`.
+// Returns the values of a record whose JSON has the form's keys. A none becomes `:empty`, and a
+// default is there even if the JSON omits it. A value that can't be learned is left out, for
+// `render` to report.
 pub fn Form.values_of<T: Json>(self, record: T) -> Value uses nothing {
   records.values_of(@fields, record)
 }

@@ -6,13 +6,14 @@ import ./draft { FieldError, Mismatch }
 import ./field { Field, Kind }
 import ./option { Option }
 import ./paths
+import ./slots { Slot }
 import ./value { Value }
 import ./wording { Wording }
 
 // What doesn't fit the fields is kept as it is, for rendering to report.
 pub fn values_of<T: Json>(fields: [Field], record: T) -> Value {
   tree = Tree.read_json(json.encode(record)) else panic("JSON reads back")
-  group_of(fields, tree)
+  group_of(fields, slots.of_record<T>(), tree)
 }
 
 // Nobody can type a none, so where the record refuses blank text, it's offered none in its place.
@@ -110,16 +111,17 @@ fn field_inside(kind: Kind, path: Str, place: Str) -> Text? {
   }
 }
 
-fn group_of(fields: [Field], tree: Tree) -> Value {
+fn group_of(fields: [Field], slot: Slot, tree: Tree) -> Value {
   :object(object) = tree else return plain(tree)
   var members = Map<Text, Value>()
 
-  // JSON leaves out a member that's none.
+  // JSON may leave out a none or a default. If there's no telling what that was, the field gets no
+  // value, for rendering to report.
   for field in fields {
-    members[field.key] = if tree.get(field.key) is some(inner) {
-      value_of(field.kind, inner)
-    } else {
-      :empty
+    if tree.get(field.key) is some(inner) {
+      members[field.key] = value_of(field.kind, inner, () => slot_in_tree(slot, tree, field.key))
+    } else if slot_in_tree(slot, tree, field.key).left_out() is some(inner) {
+      members[field.key] = value_of(field.kind, inner, () => slot_in_tree(slot, tree, field.key))
     }
   }
 
@@ -130,15 +132,25 @@ fn group_of(fields: [Field], tree: Tree) -> Value {
   :group(members)
 }
 
-fn value_of(kind: Kind, tree: Tree) -> Value {
+fn slot_in_tree(slot: Slot, object: Tree, key: Str) -> Slot {
+  slot.named(key, tag => object.get(tag)?.as_text())
+}
+
+// Most values need no slot, so it's only looked up for a group or for rows.
+fn value_of(kind: Kind, tree: Tree, slot: fn() -> Slot) -> Value {
   match (kind, tree) {
     (:single(:integer), :number(number)) if to_whole(number) is some(whole) => :int(whole)
     (:single(:decimal), :number(number)) => :decimal(number.source)
     (:single(:date), :text(text)) if time.Date.parse(text) is some(date) => :date(date)
     (:single(:choice(options)), _) => choice_of(options, tree)
     (:choices(options), :list(items)) => :list(items.map(item => choice_of(options, item)))
-    (:group(fields), _) => group_of(fields, tree)
-    (:rows(rows), :list(items)) => :list(items.map(item => value_of(rows.row.value.kind, item)))
+    (:group(fields), _) => group_of(fields, slot(), tree)
+    (:rows(rows), :list(items)) => {
+      list = slot()
+      :list(
+        List.filled_by(items.size, i => value_of(rows.row.value.kind, items[i], () => list.item(i)))
+      )
+    }
     else => plain(tree)
   }
 }

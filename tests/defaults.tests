@@ -1,7 +1,8 @@
 // Records whose JSON leaves out a member that has its default.
 
+import format
 import json { Json }
-import webform { Field, FieldError, Form }
+import webform { Field, FieldError, Form, Mismatch }
 import ./browser
 import ./outcomes { completed, untouched }
 
@@ -56,4 +57,51 @@ fn after_clearing(name: Str) -> Loaf {
 test "a field that's cleared doesn't go back to its default" {
   expect after_clearing("f.country") == Loaf { country: "" }
   expect after_clearing("f.quantity") fails FieldError { path: "quantity", message: "Fill this in" }
+}
+
+test "a form may still do without a field that has its default" {
+  form = Form.new("f", [Field.text("country", "Country")])
+  expect form.to_record<Loaf>(untouched(form, form.values_of(Loaf {}))) == Loaf {}
+}
+
+data View { country: Str = "UK" }
+View is Json { omits_defaults = true }
+
+type ByHand { loaf: Loaf }
+
+ByHand is Json {
+  fn put_to(self, edit out: json.Out, _: format.Levels) {
+    out.put_json(text => json.encode_to(@loaf, edit text))
+  }
+
+  fn get_from<I: format.Reader of json.In>(edit input: I, _: format.Levels) -> ByHand? {
+    ByHand { loaf: try input.own(own => json.get<Loaf>(edit own)) }
+  }
+}
+
+type AsRaw { loaf: Loaf }
+
+AsRaw is StandIn {
+  fn stand_in(self) -> json.RawJson { json.encode_raw(@loaf) }
+  fn from_stand_in(take raw: json.RawJson) -> AsRaw? {
+    AsRaw { loaf: try json.try_decode<Loaf>(raw.text()) }
+  }
+}
+
+test "a value that can't be learned is reported, and not shown as a blank" {
+  form = Form.new("f", [Field.text("country", "Country")])
+  values = each(
+    form.values_of(View {}),
+    form.values_of(ByHand { loaf: Loaf {} }),
+    form.values_of(AsRaw { loaf: Loaf {} }),
+  )
+
+  expect form.render(values) fails Mismatch { path: "country", reason: :missing }
+  expect form.values_of(ByHand { loaf: Loaf { country: "IE" } }).at("country") == :text("IE")
+}
+
+test "a Map or a Tree that lacks a key holds nothing there" {
+  form = Form.new("f", [Field.text("country", "Country")])
+  values = each(form.values_of(Map<Text, Text>()), form.values_of(json.from_members([])))
+  expect values.at("country") == :empty
 }

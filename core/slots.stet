@@ -1,0 +1,136 @@
+// What a record's type says about each place in its JSON, which the JSON itself doesn't tell.
+
+import decimal
+import format { Layout, Member, Scalar, TimeUnit, Variant, Written }
+import json { Json, Tree }
+
+// A place in a record's JSON. `written` is its type, and `member` is the field that it is, if any.
+pub type Slot { layout: read Layout, written: Written, member: read Member? = none }
+
+pub fn of_record<T: Json>() -> Slot {
+  Slot { layout: format.layout<T, json.Format>, written: format.layout<T, json.Format>.root }
+}
+
+// Returns the place of an item of the list that's here.
+pub fn Slot.item(self, index: Int) -> Slot {
+  find_item(@layout, @written, index) else Slot { layout: @layout, written: :anything }
+}
+
+fn find_item(layout: Layout, list: Written, index: Int) -> Slot? {
+  from layout
+
+  match shape_of(layout, list) {
+    :plain(:list(item, _) | :slice(item, _) | :array(item, _, _) | :set(item)) => Slot {
+      layout,
+      written: item,
+    }
+    :plain(:tuple(items)) => Slot { layout, written: try items.get(index) }
+    :plain(:map(key, value, _, :pairs)) => Slot { layout, written: :tuple([key, value]) }
+    // allow(may-not-terminate): a type only holds itself inside a list or a member.
+    :variant(variant) if variant.is_untagged =>
+      surest(variant.cases.filter_map(case => find_item(layout, held_by(case), index)))
+    :handwritten => Slot { layout, written: list }
+    else => none
+  }
+}
+
+// Returns the place of a member of the object that's here. `text_of` gives that object's other
+// members, since one of them may be a variant's tag.
+pub fn Slot.named(self, name: Str, text_of: fn(Str) -> Text?) -> Slot {
+  from self
+
+  find_named(@layout, @written, name, text_of) else Slot { layout: @layout, written: :anything }
+}
+
+fn find_named(layout: Layout, object: Written, name: Str, text_of: fn(Str) -> Text?) -> Slot? {
+  from layout
+
+  match shape_of(layout, object) {
+    :record(members) => {
+      if members.first_where(each => each.role is :value and each.name == name) is some(member) {
+        return Slot { layout, written: member.value, member }
+      }
+
+      flattened = members.filter(member => member.role is :flat)
+
+      // allow(may-not-terminate): a type only holds itself inside a list or a member.
+      surest(flattened.filter_map(member => find_named(layout, member.value, name, text_of)))
+    }
+    :variant(variant) if variant.is_untagged =>
+      surest(variant.cases.filter_map(case => find_named(layout, held_by(case), name, text_of)))
+    :variant(variant) if variant.tag is some(tag) =>
+      find_named(layout, try case_named(variant, try text_of(tag)), name, text_of)
+    :variant(variant) => Slot { layout, written: try case_named(variant, name) }
+    :plain(:map(_, value, _, :object)) => Slot { layout, written: value }
+    :handwritten => Slot { layout, written: object }
+    :plain(_) => none
+  }
+}
+
+// A declared member comes before a Map's entry, and both come before a handwritten type, which is
+// only guessed to have a place inside it.
+fn surest(take slots: List<Slot>) -> Slot? {
+  slots.swap_remove(try slots.find_min_by(slot => (slot.member is none, slot.is_handwritten())))
+}
+
+fn Slot.is_handwritten(self) -> Bool { shape_of(@layout, @written) is :handwritten }
+
+fn case_named(variant: Variant, name: Str) -> Written? {
+  held_by(try variant.cases.first_where(case => case.name == name))
+}
+
+fn held_by(case: format.LaidCase) -> Written {
+  if case.values is [only] { only } else { :tuple(case.values) }
+}
+
+// Returns what a record holds here when its JSON has nothing, or none if that can't be learned.
+pub fn Slot.left_out(self) -> Tree? {
+  member = @member else return if @is_handwritten() { none } else { :null }
+  if not member.omits_default { return :null }
+  shape = shape_of(@layout, @written)
+  if member.default is some(default) {
+    return Tree.read_json(json_of(default, shape)) else panic("JSON reads back")
+  }
+
+  // A collection is only left out if it's empty. The layout has no default for a Str or a Literal.
+  match shape {
+    :plain(:list(_, _) | :slice(_, _) | :set(_) | :map(_, _, _, :pairs)) => :list([])
+    :plain(:map(_, _, _, :object)) => json.from_members([])
+    :plain(:ascii | :bytes | :byte_borrow) => :text("")
+    else => none
+  }
+}
+
+fn json_of(default: Scalar, shape: Shape) -> Text {
+  match default {
+    :bool(answer) => json.encode(answer)
+    :int(number) => json.encode(number)
+    :uint(number) => json.encode(number)
+    :float(number) => json.encode(number)
+    :text(text) => json.encode(text)
+    :moment(moment) => json.encode(moment)
+    :decimal(micros, _) if shape is :plain(:seconds) => TimeUnit.seconds.count_text(micros)
+    :decimal(units, places) => decimal.text(units, places)
+    :duration(micros) => TimeUnit.milliseconds.count_text(micros)
+  }
+}
+
+type Shape = record([Member]) | variant(read Variant) | handwritten | plain(Written)
+
+// Looks through the types that are written as what they hold.
+fn shape_of(layout: Layout, written: Written) -> Shape {
+  from layout
+
+  match written {
+    // allow(may-not-terminate): a type only holds itself inside a list or a member.
+    :optional(inner) | :boxed(inner) | :frozen(inner) | :flat(inner) => shape_of(layout, inner)
+    :named(at) => match (layout.types.get(at) else panic("a layout has its own types")).laid {
+      :record(record) => :record(record.members)
+      :variant(variant) => :variant(variant)
+      :by_hand | :stand_in(:by_hand(_), _) => :handwritten
+      :wrapper(inner, _, _) | :stand_in(inner, _) => shape_of(layout, inner)
+      :store(_) | :cells(_, _, _) | :text(_) => :plain(written)
+    }
+    else => :plain(written)
+  }
+}
