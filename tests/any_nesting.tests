@@ -3,7 +3,7 @@
 import format { Flat }
 import json { Json }
 import time
-import webform { Field, Form, Option, Value }
+import webform { Field, FieldError, Form, Option, Value }
 import ./outcomes { untouched }
 
 data Holder<T: Json + Owned> is Json { held: T }
@@ -163,4 +163,55 @@ test "a record comes back, whichever of its members have their defaults" (
   list: List<Int> = if is_empty { [] } else { [7] }
   record = Defaults { whole, is_off, is_on, speed, plan, maybe, list, full: list }
   _ = shown_everywhere(defaults().map(row => row.0), record)
+}
+
+type Email = Text where it.has('@'), "Enter an email"
+
+data Optionals {
+  whole: Int?,
+  price: Usd?,
+  speed: Speed?,
+  maybe: Int? = 5,
+  needed: Int = 1,
+  note: Text? = none,
+  email: Email? = none,
+}
+
+Optionals is Json {
+  null_is_none = false
+  omits_defaults = true
+}
+
+fn optionals() -> List<Field> {
+  [
+    Field.integer("whole", "A"),
+    Field.decimal("price", "A"),
+    Field.text("speed", "A"),
+    Field.integer("maybe", "A"),
+    Field.integer("needed", "A"),
+    Field.text("note", "A"),
+    Field.text("email", "A"),
+  ]
+}
+
+test "a record that refuses null comes back, whichever of its members are none" (
+  whole: Int?,
+  price: Usd?,
+  speed: Speed?,
+  maybe: Int?,
+) {
+  _ = shown_everywhere(optionals(), Optionals { whole, price, speed, maybe })
+}
+
+test "a record that refuses null takes a blank form as any other does" {
+  form = Form.new("f", optionals())
+  var values = form.blank()
+  expect form.to_record<Optionals>(values) fails FieldError {
+    path: "needed",
+    message: "Fill this in",
+  }
+
+  expect values.set("needed", :int(1))
+  expect form.to_record<Optionals>(values)
+    == Optionals { whole: none, price: none, speed: none, maybe: none, note: "", email: none }
 }
