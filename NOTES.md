@@ -18,6 +18,7 @@
 12. Unless I pressed a row's button, a checked page that comes back has one error for each field that's wrong, and none for any other.
 13. Every list in a blank form, or inside a row that has just been added, has exactly its least number of rows, all blank.
 14. Pressing Add changes nothing that I had already entered.
+15. Omitting defaults or refusing null in a record's JSON never changes the record that its untouched page gives back.
 
 ## Other rules
 - **Decided:** A current choice that's missing from the options is reported by a failure to render, which names the field and the value.

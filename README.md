@@ -86,7 +86,7 @@ In `form.blank()`, each list starts with its least number of rows. That's the la
 A starting row is an ordinary blank row. It shows no error until it's checked, it's decoded even if it's left blank, and its Remove button works. No other list is topped up: values that you give, and lists that a visitor has emptied, keep the rows that they have. A list of choices starts with no ticks.
 
 ## Records
-You can keep a form's values, and state other rules, in a record that `is Json`: `form.values_of(record)` gives its values, and `form.to_record<Order>(values)` gives the record back, or fails with a `FieldError` for the first rule that's broken. Give each rule a message of its own, since the others are in English whatever the `Wording`. A field that may be `:empty`, such as a new row's hidden id, has to be optional in the record.
+You can keep a form's values, and state other rules, in a record that `is Json`: `form.values_of(record)` gives its values, and `form.to_record<Order>(values)` gives the record back, or fails with a `FieldError` for the first rule that's broken. Give each rule a message of its own, since the others are in English whatever the `Wording`. A field that may be `:empty`, such as a new row's hidden id, has to be optional in the record. It's then none, even if the record's JSON says `null_is_none = false`.
 
 A record's JSON may say `omits_defaults = true`, at any depth. Its page still shows those values, and a field that's cleared never goes back to its default. There are two omitted values that the package can't learn. For each, `render` fails with a `Mismatch` that names the field, and whose `reason` is `:missing`.
 - The default of a `Str` or a `Literal`. Make it a `Text`.

@@ -61,7 +61,8 @@ fn unset_blanks_inside(kind: Kind, path: Str, edit value: Value) {
 }
 
 fn read_record<T: Json + Owned>(fields: [Field], values: Value, wording: Wording) -> T {
-  source = tree_of(values).json()
+  slot = slots.of_record<T>()
+  source = json_of(slot, values)
   record = json.decode_strict<T>(source, ignores_unknown_names: true) catch error {
     place = place_of(error)
     path = field_at(fields, "", place) else fail Mismatch { path: place, reason: :no_such_field }
@@ -72,7 +73,7 @@ fn read_record<T: Json + Owned>(fields: [Field], values: Value, wording: Wording
   // The record would lose such a value, and whoever is filling in the form can't mend that.
   _ = json.decode_strict<T>(source) catch _ {
     // A reader that refuses unknown names refuses 3.0 for an integer too, so that's ruled out.
-    json.decode_strict<T>(tree_of(without_trailing_zeros(values)).json()) catch error {
+    json.decode_strict<T>(json_of(slot, without_trailing_zeros(values))) catch error {
       fail Mismatch { path: place_of(error), reason: :not_in_record }
     }
   }
@@ -159,10 +160,13 @@ fn value_of(kind: Kind, tree: Tree, slot: fn() -> Slot) -> Value {
 fn to_whole(number: json.Number) -> Int? { number.source.without_trailing_zeros().to_int() }
 
 fn choice_of(options: [Option], tree: Tree) -> Value {
-  options.first_where(option => tree_of(option.value) == tree)?.value
-    else options.first_where(option => is_same_number(tree_of(option.value), tree))?.value
+  options.first_where(option => tree_of_option(option) == tree)?.value
+    else options.first_where(option => is_same_number(tree_of_option(option), tree))?.value
     else plain(tree)
 }
+
+// An option is spelled alike whatever type holds it.
+fn tree_of_option(option: Option) -> Tree { tree_of(option.value, () => slots.of_record<Tree>()) }
 
 fn is_same_number(a: Tree, b: Tree) -> Bool {
   (a, b) is (:number(ours), :number(theirs)) and ours.compare(theirs) == 0
@@ -190,7 +194,9 @@ fn plain(tree: Tree) -> Value {
   }
 }
 
-fn tree_of(value: Value) -> Tree {
+fn json_of(slot: Slot, values: Value) -> Text { tree_of(values, () => slot).json() }
+
+fn tree_of(value: Value, slot: fn() -> Slot) -> Tree {
   match value {
     :empty => :null
     :bool(answer) => :bool(answer)
@@ -202,11 +208,28 @@ fn tree_of(value: Value) -> Tree {
     }
     :date(date) => :text("{date}")
     :text(text) => :text(text)
-    :list(items) => :list(items.map(tree_of))
+    :list(items) => {
+      list = slot()
+      :list(List.filled_by(items.size, i => tree_of(items[i], () => list.item(i))))
+    }
     :group(members) => {
+      group = slot()
       var object = json.from_members([])
-      for key, member in members { _ = object.put(key, tree_of(member)) }
+      for key, member in members {
+        if member is :empty and slot_in_group(group, value, key).is_none_only_if_left_out() {
+          continue
+        }
+
+        _ = object.put(key, tree_of(member, () => slot_in_group(group, value, key)))
+      }
+
       object
     }
   }
+}
+
+fn slot_in_group(slot: Slot, group: Value, key: Str) -> Slot {
+  from slot
+
+  slot.named(key, tag => if group.at(tag) is some(:text(text)) { text } else { none })
 }

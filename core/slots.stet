@@ -83,6 +83,9 @@ fn held_by(case: format.LaidCase) -> Written {
   if case.values is [only] { only } else { :tuple(case.values) }
 }
 
+// Says whether this is an optional member of a record whose JSON refuses null.
+pub fn Slot.is_none_only_if_left_out(self) -> Bool { @member?.presence == :omits_none_refuses_null }
+
 // Returns what a record holds here when its JSON has nothing, or none if that can't be learned.
 pub fn Slot.left_out(self) -> Tree? {
   member = @member else return if @is_handwritten() { none } else { :null }
