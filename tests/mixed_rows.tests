@@ -1,5 +1,6 @@
 // Blank text, in rows that have different types in the record.
 
+import format
 import json { Json }
 import webform { Field, FieldError, Form, Option, Value }
 
@@ -37,4 +38,58 @@ test "each half of a pair takes a blank in its own way" {
   form = Form.new("f", [Field.text("ways", "Way").repeated("Ways").count(2)])
   expect form.to_record<Contact<(Email?, Text)>>(form.blank()).ways == (none, "")
   expect form.to_record<Contact<(Text?, Email?)>>(form.blank()).ways == ("", none)
+}
+
+type Kind = email | phone | other | note
+
+table Typed | text: Str {
+  blank     | ""
+  space     | " "
+  address   | "a@b"
+}
+
+// Returns what each row gives alone, or else checks that together they get the first one's error.
+fn each_alone<T: Json + Owned>(rows: [(Str, Str)]) -> List<T>? {
+  var ways = List<T>()
+  for at, row in rows {
+    ways.append(ways_of<T>([row]) catch FieldError(error) {
+      expect ways_of<T>(rows) fails FieldError { path: "ways.{at}.to", message: error.message }
+      return none
+    })
+  }
+
+  ways
+}
+
+data Flattened is Json { way: format.Flat<Way> }
+
+test "rows give together just what they give alone" (drawn: [(Kind, Typed); 4]) {
+  rows = drawn.map(((kind, typed)) => (kind.name, typed.text))
+  if each_alone<Way>(rows) is some(ways) { expect ways_of<Way>(rows) == ways }
+  if each_alone<Flattened>(rows) is some(ways) { expect ways_of<Flattened>(rows) == ways }
+}
+
+type ByHand { way: Way }
+
+ByHand is Json {
+  fn put_to(self, edit out: json.Out, _: format.Levels) {
+    out.put_json(text => json.encode_to(@way, edit text))
+  }
+
+  fn get_from<I: format.Reader of json.In>(edit input: I, _: format.Levels) -> ByHand? {
+    ByHand { way: try input.own(own => json.get<Way>(edit own)) }
+  }
+}
+
+test "no row gets another refused, even if their JSON is handwritten" (drawn: [(Kind, Typed); 4]) {
+  rows = drawn.map(((kind, typed)) => (kind.name, typed.text))
+  if each_alone<ByHand>(rows) is not none { expect ways_of<ByHand>(rows) succeeds }
+}
+
+// With a try for each row, this would run out of time.
+test "a long list of blanks is quick, whatever its kinds" {
+  kinds = each<List<Str>>(["email"], ["email", "other", "note"])
+  rows = List.filled_by(20_000, i => (kinds[i % kinds.size], ""[..]))
+  alone = try each_alone<Way>(rows[..kinds.size])
+  expect ways_of<Way>(rows) == List.filled_by(rows.size, i => alone[i % kinds.size])
 }
