@@ -92,6 +92,8 @@ A record's JSON may say `omits_defaults = true`, at any depth. Its page still sh
 - The default of a `Str` or a `Literal`. Make it a `Text`.
 - Any member that's left out of *handwritten* JSON, which is that of a type with its own `put_to`, or whose stand-in is a `json.Tree` or a `json.RawJson`. Write every member that the form has, with null for a none.
 
+Nor can the package see the types inside handwritten JSON. There an empty field is always offered as null, and once one row has refused blank text, the same field in the others is offered null before it's offered `""`.
+
 Each field's kind has to suit its type in the record, such as `Field.integer` for an `Int`. If it doesn't, as with `Field.text` for an `Int`, `to_record` can't tell your mistake from the visitor's. It fails with a `FieldError`, such as "must be a whole number", that they can't mend, even by typing 3. `render` reports that record's values as a `Mismatch`, so render one in a test.
 
 ## Limits on rows

@@ -1,5 +1,6 @@
 // Converts between a form's values and a program's own records, by way of their JSON.
 
+import format { Written }
 import json { Json, Tree }
 import time
 import ./draft { FieldError, Mismatch }
@@ -18,15 +19,29 @@ pub fn values_of<T: Json>(fields: [Field], record: T) -> Value {
 
 // Nobody can type a none, so where the record refuses blank text, it's offered none in its place.
 pub fn to_record<T: Json + Owned>(fields: [Field], values: Value, wording: Wording) -> T {
-  var offered = copy values, error_for_blank: FieldError? = none
+  slot = slots.of_record<T>()
+  var offered = copy values, first_errors = Map<Text, FieldError>()
   loop {
-    return read_record<T>(fields, offered, wording) catch FieldError(error) {
-      // If none is refused too, the field is required, and its own rule has the better message.
-      if error_for_blank is some(first) and became_empty(error.path, values, offered) { fail first }
+    return read_record<T>(slot, offered) catch json.Error(refusal) {
+      error = field_error(fields, offered, refusal, wording)
+      is_unset = became_empty(error.path, values, offered)
 
-      unset_blanks(fields, error.path, edit offered)
-      if not became_empty(error.path, values, offered) { fail error }
-      error_for_blank = error
+      // If both are refused, the field is required, and its own rule has the better message.
+      if first_errors.get(error.path) is some(first) {
+        fail if is_unset { first } else { error }
+      }
+
+      if is_unset {
+        // It was only unset along with another row's, so it gets its own try as blank text.
+        _ = offered.set(error.path, :text(""))
+      } else {
+        // A repeat in a Set doesn't show that the type refuses blank text.
+        if refusal.cause is :duplicate_name { fail error }
+        unset_blanks(fields, error.path, type_at(slot, offered, error.path), slot, edit offered)
+        if not became_empty(error.path, values, offered) { fail error }
+      }
+
+      first_errors[error.path] = error
       continue
     }
   }
@@ -36,39 +51,50 @@ fn became_empty(path: Str, before: Value, after: Value) -> Bool {
   before.at(path) != :empty and after.at(path) == :empty
 }
 
-// Makes the text field at `path` `:empty` if it's blank. It does so in every row at once, so that
-// more rows don't mean more tries.
-fn unset_blanks(fields: [Field], path: Str, edit values: Value) {
+fn type_at(slot: Slot, value: Value, path: Str) -> Written {
+  if path.is_empty() { return slot.written }
+  (step, below) = path.cut('.')
+  inner = value.at(step) else return :anything
+  inside = if value is :list(_) and paths.row_number(step) is some(index) {
+    slot.item(index)
+  } else {
+    slot_in_group(slot, value, step)
+  }
+
+  // allow(may-not-terminate): each call takes a step off the path.
+  type_at(inside, inner, below else "")
+}
+
+// Makes the text field at `path` `:empty` if it's blank. It does so in every row where its type is
+// `strict`, so that more rows don't mean more tries.
+fn unset_blanks(fields: [Field], path: Str, strict: Written, slot: Slot, edit values: Value) {
   (key, below) = path.cut('.')
   field = fields.first_where(each => each.key == key) else return
+  inside = slot_in_group(slot, values, key)
   if edit values is :group(members) and edit members.get(key) is some(member) {
-    unset_blanks_inside(field.kind, below else "", edit member)
+    unset_blanks_inside(field.kind, below else "", strict, inside, edit member)
   }
 }
 
-fn unset_blanks_inside(kind: Kind, path: Str, edit value: Value) {
+fn unset_blanks_inside(kind: Kind, path: Str, strict: Written, slot: Slot, edit value: Value) {
   match kind {
-    :single(:line(_) | :multiline) => if value == :text("") { value = :empty }
-    :group(fields) => unset_blanks(fields, path, edit value)
+    :single(:line(_) | :multiline) => if value == :text("") and slot.written == strict {
+      value = :empty
+    }
+    :group(fields) => unset_blanks(fields, path, strict, slot, edit value)
     :rows(rows) => if edit value is :list(items) {
       (_, below) = path.cut('.')
-      for edit item in items {
-        unset_blanks_inside(rows.row.value.kind, below else "", edit item)
+      for index, edit item in items {
+        unset_blanks_inside(rows.row.value.kind, below else "", strict, slot.item(index), edit item)
       }
     }
     :single(_) | :choices(_) => {}
   }
 }
 
-fn read_record<T: Json + Owned>(fields: [Field], values: Value, wording: Wording) -> T {
-  slot = slots.of_record<T>()
+fn read_record<T: Json + Owned>(slot: Slot, values: Value) -> T {
   source = json_of(slot, values)
-  record = json.decode_strict<T>(source, ignores_unknown_names: true) catch error {
-    place = place_of(error)
-    path = field_at(fields, "", place) else fail Mismatch { path: place, reason: :no_such_field }
-    message = if values.at(path) == :empty { wording.needed } else { "{error.reason}" }
-    fail FieldError { path, message }
-  }
+  record = json.decode_strict<T>(source, ignores_unknown_names: true)
 
   // The record would lose such a value, and whoever is filling in the form can't mend that.
   _ = json.decode_strict<T>(source) catch _ {
@@ -88,6 +114,13 @@ fn without_trailing_zeros(value: Value) -> Value {
     :group(members) => Value.of(members.map((key, member) => (key, without_trailing_zeros(member))))
     else => value
   }
+}
+
+fn field_error(fields: [Field], values: Value, error: json.Error, wording: Wording) -> FieldError {
+  place = place_of(error)
+  path = field_at(fields, "", place) else fail Mismatch { path: place, reason: :no_such_field }
+  message = if values.at(path) == :empty { wording.needed } else { "{error.reason}" }
+  FieldError { path, message }
 }
 
 // JSON writes a path as items[0].quantity.

@@ -5,7 +5,7 @@ import format { Layout, Member, Scalar, TimeUnit, Variant, Written }
 import json { Json, Tree }
 
 // A place in a record's JSON. `written` is its type, and `member` is the field that it is, if any.
-pub type Slot { layout: read Layout, written: Written, member: read Member? = none }
+pub type Slot { layout: read Layout, pub readonly written: Written, member: read Member? = none }
 
 pub fn of_record<T: Json>() -> Slot {
   Slot { layout: format.layout<T, json.Format>, written: format.layout<T, json.Format>.root }
@@ -17,8 +17,6 @@ pub fn Slot.item(self, index: Int) -> Slot {
 }
 
 fn find_item(layout: Layout, list: Written, index: Int) -> Slot? {
-  from layout
-
   match shape_of(layout, list) {
     :plain(:list(item, _) | :slice(item, _) | :array(item, _, _) | :set(item)) => Slot {
       layout,
@@ -28,7 +26,7 @@ fn find_item(layout: Layout, list: Written, index: Int) -> Slot? {
     :plain(:map(key, value, _, :pairs)) => Slot { layout, written: :tuple([key, value]) }
     // allow(may-not-terminate): a type only holds itself inside a list or a member.
     :variant(variant) if variant.is_untagged =>
-      surest(variant.cases.filter_map(case => find_item(layout, held_by(case), index)))
+      surest(variant.cases.filter_map(case => find_item(layout, try case.values.first(), index)))
     :handwritten => Slot { layout, written: list }
     else => none
   }
@@ -43,7 +41,7 @@ pub fn Slot.named(self, name: Str, text_of: fn(Str) -> Text?) -> Slot {
 }
 
 fn find_named(layout: Layout, object: Written, name: Str, text_of: fn(Str) -> Text?) -> Slot? {
-  from layout
+  from layout, object
 
   match shape_of(layout, object) {
     :record(members) => {
@@ -51,16 +49,22 @@ fn find_named(layout: Layout, object: Written, name: Str, text_of: fn(Str) -> Te
         return Slot { layout, written: member.value, member }
       }
 
-      flattened = members.filter(member => member.role is :flat)
-
       // allow(may-not-terminate): a type only holds itself inside a list or a member.
-      surest(flattened.filter_map(member => find_named(layout, member.value, name, text_of)))
+      surest(members.filter_map(member => {
+        if member.role is :flat { find_named(layout, member.value, name, text_of) } else { none }
+      }))
     }
-    :variant(variant) if variant.is_untagged =>
-      surest(variant.cases.filter_map(case => find_named(layout, held_by(case), name, text_of)))
-    :variant(variant) if variant.tag is some(tag) =>
-      find_named(layout, try case_named(variant, try text_of(tag)), name, text_of)
-    :variant(variant) => Slot { layout, written: try case_named(variant, name) }
+    :variant(variant) if variant.is_untagged => surest(
+      variant.cases.filter_map(case => find_named(layout, try case.values.first(), name, text_of))
+    )
+    :variant(variant) if variant.tag is some(tag) => {
+      held = try held_by(variant, try text_of(tag))
+      find_named(layout, try held.first(), name, text_of)
+    }
+    :variant(variant) => {
+      held = try held_by(variant, name)
+      Slot { layout, written: if held is [only] { only } else { :tuple(held) } }
+    }
     :plain(:map(_, value, _, :object)) => Slot { layout, written: value }
     :handwritten => Slot { layout, written: object }
     :plain(_) => none
@@ -75,12 +79,10 @@ fn surest(take slots: List<Slot>) -> Slot? {
 
 fn Slot.is_handwritten(self) -> Bool { shape_of(@layout, @written) is :handwritten }
 
-fn case_named(variant: Variant, name: Str) -> Written? {
-  held_by(try variant.cases.first_where(case => case.name == name))
-}
+fn held_by(variant: Variant, case: Str) -> [Written]? {
+  from variant
 
-fn held_by(case: format.LaidCase) -> Written {
-  if case.values is [only] { only } else { :tuple(case.values) }
+  (try variant.cases.first_where(each => each.name == case)).values
 }
 
 // Says whether this is an optional member of a record whose JSON refuses null.
@@ -118,12 +120,10 @@ fn json_of(default: Scalar, shape: Shape) -> Text {
   }
 }
 
-type Shape = record([Member]) | variant(read Variant) | handwritten | plain(Written)
+type Shape = record([Member]) | variant(read Variant) | handwritten | plain(read Written)
 
 // Looks through the types that are written as what they hold.
 fn shape_of(layout: Layout, written: Written) -> Shape {
-  from layout
-
   match written {
     // allow(may-not-terminate): a type only holds itself inside a list or a member.
     :optional(inner) | :boxed(inner) | :frozen(inner) | :flat(inner) => shape_of(layout, inner)

@@ -40,6 +40,15 @@ test "each half of a pair takes a blank in its own way" {
   expect form.to_record<Contact<(Text?, Email?)>>(form.blank()).ways == ("", none)
 }
 
+test "a repeat in one row's set isn't blamed on another row" {
+  form = Form.new("f", [Field.text("ways", "Way").repeated("Set").repeated("Sets")])
+  sets = Value.list([:list([:text(""), :empty]), :list([:text(""), :text("")])])
+  expect form.to_record<Contact<List<Set<Text?>>>>(Value.of([("ways", sets)])) fails FieldError {
+    path: "ways.1.1",
+    message: "appears twice",
+  }
+}
+
 type Kind = email | phone | other | note
 
 table Typed | text: Str {
