@@ -11,6 +11,7 @@ pub data Control {
   value: Text = "",
   is_checked: Bool = false,
   options: List<MenuItem> = [],
+  has_steps: Bool = false,
 }
 
 pub data MenuItem { value: Text, label: Text = "" }
@@ -55,6 +56,7 @@ fn control_of(tag: html.Tag) -> Control {
     id: tag.get("id"),
     value: tag.get("value") else "",
     is_checked: tag.get("checked") is not none,
+    has_steps: tag.get("type") == "number" and tag.get("step") != "any",
   }
 }
 
@@ -140,6 +142,13 @@ pub fn Tab.picked(self, name: Str) -> List<Text> {
   }
 
   labels
+}
+
+// Says whether a number is off its control's steps, which stops a plain form from being sent.
+pub fn Tab.holds_back(self) -> Bool {
+  @controls.any(control => {
+    control.has_steps and control.value.to_float() is some(number) and number != number.floor()
+  })
 }
 
 // Returns what the browser sends when this button is pressed, or else the page's own.

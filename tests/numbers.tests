@@ -1,5 +1,6 @@
 import time
 import webform { Field, Form, Mismatch, Value, Wording }
+import ./audit
 import ./browser
 import ./outcomes { completed, unfinished, untouched }
 
@@ -79,4 +80,17 @@ test "every mistake gets an error, and stays on the page to be mended" {
   words = Wording {}
   expect again.errors.map(error => error.message)
     == [words.not_an_integer, words.not_a_number, words.not_a_date]
+}
+
+test "a fraction in a whole number is sent, and comes back with the other mistakes" {
+  form =
+    Form.new("f", [Field.text("name", "Name").required(), Field.integer("quantity", "Quantity")])
+  var tab = browser.open(form.render(form.blank()))
+  tab.enter("f.quantity", "1.5")
+  expect not tab.holds_back()
+
+  again = unfinished(form.check(tab.submit()))
+  expect audit.links_in(again.html)
+    == ["Name: Fill this in", "Quantity: Enter a whole number of up to 18 digits"]
+  expect browser.open(again.html).submit() == tab.submit()
 }
