@@ -52,6 +52,9 @@ fn audit(elements: [Element]) -> Map<Text, Element> {
     }
 
     expect obstacles.all(name => element.tag.get(name) is none)
+
+    // Without this, a browser refuses to submit a number that has places.
+    if element.tag.get("type") == "number" { expect element.tag.get("step") == "any" }
     if element.tag.name == "button" and element.tag.get("name") is not none {
       expect element.tag.get("formnovalidate") is not none
     }
@@ -120,11 +123,6 @@ test "each field has its own label, and each row's button names its row" (seed: 
       expect elements[at + 1].text == place.label
     } else {
       expect elements.first_where(each => each.tag.get("for") == id)?.text == place.label
-    }
-
-    // Without this, a browser refuses to submit a number that has places.
-    if place.shape is :decimal and elements[at].tag.get("type") == "number" {
-      expect elements[at].tag.get("step") == "any"
     }
   }
 }
