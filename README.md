@@ -70,7 +70,9 @@ A path such as `items.0.quantity` names a field in `values.at`, `values.set` and
 
 Bounds are inclusive, and either can be left out, as in `.length(most: 80)`. A field with nothing at all in it breaks no range or length, but an empty list is held to its count. A rule that comes before `repeated` applies in every row, and one that comes after it applies to the list. Each rule takes a `message` of your own, and `Wording` translates the built-in ones.
 
-A required field's label or legend ends in " (required)". Nothing in the markup stops a browser from submitting, or cuts what's typed.
+A required field's label or legend ends in " (required)". No rule stops a browser from submitting, or cuts what's typed, and 1.5 in a whole number is sent and comes back with its error.
+
+A browser can still hold back a form if a number or date input has something that it can't read at all, such as `1e` or a half-typed date. To avoid that, write `<form method="post" novalidate>`. The browser then sends that field as empty, as it always does for Add and Remove, so make it `required` if it mustn't be lost. To get just what was typed, use a `Field.text`.
 
 | To | Call | It gives |
 |-|-|-|

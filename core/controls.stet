@@ -96,13 +96,13 @@ fn Control.line(self, line: Line, text: Str) -> Html {
     """
 }
 
-// A number input empties or rounds what it can't hold, so that goes in a text input.
+// A number input empties or rounds what it can't hold, so that goes in a text input. With any other
+// step, a browser would refuse to send 1.5.
 fn Control.number(self, text: Str, has_places: Bool) -> Html {
   fits = decimals.fits_a_float(text) and (has_places or not text.has('.'))
   if not (text.is_empty() or fits) { return @line(Line {}, text) }
-  step: Str? = if has_places { "any" } else { none }
   """
-    <input type="number" id="{@name}" name="{@name}" value="{text}" step="{step}" aria-describedby="{@described_by()}" aria-invalid="{@invalid()}">\n
+    <input type="number" id="{@name}" name="{@name}" value="{text}" step="any" aria-describedby="{@described_by()}" aria-invalid="{@invalid()}">\n
     """
 }
 
