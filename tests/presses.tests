@@ -1,0 +1,30 @@
+// A browser sends one button at most, so a submission with more is forged.
+
+import webform { BadSubmission, Field, Form, Value }
+import ./browser
+import ./outcomes { completed, unfinished }
+
+fn list(key: Str) -> Field { Field.text(key, "Cell").repeated("Cells") }
+
+const two_lists = "f.a=&f.a=0&f.a.0=x&f.a=1&f.a.1=y&f.b="
+
+test "two buttons at once are refused" {
+  form = Form.new("f", [list("a"), list("b")])
+  presses = each("f.a:add=&f.b:add=", "f.a:add=&f.a.0:remove=", "f.a.0:remove=&f.a.1:remove=")
+  expect form.decode_body("{two_lists}&{presses}") fails BadSubmission { .. }
+  expect form.check_body("{two_lists}&{presses}") fails BadSubmission { .. }
+}
+
+test "two buttons are refused in a nested list, even if one is inside a row that's removed" {
+  form = Form.new("f", [list("a").repeated("Grid")])
+  body = "f.a=&f.a=0&f.a.0=&f.a=1&f.a.1=&f.a.0:add=&{each("f.a.1:add=", "f.a.0:remove=")}"
+  expect form.decode_body(body) fails BadSubmission { .. }
+  expect form.check_body(body) fails BadSubmission { .. }
+}
+
+test "buttons outside the form don't count" {
+  form = Form.new("f", [list("a"), list("b")])
+  again = unfinished(form.check_body("{two_lists}&f.b:add=&g.b:add=&save="))
+  expect completed(form.decode(browser.open(again.html).submit()))
+    == Value.of([("a", :list([:text("x"), :text("y")])), ("b", :list([:text("")]))])
+}
