@@ -232,6 +232,9 @@ fn Form.receive(self, pairs: [(Text, Text)], checks_rules: Bool) -> Submission {
     }
   }
 
+  // One submission changes the rows of one list at most.
+  claim before page.render(nodes: nodes) { rules.changed_lists(nodes) <= 1 }
+
   received = inbox.receive(@name, @fields, pairs)
   spare_rows = allowance.spare_rows(received.nodes) catch over {
     fail BadSubmission { name: paths.child(@name, over.path), fault: :over_allowance }

@@ -250,6 +250,11 @@ fn Inbox.rows(edit self, rows: Rows, name: Str, path: Str) -> State {
   // The rows haven't been counted against the allowance yet, so none is built that wasn't sent.
   claim if succeeds and result is :rows(_, found, _) { found.size <= sent.items(@pairs, name).size }
 
+  // A Remove takes out just one row, and nothing else takes out any.
+  claim if succeeds and result is :rows(_, found, button) {
+    found.size == sent.items(@pairs, name).size - (if button == :remove { 1 } else { 0 })
+  }
+
   var nodes = List<Node>(), pressed: Pressed? = none
   keys = @list(name).into_list()
   prove keys == sent.items(@pairs, name)

@@ -278,6 +278,23 @@ pub spec fn added(pressed: Pressed?) -> Int {
   if pressed == :add { 1 } else { 0 }
 }
 
+// How many of a draft's lists have had a row added or removed.
+pub spec fn changed_lists(nodes: [Node]) -> Int {
+  claim result >= 0
+
+  nodes.sum(node => changed_lists_in(node))
+}
+
+pub spec fn changed_lists_in(node: Node) -> Int {
+  claim result >= 0
+
+  match node.state {
+    :single(_, _) | :choices(_, _) => 0
+    :group(nodes) | :rows(_, nodes, none) => changed_lists(nodes)
+    :rows(_, nodes, some(_)) => changed_lists(nodes) + 1
+  }
+}
+
 // The allowance holds for a draft too, though one that has a typo stands for no values.
 pub spec fn drafts_fit_allowance(nodes: [Node]) -> Bool { drafted_rows(nodes) <= 1000 }
 

@@ -3,6 +3,7 @@
 import webform { BadSubmission, Field, Form, Value }
 import ./browser
 import ./outcomes { completed, unfinished }
+import ./samples { sample }
 
 fn list(key: Str) -> Field { Field.text(key, "Cell").repeated("Cells") }
 
@@ -27,4 +28,17 @@ test "buttons outside the form don't count" {
   again = unfinished(form.check_body("{two_lists}&f.b:add=&g.b:add=&save="))
   expect completed(form.decode(browser.open(again.html).submit()))
     == Value.of([("a", :list([:text("x"), :text("y")])), ("b", :list([:text("")]))])
+}
+
+test "any one of a page's buttons is accepted, and no two are" (seed: u64, first: u8) {
+  given = sample(seed)
+  tab = browser.open(given.form.render(given.values))
+  buttons = tab.controls.filter(each => each.kind == "button").filter_map(each => each.name)
+  if buttons.is_empty() { return }
+  pairs = tab.submit(buttons[Int(first) % buttons.size]) + [("g.a:add", "")]
+  expect given.form.decode(pairs) is :unfinished(_)
+  for second in buttons {
+    expect given.form.decode(pairs + [(second, "")]) fails BadSubmission { .. }
+    expect given.form.check(pairs + [(second, "")]) fails BadSubmission { .. }
+  }
 }
