@@ -112,7 +112,7 @@ A description whose blank form would go over the allowance is a `BadForm`, which
 |-|-|-|
 | `BadForm` | `Form.new` | A key is malformed or repeated, a label or a button's wording is blank, or a group or a list is hidden. Or two options can't be told apart, or one can't be submitted, as when its value has a line break. Or a rule is on a hidden field or a kind that it doesn't suit, a decimal bound isn't a decimal, or a least is above its most or its list's limit on rows. Or the lists can't all have their least rows at once. A rule that can't be met for lack of options is accepted. |
 | `Mismatch` | `render`, `check_values`, `to_record` | An error has no field, or a value doesn't fit the form: it's missing, extra or of the wrong kind, it isn't among the options or is chosen twice, or it has too many rows. These don't fit either: a null character, a line break in a `Field.text`, a malformed decimal, and `:empty` for a checkbox, a group or a list. From `to_record`, the record lacks one of the form's fields, or needs one that the form lacks. For a current choice that's missing from the options, its `reason` is `:not_an_option(value)`. Add the option, or clear the choice with `values.set(mismatch.path, :empty)`, or `:list([])` for a list of choices. |
-| `BadSubmission` | `decode`, `decode_body`, `check`, `check_body` | A name is missing, repeated or unknown, or there are too many rows. The request was forged, or the form has changed since its page was rendered. A body's text is also refused if it isn't UTF-8, so serve your page as that. |
+| `BadSubmission` | `decode`, `decode_body`, `check`, `check_body` | A name is missing, repeated or unknown, there are too many rows, or more than one of the form's Add and Remove buttons was pressed. The request was forged, or the form has changed since its page was rendered. A body's text is also refused if it isn't UTF-8, so serve your page as that. |
 
 ## What's proved
 These hold for every form, however its groups and rows are nested. A page is made in two steps. The package works out the *entries*, which are the rows to show and the text for each control, and then writes their markup. The proofs stop at the entries, and say nothing about the markup or what a browser sends for it.
@@ -121,6 +121,7 @@ These hold for every form, however its groups and rows are nested. A page is mad
 - **Reading back.** The entries for `render`'s page read back as the values that were given, with their groups, their rows and the order of each list of choices.
 - **Starting rows.** In the values from `blank`, each list has exactly its least rows, and nothing is filled in or ticked. `render` accepts those values. The row that takes the focus after Add has entries that are blank in the same way. A description is only refused for its starting rows if no values could keep both its rules and the allowance.
 - **Add.** When a page comes back after Add, the entries that it already had still hold the values that were sent, provided that they can all be read.
+- **One row at a time.** The entries of a page that's sent back have at most one row added or removed, with the rows inside it, whatever was submitted.
 - **Forged values.** Whatever is submitted, the values from `decode` and `check` fit the form.
 - **Limits on rows.** Those values keep to each `max_rows` and to the allowance. So do the entries of any page that's sent back, counting a new row and those that start inside it.
 - **Each value's source.** Each value from `decode` is what was sent under its own field's name. No two fields or rows share a name, even if a script chose the rows' keys.
@@ -141,7 +142,7 @@ Five panics for the package's own bugs, and the stack's depth, are checked at ru
 The rest is tested by examples, and most of it on generated forms too.
 - The trip from the entries through markup and a browser to the submitted pairs, including the names and hidden inputs on the page. So it's only tested that an untouched page gives its values back, and that an edit changes one value.
 - What a page holds when it's sent back for a typo, a broken rule or a row's button. That includes that a typo loses nothing else that was entered, that Add gives one row and keeps a typo, all that Remove does, and where the focus goes. tests/visits.tests follows whole visits beside a plain model.
-- Which lists have an Add button, and that pressing a page's own Add or Remove is never refused, even if there's a typo.
+- Which lists have an Add button, and that pressing a page's own Add or Remove is never refused, even if there's a typo, while pressing two always is.
 - That each control has its own label, that `render` accepts an error for any field and links it there, what each link says, and which path and reason a failure names.
 - That each error from a check has the right path and message, the word after a required label, and that `check_values` gives the same errors as `check`.
 - That `check` refuses what `decode` does, and gives the same page for a row's button.

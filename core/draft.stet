@@ -20,8 +20,8 @@ pub type State =
 // The button of a list that submitted the form.
 pub type Pressed = add | remove
 
-// The blank row that Add asks for counts, but has no node until the page is laid out. A forger can
-// press every Add at once, and those rows mustn't be built before they've been counted.
+// The blank row that Add asks for counts, but has no node until the page is laid out. Many rows may
+// start inside it, and they mustn't be built before they've been counted.
 pub fn row_count(nodes: [Node], pressed: Pressed?) -> Int {
   if pressed == :add { nodes.size + 1 } else { nodes.size }
 }

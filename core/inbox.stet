@@ -22,6 +22,7 @@ pub table Fault  | words: Str {
   not_utf8       | "isn't UTF-8"
   too_many_rows  | "has more than `max_rows` rows"
   over_allowance | allowance.complaint
+  second_press   | "was pressed along with another of the form's buttons"
 }
 
 BadSubmission is Shown {
@@ -49,6 +50,7 @@ pub fn receive(form: Str, fields: [Field], pairs: [(Text, Text)]) -> Received {
   from fields
   proved require paths.is_key(form) and rules.are_valid(fields)
   claim if succeeds { rules.are_drafts_of(result.nodes, fields) }
+  claim if succeeds { rules.changed_lists(result.nodes) <= 1 }
   claim (succeeds and not result.changed_rows) == sent.is_whole(pairs, form, fields)
   claim if succeeds and (not result.changed_rows or sent.removes_nothing(pairs)) {
     every values: Value {
@@ -109,6 +111,10 @@ spec fn Inbox.has_left(self, is_wanted: fn(Text) -> Bool) -> Bool {
 
 spec fn Inbox.has_kept_rows(self) -> Bool { not @changed_rows or sent.removes_nothing(@pairs) }
 
+spec fn Inbox.presses_since(self, earlier: Inbox) -> Int {
+  Int(@changed_rows) - Int(earlier.changed_rows)
+}
+
 // Just these names have been taken since `earlier`.
 spec fn Inbox.has_taken(self, earlier: Inbox, is_taken: fn(Text) -> Bool) -> Bool {
   every name: Text {
@@ -145,8 +151,11 @@ fn Inbox.group(edit self, fields: [Field], name: Str, path: Str) -> List<Node> {
     rules.drafted_rows(result) == sent.shared_rows(@pairs, name, fields)
   }
 
+  claim if succeeds { rules.changed_lists(result) == @presses_since(old self) }
+
   var nodes = List<Node>()
   for at, field in fields {
+    invariant rules.changed_lists(nodes) == @presses_since(old self)
     invariant @has_taken(
       old self,
       other => sent.is_name_of_group(other, @pairs, name, fields[..at]),
@@ -201,6 +210,8 @@ fn Inbox.node(edit self, field: Field, name: Str, take path: Text) -> Node {
     rules.drafted_rows_in(result) == sent.shared_rows_in(@pairs, name, field)
   }
 
+  claim if succeeds { rules.changed_lists_in(result) == @presses_since(old self) }
+
   state: State = match field.kind {
     :single(kind) => :single(kind, @entry(kind, name))
     :choices(options) => :choices(options, @choices(name))
@@ -247,6 +258,10 @@ fn Inbox.rows(edit self, rows: Rows, name: Str, path: Str) -> State {
         == sent.shared_rows_in_each(@pairs, name, rows.row.value, sent_keys)
   }
 
+  claim if succeeds and result is :rows(_, found, button) {
+    rules.changed_lists(found) + Int(button is not none) == @presses_since(old self)
+  }
+
   // The rows haven't been counted against the allowance yet, so none is built that wasn't sent.
   claim if succeeds and result is :rows(_, found, _) { found.size <= sent.items(@pairs, name).size }
 
@@ -260,8 +275,9 @@ fn Inbox.rows(edit self, rows: Rows, name: Str, path: Str) -> State {
   prove keys == sent.items(@pairs, name)
   proof names.rows_are_apart_from_list(@pairs, name, rows)
   for at, key in keys {
-    invariant pressed is not none or nodes.size == at
-    invariant (not @changed_rows and pressed is none)
+    invariant pressed != :add and nodes.size == at - Int(pressed is not none)
+    invariant rules.changed_lists(nodes) + Int(pressed is not none) == @presses_since(old self)
+    invariant (not @changed_rows)
       == (not old @changed_rows
         and every i in 0..at { sent.has_row(@pairs, sent.child(name, keys[i]), rows) })
     invariant every other: Text {
@@ -281,7 +297,7 @@ fn Inbox.rows(edit self, rows: Rows, name: Str, path: Str) -> State {
       }
     }
 
-    invariant if not @changed_rows and pressed is none {
+    invariant if not @changed_rows {
       rules.drafted_rows(nodes)
         == sent.shared_rows_in_each(@pairs, name, rows.row.value, keys[..at])
     }
@@ -296,12 +312,11 @@ fn Inbox.rows(edit self, rows: Rows, name: Str, path: Str) -> State {
     }
   }
 
-  if rows.has_buttons and @has("{name}:add") { pressed = :add }
+  if rows.has_buttons and @is_pressed("{name}:add") { pressed = :add }
   if not rows.allows(draft.row_count(nodes, pressed)) {
     fail BadSubmission { name, fault: :too_many_rows }
   }
 
-  if pressed is not none { @changed_rows = true }
   :rows(rows, nodes, pressed)
 }
 
@@ -315,7 +330,7 @@ fn Inbox.row(edit self, rows: Rows, name: Str, take path: Text) -> Node? {
   claim if sent.has_row(@pairs, name, rows) { succeeds and result is not none }
   claim if succeeds and result is some(row) { rules.is_draft_of(row, rows.row.value) }
   claim if succeeds {
-    (@changed_rows or result is none) == (old @changed_rows or not sent.has_row(@pairs, name, rows))
+    @changed_rows == (old @changed_rows or not sent.has_row(@pairs, name, rows))
   }
 
   claim if succeeds {
@@ -333,9 +348,21 @@ fn Inbox.row(edit self, rows: Rows, name: Str, take path: Text) -> Node? {
     rules.drafted_rows_in(row) == sent.shared_rows_in(@pairs, name, rows.row.value)
   }
 
+  claim if succeeds {
+    (if result is some(row) { rules.changed_lists_in(row) } else { 1 }) == @presses_since(old self)
+  }
+
   proof names.row_is_apart_from_button(@pairs, name, rows.row.value)
   node = @node(rows.row.value, name, path)
-  if rows.has_buttons and @has("{name}:remove") { none } else { node }
+  if rows.has_buttons and @is_pressed("{name}:remove") { none } else { node }
+}
+
+// A browser sends one button at most. A forger who could press every Add would get a huge page.
+fn Inbox.is_pressed(edit self, button: Str) -> Bool {
+  if not @has(button) { return false }
+  if @changed_rows { fail BadSubmission { name: button, fault: :second_press } }
+  @changed_rows = true
+  true
 }
 
 fn Inbox.entry(edit self, kind: Single, name: Str) -> Entry {

@@ -200,21 +200,28 @@ test "a list whose new row could never fit has no Add button, but shows the rows
   expect untouched(form, grid_values([3])) == grid_values([3])
 }
 
-test "Add buttons that are pressed at once share the allowance" {
+test "Add buttons that are pressed at once are refused, even if the allowance has room" {
   rows = list("a").count(500).repeated("Grid", max_rows: 1).repeated("Grids", max_rows: 3)
   presses = List.filled_by(3, i => "f.a={i}&f.a.{i}=&f.a.{i}:add=")
   form = Form.new("f", [rows])
-  expect form.decode_body(presses[..2].join("&")) succeeds
-  expect form.decode_body(presses.join("&")) fails BadSubmission {
-    name: "f.a.2.0",
-    fault: :over_allowance,
+  expect form.decode_body(presses[0]) succeeds
+  expect form.decode_body(presses[..each(2, 3)].join("&")) fails BadSubmission {
+    name: "f.a.1:add",
+    fault: :second_press,
   }
 }
 
 test "a submission is refused before any starting rows are built" {
-  rows = list("a").count(500).repeated("Grid", max_rows: 1).repeated("Grids", max_rows: 6000)
+  row = list("a").count(500)
+  (rows, body) = each(
+    (
+      row.repeated("Grid", max_rows: 1).repeated("Grids", max_rows: 6000),
+      List.filled_by(6000, i => "f.a={i}&f.a.{i}=&f.a.{i}:add=").join("&"),
+    ),
+    (row.repeated("Grid", max_rows: 6000).count(6000).repeated("Grids"), "f.a=&f.a:add="),
+  )
+
   form = Form.new("f", [rows])
-  body = List.filled_by(6000, i => "f.a={i}&f.a.{i}=&f.a.{i}:add=").join("&")
   limits = tasks.Limits { memory: 32 << 20 }
   expect tasks.isolated(
     limits: limits,

@@ -107,12 +107,14 @@ test "a new row gets the focus" {
   expect page.contains(`autofocus=""><input type="hidden" name="party.guests" value="1">`)
 }
 
-test "rows are numbered without gaps, even if a forger presses several buttons at once" {
+test "a forger can't press several buttons at once" {
   tab = browser.open(party().render(guests([guest(7), guest(8), guest(9)])))
   pairs =
     tab.submit("party.guests.0:remove") + [("party.guests.2:remove", ""), ("party.guests:add", "")]
-  again = browser.open(unfinished(party().decode(pairs)).html)
-  expect completed(party().decode(again.submit())) == guests([guest(8), blank_guest()])
+  expect party().decode(pairs) fails BadSubmission {
+    name: "party.guests.2:remove",
+    fault: :second_press,
+  }
 }
 
 test "a mistake follows its row when an earlier one is removed" {
