@@ -1,0 +1,25 @@
+// A refusal's text goes in a log, though a stranger chose the name in it.
+
+import webform { Field, Form }
+
+fn refusal_of(body: Str) -> Text {
+  form = Form.new("f", [Field.text("name", "Name")])
+  _ = form.decode_body(body) catch refusal { return "{refusal}" }
+  panic("it was accepted")
+}
+
+test "a forged name can't start a line or send a terminal's code" {
+  expect refusal_of("f.name=Ann&f.x%0AOrder+paid%1B%5B2J=1")
+    == "'f.x\u{fffd}Order paid\u{fffd}[2J' isn't part of the form"
+  expect refusal_of("f.x%0Ay=%E9") == "'f.x\u{fffd}y' isn't UTF-8"
+}
+
+test "a long name is cut short" {
+  expect refusal_of("f.name=Ann&f.{"x".repeat(1_000_000)}=1")
+    == "'f.{"x".repeat(498)}...' isn't part of the form"
+}
+
+test "an ordinary name is given as it was sent" {
+  name = each("f.x", "f.né[0] it's\\", "f.{"x".repeat(198)}")
+  expect refusal_of("f.name=Ann&{name}=1") == "'{name}' isn't part of the form"
+}
