@@ -1,6 +1,6 @@
 // A refusal's text goes in a log, though a stranger chose the name in it.
 
-import webform { Field, Form }
+import webform { BadSubmission, Fault, Field, Form }
 
 fn refusal_of(body: Str) -> Text {
   form = Form.new("f", [Field.text("name", "Name")])
@@ -22,4 +22,23 @@ test "a long name is cut short" {
 test "an ordinary name is given as it was sent" {
   name = each("f.x", "f.né[0] it's\\", "f.{"x".repeat(198)}")
   expect refusal_of("f.name=Ann&{name}=1") == "'{name}' isn't part of the form"
+}
+
+fn check_one_line(name: Str, fault: Fault) {
+  text = "{BadSubmission { name, fault }}"
+  expect text.size < 2000
+  for c in text.chars {
+    expect Int(c) is not 0..=0x1f | 0x7f..=0x9f | 0x2028 | 0x2029
+  }
+}
+
+test "any refusal is one short line" (name: Text, times: u8, fault: Fault) {
+  check_one_line(name.repeat(times), fault)
+}
+
+test "so is one whose name is all control characters" {
+  for code in 0..=0x2029 {
+    c = Char.of(u32(code)) else panic("that's a character")
+    check_one_line("{c}".repeat(2000), :over_allowance)
+  }
 }
