@@ -50,6 +50,7 @@
 - A failure for going over the allowance of rows is `:over_allowance`. It names the list where the allowance ran out, counting lists in the order of the page, each before those inside it. Rows in that name go by their position, whatever keys they were sent under. That list may be inside a row that's being added, or for a description, inside a starting row.
 - In a form with row buttons, Enter presses a hidden button that has no name, so it never removes a row, and doesn't send the name of a later button of the page's own.
 - A failure for pressing several buttons is `:second_press`. It names the second of them in the order of the page.
+- A bad submission's text has the first 500 bytes of its name, then "..." if there's more. Each control character, line separator or direction mark is shown as U+FFFD.
 - A script may add rows under any keys. They're decoded in the order that their keys were sent.
 - A record's `Text?` that was none stays none if it's left blank. Other blank text, as in a new row or a field that was cleared, is `""`, unless its type refuses that and is optional, as an `Email?` is. Then it's none. That goes by its type in its own row.
 - A default that a record's JSON omits isn't among its values unless the form has a field for it. A key that a Map or a `json.Tree` lacks is `:empty`.

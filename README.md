@@ -112,7 +112,7 @@ A description whose blank form would go over the allowance is a `BadForm`, which
 |-|-|-|
 | `BadForm` | `Form.new` | A key is malformed or repeated, a label or a button's wording is blank, or a group or a list is hidden. Or two options can't be told apart, or one can't be submitted, as when its value has a line break. Or a rule is on a hidden field or a kind that it doesn't suit, a decimal bound isn't a decimal, or a least is above its most or its list's limit on rows. Or the lists can't all have their least rows at once. A rule that can't be met for lack of options is accepted. |
 | `Mismatch` | `render`, `check_values`, `to_record` | An error has no field, or a value doesn't fit the form: it's missing, extra or of the wrong kind, it isn't among the options or is chosen twice, or it has too many rows. These don't fit either: a null character, a line break in a `Field.text`, a malformed decimal, and `:empty` for a checkbox, a group or a list. From `to_record`, the record lacks one of the form's fields, or needs one that the form lacks. For a current choice that's missing from the options, its `reason` is `:not_an_option(value)`. Add the option, or clear the choice with `values.set(mismatch.path, :empty)`, or `:list([])` for a list of choices. |
-| `BadSubmission` | `decode`, `decode_body`, `check`, `check_body` | A name is missing, repeated or unknown, there are too many rows, or more than one of the form's Add and Remove buttons was pressed. The request was forged, or the form has changed since its page was rendered. A body's text is also refused if it isn't UTF-8, so serve your page as that. |
+| `BadSubmission` | `decode`, `decode_body`, `check`, `check_body` | A name is missing, repeated or unknown, there are too many rows, or more than one of the form's Add and Remove buttons was pressed. The request was forged, or the form has changed since its page was rendered. A body's text is also refused if it isn't UTF-8, so serve your page as that. The failure's text is safe to log: it's one line of under 2,000 bytes, with no control characters. Its `name` is just as it was sent. |
 
 ## What's proved
 These hold for every form, however its groups and rows are nested. A page is made in two steps. The package works out the *entries*, which are the rows to show and the text for each control, and then writes their markup. The proofs stop at the entries, and say nothing about the markup or what a browser sends for it.
@@ -147,7 +147,8 @@ The rest is tested by examples, and most of it on generated forms too.
 - That each error from a check has the right path and message, the word after a required label, and that `check_values` gives the same errors as `check`.
 - That `check` refuses what `decode` does, and gives the same page for a row's button.
 - That `Field.text`, `repeated`, `range` and the like describe what they're asked to.
-- How `decode_body` splits a body, `values.at` and `values.set`, and records.
+- How `decode_body` splits a body, `values.at` and `values.set`, and a refusal's text.
+- All that's said of records, including omitted defaults, refused nulls, and that one row's blank never gets another refused.
 - The helpers that the claims share with the code. They say what a key or a decimal is, which options can be submitted and as what text, how a typed decimal and line breaks are tidied, and which of two decimals is the smaller.
 
 The tests use a model of a browser that follows the HTML standard (tests/browser.tests). No real browser has been tried.

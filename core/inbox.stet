@@ -1,5 +1,6 @@
 // Sorts the pairs that a browser submitted into a draft.
 
+import printf
 import url
 import ./allowance
 import ./draft { Node, Pressed, State }
@@ -25,8 +26,15 @@ pub table Fault  | words: Str {
   second_press   | "was pressed along with another of the form's buttons"
 }
 
+const max_shown_bytes = 500
+
 BadSubmission is Shown {
-  fn text(self) -> Text { "'{@name}' {@fault.words}" }
+  // A stranger chose the name, and this text goes in a log.
+  fn text(self) -> Text {
+    name = printf.replace_control_chars(@name.first_bytes(max_shown_bytes))
+    ellipsis = if @name.size > max_shown_bytes { "..." } else { "" }
+    "'{name}{ellipsis}' {@fault.words}"
+  }
 }
 
 // Returns the pairs of a urlencoded body that belong to this form.
