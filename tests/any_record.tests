@@ -179,3 +179,32 @@ test "an option whose value is blank text isn't swapped for none" {
     message: bad_email,
   }
 }
+
+// A number that has to be written with two places.
+type Price { digits: Text }
+
+Price is Shown, FromText {
+  is_number = true
+  fn text(self) -> Text { @digits }
+  fn read(text: Str) -> Price? {
+    if text.cut('.').1?.size == 2 { Price { digits: text } } else { none }
+  }
+}
+
+data Line is Json { count: Int?, price: Price? }
+
+test "how one row spells a number never gets another refused" {
+  form = sheet(Field.group("cells", "Line", [
+    Field.decimal("count", "Count"),
+    Field.decimal("price", "Price"),
+  ]))
+  priced = Value.of([("count", :empty), ("price", :decimal(each("1.50", "2.00")))])
+  for numeral in numerals() {
+    counted = Value.of([("count", :decimal(numeral)), ("price", :empty)])
+    _ = form.to_record<Sheet<Line>>(Value.of([("cells", :list([counted]))])) catch FieldError(_) {
+      continue
+    }
+
+    expect form.to_record<Sheet<Line>>(Value.of([("cells", :list([counted, priced]))])) succeeds
+  }
+}
