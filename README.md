@@ -136,7 +136,7 @@ These hold for every form, however its groups and rows are nested. A page is mad
 The main claims are in webform.stet and core/proved.stet, and their terms are in core/rules.stet, core/sent.stet and core/kept.stet.
 
 ## What's checked at run time
-Five panics for the package's own bugs, and the stack's depth, are checked at run time, and the proofs are about calls that return. The depth follows the description, whatever is submitted. Stet's `Html` type does the escaping.
+Seven panics for the package's own bugs, and the stack's depth, are checked at run time, and the proofs are about calls that return. The depth follows the description and the record's type, whatever is submitted. Stet's `Html` type does the escaping.
 
 ## What's only tested
 The rest is tested by examples, and most of it on generated forms too.
@@ -148,7 +148,7 @@ The rest is tested by examples, and most of it on generated forms too.
 - That `check` refuses what `decode` does, and gives the same page for a row's button.
 - That `Field.text`, `repeated`, `range` and the like describe what they're asked to.
 - How `decode_body` splits a body, `values.at` and `values.set`, and a refusal's text.
-- All that's said of records, including omitted defaults, refused nulls, and that one row's blank never gets another refused.
+- All that's said of records, including omitted defaults, refused nulls, and that one row never gets another refused.
 - The helpers that the claims share with the code. They say what a key or a decimal is, which options can be submitted and as what text, how a typed decimal and line breaks are tidied, and which of two decimals is the smaller.
 
 The tests use a model of a browser that follows the HTML standard (tests/browser.tests). No real browser has been tried.

@@ -99,7 +99,7 @@ fn read_record<T: Json + Owned>(slot: Slot, values: Value) -> T {
   // The record would lose such a value, and whoever is filling in the form can't mend that.
   _ = json.decode_strict<T>(source) catch _ {
     // A reader that refuses unknown names refuses 3.0 for an integer too, so that's ruled out.
-    json.decode_strict<T>(json_of(slot, without_trailing_zeros(values))) catch error {
+    json.decode_strict<T>(json_of(slot, without_trailing_zeros(slot, values))) catch error {
       fail Mismatch { path: place_of(error), reason: :not_in_record }
     }
   }
@@ -107,11 +107,14 @@ fn read_record<T: Json + Owned>(slot: Slot, values: Value) -> T {
   record
 }
 
-fn without_trailing_zeros(value: Value) -> Value {
+fn without_trailing_zeros(slot: Slot, value: Value) -> Value {
   match value {
-    :decimal(digits) => :decimal(digits.without_trailing_zeros())
-    :list(items) => :list(items.map(without_trailing_zeros))
-    :group(members) => Value.of(members.map((key, member) => (key, without_trailing_zeros(member))))
+    :decimal(digits) if not slot.keeps_digits() => :decimal(digits.without_trailing_zeros())
+    :list(items) =>
+      :list(List.filled_by(items.size, i => without_trailing_zeros(slot.item(i), items[i])))
+    :group(members) => Value.of(members.map((key, member) => {
+      (key, without_trailing_zeros(slot_in_group(slot, value, key), member))
+    }))
     else => value
   }
 }

@@ -67,7 +67,7 @@ fn find_named(layout: Layout, object: Written, name: Str, text_of: fn(Str) -> Te
     }
     :plain(:map(_, value, _, :object)) => Slot { layout, written: value }
     :handwritten => Slot { layout, written: object }
-    :plain(_) => none
+    :from_text | :plain(_) => none
   }
 }
 
@@ -87,6 +87,11 @@ fn held_by(variant: Variant, case: Str) -> [Written]? {
 
 // Says whether this is an optional member of a record whose JSON refuses null.
 pub fn Slot.is_none_only_if_left_out(self) -> Bool { @member?.presence == :omits_none_refuses_null }
+
+// Says whether the type here can tell 1.50 from 1.5.
+pub fn Slot.keeps_digits(self) -> Bool {
+  shape_of(@layout, @written) is :from_text | :plain(:by_hand("json.Number"))
+}
 
 // Returns what a record holds here when its JSON has nothing, or none if that can't be learned.
 pub fn Slot.left_out(self) -> Tree? {
@@ -120,7 +125,12 @@ fn json_of(default: Scalar, shape: Shape) -> Text {
   }
 }
 
-type Shape = record([Member]) | variant(read Variant) | handwritten | plain(read Written)
+type Shape =
+  | record([Member])
+  | variant(read Variant)
+  | from_text
+  | handwritten
+  | plain(read Written)
 
 // Looks through the types that are written as what they hold.
 fn shape_of(layout: Layout, written: Written) -> Shape {
@@ -132,7 +142,8 @@ fn shape_of(layout: Layout, written: Written) -> Shape {
       :variant(variant) => :variant(variant)
       :by_hand | :stand_in(:by_hand(_), _) => :handwritten
       :wrapper(inner, _, _) | :stand_in(inner, _) => shape_of(layout, inner)
-      :store(_) | :cells(_, _, _) | :text(_) => :plain(written)
+      :text(_) => :from_text
+      :store(_) | :cells(_, _, _) => :plain(written)
     }
     else => :plain(written)
   }
