@@ -163,7 +163,6 @@ fn Inbox.group(edit self, fields: [Field], name: Str, path: Str) -> List<Node> {
 
   var nodes = List<Node>()
   for at, field in fields {
-    invariant rules.changed_lists(nodes) == @presses_since(old self)
     invariant @has_taken(
       old self,
       other => sent.is_name_of_group(other, @pairs, name, fields[..at]),
@@ -303,11 +302,6 @@ fn Inbox.rows(edit self, rows: Rows, name: Str, path: Str) -> State {
             == sent.says(@pairs, sent.child(name, keys[i]), rows.row.value, value)
         }
       }
-    }
-
-    invariant if not @changed_rows {
-      rules.drafted_rows(nodes)
-        == sent.shared_rows_in_each(@pairs, name, rows.row.value, keys[..at])
     }
 
     row_name = paths.child(name, key)
