@@ -1,8 +1,5 @@
 # Notes
 
-## Open questions
-- Should a member that handwritten JSON leaves out count as none? It may as well be a default, and nothing tells which. For now it's reported, so that no blank is shown in place of a value. So such a type has to write null for a none.
-
 ## Rules that must always hold
 1. If I submit a form without touching it, I get back exactly the values that it was given, including false and empty ones.
 2. What I enter in one field comes back in that field, and in no other.
@@ -23,44 +20,37 @@
 17. One submission adds or removes at most one row, with the rows inside it.
 
 ## Other rules
-- **Decided:** A current choice that's missing from the options is reported by a failure to render, which names the field and the value.
-- **Decided:** The form itself is the decoder, and needs nothing from the call that rendered it.
-- **Decided:** Rendering and plain decoding enforce no rule such as "required", so a half-finished draft can be saved and shown again. The markup has no `required`, `min`, `max` or `maxlength` that would stop a browser from submitting, or cut what's typed.
-- **Decided:** `max_rows` has no default of its own. The lists that set none share the allowance that README.md gives.
-- **Decided:** An error's link names its field, and each group and row around it. It names a list just before its row, as in "Work phones, Phone 1", only if another list in the same group, or at the top of the form with it, has exactly the same label for its rows. That depends on the description alone.
-- **Decided:** `to_record` doesn't check that a field's kind suits its type in the record. A record's field that's optional or has a default may be missing from the form, and gets its default.
-- **Decided:** A group, a list or a checkbox in a record can't be none.
-- **Decided:** A hidden value that can't be read keeps its error, so that nothing typed is lost.
-- **Decided:** A text field that was given `:empty` comes back as that whenever it's blank, even if it held text on a page that was sent back.
-- **Decided:** A rule that can't be met for lack of options is accepted, since options may come from data that changes.
-- **Decided:** A list with no least is accepted even if one new row of it could never fit the allowance. It has no Add button.
-- A label that has only spaces, even zero-width ones, is blank.
-- A key, and a form's name, is made of ASCII letters, digits, `_` and `-`.
-- `render` needs a value for every field, and refuses a value or an error that has no field. It reports the first mismatch that it finds.
+### Descriptions
+- A key is made of ASCII letters, digits, `_` and `-`. So is a form's name, and any key that a script gives a row. A label that has only spaces, even zero-width ones, is blank.
+- An option whose value is `:text("")` is what choosing nothing means, so `:empty` is then reported as missing from the options. A list of choices can't have an option that's either of those.
+- A list with no least is accepted even if one new row of it could never fit the allowance. It has no Add button.
+
+### What's entered
+- Text is never trimmed. Numbers and dates are, and a typed decimal loses a plus sign and leading zeros. A `:decimal` is written as in JSON, so `:decimal(".5")` is refused.
 - Multiline text that hasn't been edited keeps its own line breaks. Edited text has `\n`.
-- Text is never trimmed. Numbers and dates are, and a typed decimal loses a plus sign and leading zeros.
-- A decimal is written as in JSON, so `:decimal(".5")` is refused.
-- When a page is sent back, for a typo or a row's button, what it shows as ticked counts as already chosen, in the order that it had reached. A box that's unticked and ticked again on one page keeps its place.
-- No option of a list of choices can be `:empty` or `""`.
-- If a choice has an option whose value is `:text("")`, then choosing nothing means that option, and `:empty` is reported as missing from the options.
-- A choice whose option was withdrawn while the page was open comes back with an error, and is no longer chosen, even if it's hidden.
-- The error summary is in the order of the page. Errors on the whole form come first, and appear only there.
-- Adding or removing a row never completes a submission. A list has no Add button if it has `max_rows` rows, or if a new row and the rows that start inside it would go over the allowance.
-- After Add, the new row alone takes the focus. After Remove, the list's Add button does, or the end of the list if it has none.
-- A failure for going over the allowance of rows is `:over_allowance`. It names the list where the allowance ran out, counting lists in the order of the page, each before those inside it. Rows in that name go by their position, whatever keys they were sent under. That list may be inside a row that's being added, or for a description, inside a starting row.
+- When a page is sent back, for a typo or a row's button, a text field that was given `:empty` still comes back as that if it's left blank, even if it held text in between. What the page shows as ticked counts as already chosen, in the order that it had reached. A box that's unticked and ticked again on one page keeps its place.
+- A choice whose option was withdrawn while the page was open comes back with an error, and is no longer chosen, even if it's hidden. Any other hidden value that can't be read is kept with its error, so that nothing typed is lost.
+
+### A field's rules
+- Text that has only spaces is blank for `required`, but it's still held to a length.
+- A second `range`, `length` or `count` on a field adds to the first, and the first bound that's broken gives the error. One that has no bounds isn't a rule, and a `count` with a most is refused on rows. A second `required` replaces the first one's message.
+- A rule's own message never replaces the error for an entry that can't be read, and if it's blank, the built-in one is shown. That spells a decimal bound as the description does, so a most of `1e2` gives "Enter 1e2 or less".
+
+### The page
+- Errors on the whole form come first in the summary, and appear only there. The others follow in the order of the page, whatever order they were given in.
+- An error's link names its field, and each group and row around it. It names a list just before its row, as in "Work phones, Phone 1", only if another list in the same group, or at the top of the form with it, has exactly the same label for its rows. That depends on the description alone.
+- A list that has `max_rows` rows has no Add button. After Remove, the list's Add button takes the focus, or the end of the list does if it has none.
 - In a form with row buttons, Enter presses a hidden button that has no name, so it never removes a row, and doesn't send the name of a later button of the page's own.
+
+### Failures
+- `render` reports the first mismatch that it finds.
+- A failure for going over the allowance of rows is `:over_allowance`. It names the list where the allowance ran out, counting lists in the order of the page, each before those inside it. Rows in that name go by their position, whatever keys they were sent under. That list may be inside a row that's being added, or for a description, inside a starting row.
 - A failure for pressing several buttons is `:second_press`. It names the second of them in the order of the page.
 - A bad submission's text has the first 500 bytes of its name, then "..." if there's more. Each control character, line separator or direction mark is shown as U+FFFD.
-- A script may add rows under any keys. They're decoded in the order that their keys were sent.
+
+### Records
+- A record's field that's optional or has a default may be missing from the form, and gets its default. A default that its JSON omits isn't among its values unless the form has a field for it. A key that a Map or a `json.Tree` lacks is `:empty`.
+- A group, a list or a checkbox in a record can't be none. A `T??` that's none comes back as a null does.
 - A record's `Text?` that was none stays none if it's left blank. Other blank text, as in a new row or a field that was cleared, is `""`, unless its type refuses that and is optional, as an `Email?` is. Then it's none. That goes by its type in its own row.
-- A default that a record's JSON omits isn't among its values unless the form has a field for it. A key that a Map or a `json.Tree` lacks is `:empty`.
-- A `T??` that's none comes back as a null does.
-- If a record refuses a value whose key is over 100 bytes, that may be a `Mismatch`, since JSON's errors shorten such keys.
 - A record's number matches an option or an integer field by its value, so 10.00 is 10. Anything else has to be spelled as the record's JSON has it, so the option for a `time.TimeOfDay` is `"09:00:00"`.
-- A required choice accepts any option but one whose value is `:empty` or `:text("")`, so false, 0 and a space are all answers.
-- Text that has only spaces is blank for "required", but it's still held to a length. CR LF, CR and LF each count as one character.
-- A message spells a decimal bound as the description does, so a most of `1e2` gives "Enter 1e2 or less".
-- A rule's own message that's blank counts as none, so the built-in one is shown. It never replaces the error for an entry that can't be read.
-- Bounds add up: a second `range`, `length` or `count` on a field doesn't replace the first, and the first bound that's broken gives the error. One that has no bounds isn't a rule. A second `required` replaces the first one's message.
-- A list's most rows is its `max_rows`, so a `count` with a most is refused there.
-- A checked submission that adds or removes a row still shows the entries that can't be read, as plain decoding does.
+- If a record refuses a value whose key is over 100 bytes, that may be a `Mismatch`, since JSON's errors shorten such keys.
