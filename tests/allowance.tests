@@ -4,11 +4,8 @@ import markup
 import tasks
 import webform { BadForm, BadSubmission, Field, Form, Mismatch, Option, Value }
 import ./browser
-import ./outcomes { completed, unfinished, untouched }
-
-fn list(key: Str, max_rows: Size? = none) -> Field {
-  Field.text(key, "Cell").repeated("Cells", max_rows: max_rows)
-}
+import ./builders { list }
+import ./outcomes { completed, press, untouched }
 
 fn grid(max_rows: Size? = none) -> Form {
   Form.new("f", [list("a").repeated("Grid", max_rows: max_rows)])
@@ -31,10 +28,6 @@ fn add_buttons(page: Html) -> List<Text> {
   browser.open(page).controls.filter_map(each => each.name).filter(name => name.ends_with(":add"))
 }
 
-fn after_pressing(form: Form, page: Html, button: Str) -> Html {
-  unfinished(form.decode(browser.open(page).submit(button))).html
-}
-
 test "a small submission can't ask for a huge page" {
   countries = List.filled_by(250, i => Option.int(i, "Country {i}"))
   menus = Field.choice("a", "Country", countries).repeated("Countries")
@@ -54,7 +47,7 @@ test "rows can be added up to the allowance, and no further" {
   page = form.render(Value.of([("a", cells(999))]))
   expect add_buttons(page) == ["f.a:add"]
 
-  full = after_pressing(form, page, "f.a:add")
+  full = press(form, browser.open(page), "f.a:add")
   expect add_buttons(full).is_empty()
   pairs = browser.open(full).submit()
   expect completed(form.decode(pairs)).at("a")
@@ -81,10 +74,11 @@ test "lists share the allowance, unless they set max_rows" {
   form = Form.new("f", [list("a"), list("b"), list("c", max_rows: 5)])
   page = form.render(Value.of([("a", cells(600)), ("b", cells(400)), ("c", cells(2))]))
   expect add_buttons(page) == ["f.c:add"]
-  expect add_buttons(after_pressing(form, page, "f.c:add")) == ["f.c:add"]
-  expect add_buttons(after_pressing(form, page, "f.c.0:remove")) == ["f.c:add"]
-  expect add_buttons(after_pressing(form, page, "f.a.0:remove"))
-    == ["f.a:add", "f.b:add", "f.c:add"]
+
+  tab = browser.open(page)
+  expect add_buttons(press(form, tab, "f.c:add")) == ["f.c:add"]
+  expect add_buttons(press(form, tab, "f.c.0:remove")) == ["f.c:add"]
+  expect add_buttons(press(form, tab, "f.a.0:remove")) == ["f.a:add", "f.b:add", "f.c:add"]
 }
 
 test "rows count at every depth" {
@@ -182,7 +176,7 @@ test "Add needs room for the rows that start inside its row, even if its list se
   (max_rows, needed) = each<(Size?, Size)>((none, 3), (5, 2))
   form = Form.new("f", [list("a"), list("b").count(2).repeated("Grid", max_rows: max_rows)])
   roomy = form.render(Value.of([("a", cells(1000 - needed)), ("b", :list([]))]))
-  full = after_pressing(form, roomy, "f.b:add")
+  full = press(form, browser.open(roomy), "f.b:add")
   expect add_buttons(full).is_empty()
   expect form.decode(browser.open(full).submit()) is :complete(_)
 
@@ -236,6 +230,6 @@ test "if Remove leaves no room for a new row, the focus still comes back to the 
     ([997, 1], "<div tabindex=\"-1\" autofocus></div>\n</fieldset>"),
   )
 
-  page = after_pressing(form, form.render(grid_values(counts)), "f.a.1:remove").into_text()
-  expect page.contains(focused) and page.count("autofocus") == 1
+  tab = browser.open(form.render(grid_values(counts)))
+  expect press(form, tab, "f.a.1:remove").text().contains(focused)
 }

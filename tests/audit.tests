@@ -30,11 +30,15 @@ fn elements_of(page: Html) -> List<Element> {
 
 pub fn check(page: Html) { _ = audit(elements_of(page)) }
 
-// Returns the words of each link in a page's summary.
-pub fn links_in(page: Html) -> List<Text> {
+// Returns the words of each link in a page's summary, or of just those that lead to `href`.
+pub fn links_in(page: Html, href: Str? = none) -> List<Text> {
   elements = elements_of(page)
   _ = audit(elements)
-  elements.filter(element => element.tag.name == "a").map(link => link.text)
+  elements
+    .filter(
+      element => element.tag.name == "a" and (href is none or element.tag.get("href") == href)
+    )
+    .map(link => link.text)
 }
 
 // Each of these would make a browser hold back a form or a value. The model doesn't know them.

@@ -1,4 +1,5 @@
 import webform { Field, FieldError, Form, Mismatch, Value, Wording }
+import ./audit { links_in }
 
 fn shown(errors: [FieldError], take wording: Wording = Wording {}) -> Text {
   address = Field.group("address", "Address", [Field.text("city", "City", hint: "Or town")])
@@ -57,8 +58,7 @@ test "the summary's title can be translated" {
 // Returns the words of the link to an error at `path`.
 fn link_to(path: Str, form: Form, values: Value, message: Str = "Check this") -> Text? {
   page = form.render(values, [FieldError { path, message }])
-  (_, rest) = page.text().cut_text("<a href=\"#f.{path}\">")
-  (try rest).cut_text("</a>").0
+  links_in(page, href: "#f.{path}").first()
 }
 
 fn phones(key: Str, label: Str) -> Field { Field.text(key, "Phone").repeated(label) }

@@ -1,7 +1,7 @@
-import time
 import webform { Field, Form, Mismatch, Value, Wording }
 import ./audit
 import ./browser
+import ./builders { day }
 import ./outcomes { completed, unfinished, untouched }
 
 fn parcel() -> Form {
@@ -17,8 +17,6 @@ fn only(key: Str, take value: Value) -> Value {
   expect values.set(key, value)
   values
 }
-
-fn day(text: Str) -> Value { :date(time.Date.parse(text) else panic("that's a date")) }
 
 test "each kind has its own control" {
   tab = browser.open(parcel().render(only("kilos", :decimal("0.25"))))

@@ -1,7 +1,8 @@
 // Helpers for tests that know how a submission should turn out.
 
-import webform { Field, Form, Submission, Unfinished, Value, Wording }
-import ./browser
+import markup
+import webform { BadSubmission, Field, Form, Submission, Unfinished, Value, Wording }
+import ./browser { Tab }
 
 pub fn completed(submission: Submission) -> Value {
   :complete(values) = submission else panic("the submission is unfinished")
@@ -13,9 +14,25 @@ pub fn unfinished(submission: Submission) -> Unfinished {
   again
 }
 
-// Renders the values, submits the page as it is, and decodes that.
-pub fn untouched(form: Form, values: Value) -> Value {
-  completed(form.decode(browser.open(form.render(values)).submit()))
+pub fn refused(form: Form, body: Str) -> BadSubmission {
+  _ = form.decode_body(body) catch refusal { return refusal }
+  panic("the submission is accepted")
+}
+
+// Submits a page as it is, and decodes that.
+pub fn values_on(form: Form, page: Html) -> Value {
+  completed(form.decode(browser.open(page).submit()))
+}
+
+pub fn untouched(form: Form, values: Value) -> Value { values_on(form, form.render(values)) }
+
+// Presses a row's button on a page that has no typo. The page that comes back has to have no error
+// and one place for the focus, and to be the same whether the press is checked or plainly decoded.
+pub fn press(form: Form, tab: Tab, button: Str) -> Html {
+  again = unfinished(form.decode(tab.submit(button)))
+  expect again.errors.is_empty() and again.html.text().count("autofocus") == 1
+  expect unfinished(form.check(tab.submit(button))).html.text() == again.html.text()
+  again.html
 }
 
 // Returns what a check says of `value`, in a form whose only field has the key "a". It has to

@@ -1,11 +1,10 @@
 // A browser sends one button at most, so a submission with more is forged.
 
-import webform { BadSubmission, Field, Form, Value }
+import webform { BadSubmission, Form, Value }
 import ./browser
-import ./outcomes { completed, unfinished }
+import ./builders { list }
+import ./outcomes { unfinished, values_on }
 import ./samples { sample }
-
-fn list(key: Str) -> Field { Field.text(key, "Cell").repeated("Cells") }
 
 const two_lists = "f.a=&f.a=0&f.a.0=x&f.a=1&f.a.1=y&f.b="
 
@@ -26,7 +25,7 @@ test "two buttons are refused in a nested list, even if one is inside a row that
 test "buttons outside the form don't count" {
   form = Form.new("f", [list("a"), list("b")])
   again = unfinished(form.check_body("{two_lists}&f.b:add=&g.b:add=&save="))
-  expect completed(form.decode(browser.open(again.html).submit()))
+  expect values_on(form, again.html)
     == Value.of([("a", :list([:text("x"), :text("y")])), ("b", :list([:text("")]))])
 }
 

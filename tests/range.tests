@@ -1,8 +1,6 @@
-import time
 import webform { BadForm, Field, Form, Option, Value, Wording }
+import ./builders { day }
 import ./outcomes { unfinished, verdict }
-
-fn day(text: Str) -> Value { :date(time.Date.parse(text) else panic("a date")) }
 
 test "a whole number may be at either bound, or empty" {
   field = Field.integer("a", "A").range(:int(1), :int(20))

@@ -1,11 +1,11 @@
 // A refusal's text goes in a log, though a stranger chose the name in it.
 
 import webform { BadSubmission, Fault, Field, Form }
+import ./outcomes { refused }
 
 fn refusal_of(body: Str) -> Text {
   form = Form.new("f", [Field.text("name", "Name")])
-  _ = form.decode_body(body) catch refusal { return "{refusal}" }
-  panic("it was accepted")
+  "{refused(form, body)}"
 }
 
 test "a forged name can't start a line or send a terminal's code" {

@@ -1,6 +1,6 @@
 import webform { BadForm, BadSubmission, Field, FieldError, Form, Mismatch, Value }
 import ./browser
-import ./outcomes { completed, unfinished, untouched }
+import ./outcomes { completed, press, refused, unfinished, untouched, values_on }
 
 fn party() -> Form {
   guest = Field.group("guests", "Guest", [
@@ -50,17 +50,13 @@ test "a script may give a row any key, and its errors go by its position" {
   expect unfinished(party().decode_body("{rows}&{ages}x")).errors[0].path == "guests.0.age"
 }
 
-fn fault_in(body: Str) -> BadSubmission? {
-  _ = party().decode_body(body) catch BadSubmission(bad) { return bad }
-  none
-}
-
 test "rows that the form couldn't have sent are refused" {
-  expect fault_in("") == BadSubmission { name: "party.guests", fault: :missing }
-  expect fault_in("party.guests=0") == BadSubmission { name: "party.guests.0.age", fault: :missing }
-  expect fault_in("party.guests=0&party.guests=0")?.fault == :repeated
-  expect fault_in("party.guests=0.pets")?.fault == :unexpected
-  expect fault_in("party.guests=&party.guests.999999999.age=7")?.fault == :unexpected
+  expect refused(party(), "") == BadSubmission { name: "party.guests", fault: :missing }
+  expect refused(party(), "party.guests=0")
+    == BadSubmission { name: "party.guests.0.age", fault: :missing }
+  expect refused(party(), "party.guests=0&party.guests=0").fault == :repeated
+  expect refused(party(), "party.guests=0.pets").fault == :unexpected
+  expect refused(party(), "party.guests=&party.guests.999999999.age=7").fault == :unexpected
 }
 
 test "max_rows holds both ways" {
@@ -81,29 +77,27 @@ test "a row's description is checked" {
   }
 }
 
-fn after_pressing(button: Str, values: Value) -> Value {
-  again = unfinished(party().decode(browser.open(party().render(values)).submit(button)))
-  expect again.errors.is_empty() and again.html.text().count("autofocus") == 1
-  completed(party().decode(browser.open(again.html).submit()))
+fn values_after(button: Str, values: Value) -> Value {
+  values_on(party(), press(party(), browser.open(party().render(values)), button))
 }
 
 test "a button adds a blank row, and the form isn't complete yet" {
-  expect after_pressing("party.guests:add", guests([])) == guests([blank_guest()])
-  expect after_pressing("party.guests:add", guests([guest(7)])) == guests([guest(7), blank_guest()])
-  expect after_pressing("party.guests.0.pets:add", guests([guest(7, "Rex")])).at("guests.0.pets")
+  expect values_after("party.guests:add", guests([])) == guests([blank_guest()])
+  expect values_after("party.guests:add", guests([guest(7)])) == guests([guest(7), blank_guest()])
+  expect values_after("party.guests.0.pets:add", guests([guest(7, "Rex")])).at("guests.0.pets")
     == :list([:text("Rex"), :text("")])
 }
 
 test "a button removes its own row" {
   values = guests([guest(7), guest(8, "Rex Tom"), guest(9)])
-  expect after_pressing("party.guests.0:remove", values) == guests([guest(8, "Rex Tom"), guest(9)])
-  expect after_pressing("party.guests.1.pets.0:remove", values)
+  expect values_after("party.guests.0:remove", values) == guests([guest(8, "Rex Tom"), guest(9)])
+  expect values_after("party.guests.1.pets.0:remove", values)
     == guests([guest(7), guest(8, "Tom"), guest(9)])
 }
 
 test "a new row gets the focus" {
   tab = browser.open(party().render(guests([guest(7)])))
-  page = unfinished(party().decode(tab.submit("party.guests:add"))).html.text().replace("\n", "")
+  page = press(party(), tab, "party.guests:add").text().replace("\n", "")
   expect page.contains(`autofocus=""><input type="hidden" name="party.guests" value="1">`)
 }
 

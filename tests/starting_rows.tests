@@ -1,21 +1,9 @@
 // In a blank form or a new row, each list starts with its least number of rows.
 
-import markup
 import webform { Field, Form, Option, Value }
 import ./audit { links_in }
 import ./browser { Tab }
-import ./outcomes { completed, unfinished, untouched }
-
-// The page has to be the same whether the press is checked or plainly decoded.
-fn press(form: Form, tab: Tab, button: Str) -> Html {
-  page = unfinished(form.decode(tab.submit(button))).html
-  expect unfinished(form.check(tab.submit(button))).html.text() == page.text()
-  page
-}
-
-fn values_on(form: Form, page: Html) -> Value {
-  completed(form.decode(browser.open(page).submit()))
-}
+import ./outcomes { completed, press, unfinished, untouched, values_on }
 
 fn open_blank(form: Form) -> Tab { browser.open(form.render(form.blank())) }
 

@@ -1,6 +1,6 @@
 import webform { BadSubmission, Field, Form, Mismatch, Value }
 import ./browser
-import ./outcomes { completed, unfinished, untouched }
+import ./outcomes { completed, refused, unfinished, untouched }
 
 fn contact() -> Form {
   Form.new("contact", [
@@ -82,19 +82,13 @@ test "a line break can't be smuggled into one line of text" {
     == values(:text("aBcc:b"), :text("York"))
 }
 
-fn fault_in(extra: Str) -> BadSubmission? {
-  _ = contact().decode_body("contact.address.city=York&{extra}") catch BadSubmission(bad) {
-    return bad
-  }
-
-  none
-}
-
 test "pairs that the form couldn't have sent are refused" {
-  expect fault_in("") == BadSubmission { name: "contact.email", fault: :missing }
-  expect fault_in("contact.email=%FF") == BadSubmission { name: "contact.email", fault: :not_utf8 }
-  expect fault_in("contact.email=a&contact.email=b")?.fault == :repeated
-  expect fault_in("contact.email=a&contact.is_admin=true")
+  city = "contact.address.city=York"
+  expect refused(contact(), "{city}&") == BadSubmission { name: "contact.email", fault: :missing }
+  expect refused(contact(), "{city}&contact.email=%FF")
+    == BadSubmission { name: "contact.email", fault: :not_utf8 }
+  expect refused(contact(), "{city}&contact.email=a&contact.email=b").fault == :repeated
+  expect refused(contact(), "{city}&contact.email=a&contact.is_admin=true")
     == BadSubmission { name: "contact.is_admin", fault: :unexpected }
 }
 
