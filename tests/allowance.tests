@@ -1,11 +1,10 @@
 // The lists that set no `max_rows` share one allowance of 1,000 rows.
 
 import markup
-import tasks
 import webform { BadForm, BadSubmission, Field, Form, Mismatch, Option, Value }
 import ./browser
-import ./builders { list }
-import ./outcomes { completed, press, untouched }
+import ./builders { list, tables }
+import ./outcomes { completed, press, refused_cheaply, untouched }
 
 fn grid(max_rows: Size? = none) -> Form {
   Form.new("f", [list("a").repeated("Grid", max_rows: max_rows)])
@@ -116,16 +115,10 @@ test "both failures say where the allowance ran out, and what to set" {
   }
 }
 
-test "refusing a submission takes little memory, even if it presses every Add button" {
-  wide_row = Field.group("a", "Row", List.filled_by(200, i => Field.text("field{i}", "Field")))
-  form =
-    Form.new("f", [wide_row.repeated("Table", max_rows: each<Size?>(none, 1)).repeated("Tables")])
-  body = List.filled_by(6000, i => "f.a={i}&f.a.{i}=&f.a.{i}:add=").join("&")
-  limits = tasks.Limits { memory: 32 << 20 }
-  expect tasks.isolated(
-    limits: limits,
-    () => form.decode_body(body) is :complete(_),
-  ) fails BadSubmission { .. }
+test "refusing a submission for the allowance takes little memory, even if its rows are wide" {
+  form = Form.new("f", [tables(max_rows: each<Size?>(none, 1))])
+  body = List.filled_by(6000, i => "f.a={i}&f.a.{i}=").join("&") + "&f.a.0:add="
+  expect refused_cheaply(form, body) == BadSubmission { name: "f.a", fault: :over_allowance }
 }
 
 test "a description is refused if its lists can't all have their least rows at once" {
@@ -194,33 +187,10 @@ test "a list whose new row could never fit has no Add button, but shows the rows
   expect untouched(form, grid_values([3])) == grid_values([3])
 }
 
-test "Add buttons that are pressed at once are refused, even if the allowance has room" {
-  rows = list("a").count(500).repeated("Grid", max_rows: 1).repeated("Grids", max_rows: 3)
-  presses = List.filled_by(3, i => "f.a={i}&f.a.{i}=&f.a.{i}:add=")
-  form = Form.new("f", [rows])
-  expect form.decode_body(presses[0]) succeeds
-  expect form.decode_body(presses[..each(2, 3)].join("&")) fails BadSubmission {
-    name: "f.a.1:add",
-    fault: :second_press,
-  }
-}
-
-test "a submission is refused before any starting rows are built" {
-  row = list("a").count(500)
-  (rows, body) = each(
-    (
-      row.repeated("Grid", max_rows: 1).repeated("Grids", max_rows: 6000),
-      List.filled_by(6000, i => "f.a={i}&f.a.{i}=&f.a.{i}:add=").join("&"),
-    ),
-    (row.repeated("Grid", max_rows: 6000).count(6000).repeated("Grids"), "f.a=&f.a:add="),
-  )
-
-  form = Form.new("f", [rows])
-  limits = tasks.Limits { memory: 32 << 20 }
-  expect tasks.isolated(
-    limits: limits,
-    () => form.decode_body(body) is :complete(_),
-  ) fails BadSubmission { .. }
+test "an Add that goes over the allowance is refused before its starting rows are built" {
+  rows = list("a").count(500).repeated("Grid", max_rows: 6000).count(6000).repeated("Grids")
+  expect refused_cheaply(Form.new("f", [rows]), "f.a=&f.a:add=")
+    == BadSubmission { name: "f.a.0.1", fault: :over_allowance }
 }
 
 test "if Remove leaves no room for a new row, the focus still comes back to the list" {

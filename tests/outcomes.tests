@@ -1,6 +1,7 @@
 // Helpers for tests that know how a submission should turn out.
 
 import markup
+import tasks
 import webform { BadSubmission, Field, Form, Submission, Unfinished, Value, Wording }
 import ./browser { Tab }
 
@@ -17,6 +18,11 @@ pub fn unfinished(submission: Submission) -> Unfinished {
 pub fn refused(form: Form, body: Str) -> BadSubmission {
   _ = form.decode_body(body) catch refusal { return refusal }
   panic("the submission is accepted")
+}
+
+// Does the same, within 32 MiB of memory.
+pub fn refused_cheaply(form: Form, body: Str) -> BadSubmission {
+  tasks.isolated(limits: tasks.Limits { memory: 32 << 20 }, () => refused(form, body))
 }
 
 // Submits a page as it is, and decodes that.

@@ -1,9 +1,10 @@
 // A browser sends one button at most, so a submission with more is forged.
 
-import webform { BadSubmission, Form, Value }
+import webform { BadSubmission, Fault, Form, Value }
 import ./browser
-import ./builders { list }
-import ./outcomes { unfinished, values_on }
+import ./builders { list, tables }
+import ./outcomes { refused_cheaply, unfinished, values_on }
+import ./rows { guest, guests, party }
 import ./samples { sample }
 
 const two_lists = "f.a=&f.a=0&f.a.0=x&f.a=1&f.a.1=y&f.b="
@@ -11,15 +12,51 @@ const two_lists = "f.a=&f.a=0&f.a.0=x&f.a=1&f.a.1=y&f.b="
 test "two buttons at once are refused" {
   form = Form.new("f", [list("a"), list("b")])
   presses = each("f.a:add=&f.b:add=", "f.a:add=&f.a.0:remove=", "f.a.0:remove=&f.a.1:remove=")
-  expect form.decode_body("{two_lists}&{presses}") fails BadSubmission { .. }
-  expect form.check_body("{two_lists}&{presses}") fails BadSubmission { .. }
+  expect form.decode_body("{two_lists}&{presses}") fails BadSubmission { fault: :second_press, .. }
+  expect form.check_body("{two_lists}&{presses}") fails BadSubmission { fault: :second_press, .. }
+}
+
+test "of several buttons, the second on the page is named" {
+  tab = browser.open(party().render(guests([guest(7), guest(8), guest(9)])))
+  pairs =
+    tab.submit("party.guests.0:remove") + [("party.guests.2:remove", ""), ("party.guests:add", "")]
+  expect party().decode(pairs) fails BadSubmission {
+    name: "party.guests.2:remove",
+    fault: :second_press,
+  }
 }
 
 test "two buttons are refused in a nested list, even if one is inside a row that's removed" {
   form = Form.new("f", [list("a").repeated("Grid")])
   body = "f.a=&f.a=0&f.a.0=&f.a=1&f.a.1=&f.a.0:add=&{each("f.a.1:add=", "f.a.0:remove=")}"
-  expect form.decode_body(body) fails BadSubmission { .. }
-  expect form.check_body(body) fails BadSubmission { .. }
+  expect form.decode_body(body) fails BadSubmission { fault: :second_press, .. }
+  expect form.check_body(body) fails BadSubmission { fault: :second_press, .. }
+}
+
+// Presses the Add button inside each of `count` rows.
+fn every_add(count: Size) -> Text {
+  List.filled_by(count, i => "f.a={i}&f.a.{i}=&f.a.{i}:add=").join("&")
+}
+
+const second_add = BadSubmission { name: "f.a.1:add", fault: :second_press }
+
+fn grids(max_rows: Size) -> Form {
+  grid = list("a").count(500).repeated("Grid", max_rows: 1)
+  Form.new("f", [grid.repeated("Grids", max_rows: max_rows)])
+}
+
+test "Add buttons that are pressed at once are refused, even if the allowance has room" {
+  expect grids(3).decode_body(every_add(1)) succeeds
+  expect grids(3).decode_body(every_add(each(2, 3))) fails second_add
+}
+
+test "refusing a second press takes little memory, even if every Add button is pressed" {
+  form = Form.new("f", [tables(max_rows: each<Size?>(none, 1))])
+  expect refused_cheaply(form, every_add(6000)) == second_add
+}
+
+test "a second press is refused before any starting rows are built" {
+  expect refused_cheaply(grids(6000), every_add(6000)) == second_add
 }
 
 test "buttons outside the form don't count" {
@@ -37,7 +74,8 @@ test "any one of a page's buttons is accepted, and no two are" (seed: u64, first
   pairs = tab.submit(buttons[Int(first) % buttons.size]) + [("g.a:add", "")]
   expect given.form.decode(pairs) is :unfinished(_)
   for second in buttons {
-    expect given.form.decode(pairs + [(second, "")]) fails BadSubmission { .. }
-    expect given.form.check(pairs + [(second, "")]) fails BadSubmission { .. }
+    fault: Fault = if pairs.has((second, "")) { :repeated } else { :second_press }
+    expect given.form.decode(pairs + [(second, "")]) fails BadSubmission { fault, .. }
+    expect given.form.check(pairs + [(second, "")]) fails BadSubmission { fault, .. }
   }
 }

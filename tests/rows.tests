@@ -2,7 +2,7 @@ import webform { BadForm, BadSubmission, Field, FieldError, Form, Mismatch, Valu
 import ./browser
 import ./outcomes { completed, press, refused, unfinished, untouched, values_on }
 
-fn party() -> Form {
+pub fn party() -> Form {
   guest = Field.group("guests", "Guest", [
     Field.integer("age", "Age"),
     Field.text("pets", "Pet").repeated("Pets"),
@@ -12,13 +12,13 @@ fn party() -> Form {
 }
 
 // The pets' names are separated by spaces.
-fn guest(age: Int, pets: Str = "") -> Value {
+pub fn guest(age: Int, pets: Str = "") -> Value {
   Value.of([("age", :int(age)), ("pets", :list(pets.words().map(name => Value.text(name))))])
 }
 
 fn blank_guest() -> Value { Value.of([("age", :empty), ("pets", :list([]))]) }
 
-fn guests(take rows: List<Value>) -> Value { Value.of([("guests", :list(rows))]) }
+pub fn guests(take rows: List<Value>) -> Value { Value.of([("guests", :list(rows))]) }
 
 test "untouched rows come back, even if a list is empty" {
   values = each(guests([]), guests([guest(7)]), guests([guest(7, "Rex Rex"), guest(9), guest(7)]))
@@ -99,16 +99,6 @@ test "a new row gets the focus" {
   tab = browser.open(party().render(guests([guest(7)])))
   page = press(party(), tab, "party.guests:add").text().replace("\n", "")
   expect page.contains(`autofocus=""><input type="hidden" name="party.guests" value="1">`)
-}
-
-test "a forger can't press several buttons at once" {
-  tab = browser.open(party().render(guests([guest(7), guest(8), guest(9)])))
-  pairs =
-    tab.submit("party.guests.0:remove") + [("party.guests.2:remove", ""), ("party.guests:add", "")]
-  expect party().decode(pairs) fails BadSubmission {
-    name: "party.guests.2:remove",
-    fault: :second_press,
-  }
 }
 
 test "a mistake follows its row when an earlier one is removed" {
