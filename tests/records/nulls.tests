@@ -2,7 +2,7 @@
 
 import json { Json }
 import webform { Field, FieldError, Form }
-import ./outcomes { untouched }
+import ../outcomes { untouched }
 
 data Person { id: Int?, name: Text, age: Int?, note: Text?, visits: Int = 1 }
 Person is Json { null_is_none = false }

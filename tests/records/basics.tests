@@ -1,14 +1,13 @@
+// Takes a record to a form and back, and reports the rules that it breaks.
+
 import json { Json }
 import time
 import webform { Field, FieldError, Form, Mismatch, Option, Value }
-import ./outcomes { completed, untouched }
+import ../outcomes { completed, untouched }
+import ./shared { Item, Quantity }
 
-type Usd = Decimal(2)
-type Quantity = Int where 1 <= it <= 99
 type Speed = standard | express
 type Extra = Text where it != "ribbon", "We're out of ribbon"
-
-data Item is Json { quantity: Quantity, price: Usd }
 
 data Order {
   note: Text?,
@@ -138,27 +137,4 @@ test "a form's field that the record lacks is the program's mistake, and not the
   form =
     Form.new("tally", [Field.integer("counts", "Count").repeated("Counts"), Field.text("by", "By")])
   expect form.to_record<Counts>(form.blank()) fails Mismatch { path: "by", reason: :not_in_record }
-}
-
-test "a whole number may be typed with a point" {
-  form = Form.new("item", [Field.decimal("quantity", "Quantity"), Field.decimal("price", "Price")])
-  values = completed(form.decode_body("item.quantity=3.0&item.price=2"))
-  expect form.to_record<Item>(values) == Item { quantity: 3, price: 2 }
-}
-
-data Gift is Json { amount: Usd }
-
-test "a record's number is among the options, however they spell it" {
-  option = Option { value: each(Value.int(10), :decimal("10.0")), label: "Ten dollars" }
-  form = Form.new("gift", [Field.choice("amount", "Amount", [option])])
-  expect form.values_of(Gift { amount: 10 }).at("amount") == option.value
-}
-
-type Email = Text where it.has('@'), "Enter an email address"
-
-data Contact is Json { email: Email? }
-
-test "optional text that has a rule may be left blank" {
-  form = Form.new("contact", [Field.text("email", "Email, if you have one")])
-  expect form.to_record<Contact>(untouched(form, form.blank())) == Contact { email: none }
 }

@@ -1,23 +1,22 @@
-// Takes generated submissions to records and back.
+// Numbers in records, however the form and the record spell them.
 
 import json { Json }
 import webform { Field, FieldError, Form, Mismatch, Option, Value }
-import ./outcomes { completed, untouched }
+import ../outcomes { completed, untouched }
+import ./shared { Item, Quantity, Sheet, Usd, cells, sheet }
 
-type Usd = Decimal(2)
-type Quantity = Int where 1 <= it <= 99
-
-data Sheet<T: Json + Owned> is Json { cells: List<T> }
-
-fn sheet(take cell: Field, others: [Field] = []) -> Form {
-  Form.new("f", [cell.repeated("Cells")] + others)
+test "a whole number may be typed with a point" {
+  form = Form.new("item", [Field.decimal("quantity", "Quantity"), Field.decimal("price", "Price")])
+  values = completed(form.decode_body("item.quantity=3.0&item.price=2"))
+  expect form.to_record<Item>(values) == Item { quantity: 3, price: 2 }
 }
 
-// Returns the pairs for a sheet that has these texts in its cells.
-fn cells(texts: [Text]) -> List<(Text, Text)> {
-  var pairs: List<(Text, Text)> = [("f.cells", "")]
-  for at, text in texts { pairs.extend([("f.cells", "{at}"), ("f.cells.{at}", text)]) }
-  pairs
+data Gift is Json { amount: Usd }
+
+test "a record's number is among the options, however they spell it" {
+  option = Option { value: each(Value.int(10), :decimal("10.0")), label: "Ten dollars" }
+  form = Form.new("gift", [Field.choice("amount", "Amount", [option])])
+  expect form.values_of(Gift { amount: 10 }).at("amount") == option.value
 }
 
 fn numerals() -> List<Text> {
@@ -112,72 +111,6 @@ test "of two options that are the same number, a record has the one that it spel
   record = Sheet { cells: [json.Number.of(digits) else panic("that's a number")] }
   form = sheet(Field.choice("cells", "Version", options))
   expect form.values_of(record).at("cells.0") == :decimal(digits)
-}
-
-const bad_email = "Enter an email address"
-
-type Email = Text where it.has('@'), "Enter an email address"
-
-data Person is Json { home: Email?, work: Email, note: Text?, others: List<Email?> }
-
-table Typed | text: Str {
-  blank     | ""
-  good      | "a@b"
-  bad       | "ab"
-}
-
-// What's typed in each of a Person's fields.
-data Answers { home: Typed, work: Typed, note: Typed, others: [Typed; 2] }
-
-fn Answers.values(self) -> Value {
-  Value.of([
-    ("home", :text(@home.text)),
-    ("work", :text(@work.text)),
-    ("note", :text(@note.text)),
-    ("others", :list(@others.map(typed => Value.text(typed.text)))),
-  ])
-}
-
-// Returns the path of the first answer that has to be mended.
-fn Answers.first_mistake(self) -> Text? {
-  if @home is :bad { return "home" }
-  if @work is not :good { return "work" }
-  "others.{try @others.find(:bad)}"
-}
-
-fn Answers.person(self) -> Person {
-  others = @others.map(typed => Email.of(typed.text))
-  Person { home: Email.of(@home.text), work: @work.text, note: @note.text, others }
-}
-
-test "blank text is none just where the record takes that and not blank text" (rows: [Answers; 3]) {
-  form = sheet(Field.group("cells", "Person", [
-    Field.text("home", "Home"),
-    Field.text("work", "Work"),
-    Field.text("note", "Note"),
-    Field.multiline("others", "Other").repeated("Others"),
-  ]))
-
-  // Each row that has a mistake is reported, and then taken out.
-  var left: List<Answers> = copy rows[..]
-  loop {
-    values = Value.of([("cells", :list(left.map(row => row.values())))])
-    at = left.find_where(row => row.first_mistake() is not none) else {
-      expect form.to_record<Sheet<Person>>(values).cells == left.map(row => row.person())
-      return
-    }
-
-    path = "cells.{at}.{left.remove(at).first_mistake() else panic("it has one")}"
-    expect form.to_record<Sheet<Person>>(values) fails FieldError { path, message: bad_email }
-  }
-}
-
-test "an option whose value is blank text isn't swapped for none" {
-  form = sheet(Field.choice("cells", "Cell", [Option.text("", "Any")]))
-  expect form.to_record<Sheet<Email?>>(completed(form.decode(cells([""])))) fails FieldError {
-    path: "cells.0",
-    message: bad_email,
-  }
 }
 
 // A number that has to be written with two places.

@@ -3,8 +3,8 @@
 import format
 import json { Json }
 import webform { Field, FieldError, Form, Option, Value }
+import ./shared { ByHand, Email }
 
-type Email = Text where it.has('@'), "Enter an email"
 type Phone = Text where not it.is_blank(), "Enter a phone"
 
 data To<T> { to: T }
@@ -78,21 +78,9 @@ test "rows give together just what they give alone" (drawn: [(Kind, Typed); 4]) 
   if each_alone<Flattened>(rows) is some(ways) { expect ways_of<Flattened>(rows) == ways }
 }
 
-type ByHand { way: Way }
-
-ByHand is Json {
-  fn put_to(self, edit out: json.Out, _: format.Levels) {
-    out.put_json(text => json.encode_to(@way, edit text))
-  }
-
-  fn get_from<I: format.Reader of json.In>(edit input: I, _: format.Levels) -> ByHand? {
-    ByHand { way: try input.own(own => json.get<Way>(edit own)) }
-  }
-}
-
 test "no row gets another refused, even if their JSON is handwritten" (drawn: [(Kind, Typed); 4]) {
   rows = drawn.map(((kind, typed)) => (kind.name, typed.text))
-  if each_alone<ByHand>(rows) is not none { expect ways_of<ByHand>(rows) succeeds }
+  if each_alone<ByHand<Way>>(rows) is not none { expect ways_of<ByHand<Way>>(rows) succeeds }
 }
 
 // With a try for each row, this would run out of time.

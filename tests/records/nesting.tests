@@ -4,7 +4,8 @@ import format { Flat }
 import json { Json }
 import time
 import webform { Field, FieldError, Form, Option, Value }
-import ./outcomes { untouched }
+import ../outcomes { untouched }
+import ./shared { Email, Usd }
 
 data Holder<T: Json + Owned> is Json { held: T }
 
@@ -61,7 +62,6 @@ fn shown_everywhere<T: Json + Owned + Copy + Equal>(fields: List<Field>, record:
   shown(group, record)
 }
 
-type Usd = Decimal(2)
 type Tags = distinct List<Text>
 
 type Speed = standard | next_day
@@ -164,8 +164,6 @@ test "a record comes back, whichever of its members have their defaults" (
   record = Defaults { whole, is_off, is_on, speed, plan, maybe, list, full: list }
   _ = shown_everywhere(defaults().map(row => row.0), record)
 }
-
-type Email = Text where it.has('@'), "Enter an email"
 
 data Optionals {
   whole: Int?,

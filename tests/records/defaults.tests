@@ -1,10 +1,10 @@
 // Records whose JSON leaves out a member that has its default.
 
-import format
 import json { Json }
 import webform { Field, FieldError, Form, Mismatch }
-import ./browser
-import ./outcomes { completed, untouched }
+import ../browser
+import ../outcomes { completed, untouched }
+import ./shared { ByHand }
 
 data Loaf {
   country: Text = "UK",
@@ -67,18 +67,6 @@ test "a form may still do without a field that has its default" {
 data View { country: Str = "UK" }
 View is Json { omits_defaults = true }
 
-type ByHand { loaf: Loaf }
-
-ByHand is Json {
-  fn put_to(self, edit out: json.Out, _: format.Levels) {
-    out.put_json(text => json.encode_to(@loaf, edit text))
-  }
-
-  fn get_from<I: format.Reader of json.In>(edit input: I, _: format.Levels) -> ByHand? {
-    ByHand { loaf: try input.own(own => json.get<Loaf>(edit own)) }
-  }
-}
-
 type AsRaw { loaf: Loaf }
 
 AsRaw is StandIn {
@@ -92,12 +80,12 @@ test "a value that can't be learned is reported, and not shown as a blank" {
   form = Form.new("f", [Field.text("country", "Country")])
   values = each(
     form.values_of(View {}),
-    form.values_of(ByHand { loaf: Loaf {} }),
+    form.values_of(ByHand { inner: Loaf {} }),
     form.values_of(AsRaw { loaf: Loaf {} }),
   )
 
   expect form.render(values) fails Mismatch { path: "country", reason: :missing }
-  expect form.values_of(ByHand { loaf: Loaf { country: "IE" } }).at("country") == :text("IE")
+  expect form.values_of(ByHand { inner: Loaf { country: "IE" } }).at("country") == :text("IE")
 }
 
 test "a Map or a Tree that lacks a key holds nothing there" {
