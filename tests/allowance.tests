@@ -115,6 +115,19 @@ test "both failures say where the allowance ran out, and what to set" {
   }
 }
 
+fn sent_by_script(first: Size, second: Size) -> Text {
+  "f.a=new&{sent_cells("f.a.new", first)}&f.a=7&{sent_cells("f.a.7", second)}"
+}
+
+test "the list where the allowance ran out is named by its position, and not by a script's key" {
+  form = grid(max_rows: 2)
+  expect completed(form.decode_body(sent_by_script(500, 500))) == grid_values([500, 500])
+  expect form.decode_body(sent_by_script(500, 501)) fails BadSubmission {
+    name: "f.a.1",
+    fault: :over_allowance,
+  }
+}
+
 test "refusing a submission for the allowance takes little memory, even if its rows are wide" {
   form = Form.new("f", [tables(max_rows: each<Size?>(none, 1))])
   body = List.filled_by(6000, i => "f.a={i}&f.a.{i}=").join("&") + "&f.a.0:add="

@@ -53,3 +53,8 @@ test "a length suits only text that's shown, and its least can't be above its mo
   expect Form.new("f", [note().hidden()]) fails BadForm { path: "a", flaw: :hidden_with_rule }
   expect Form.new("f", [note().length(4)]) fails BadForm { path: "a", flaw: :least_above_most }
 }
+
+test "a length with neither bound isn't a rule, so a hidden field may have one" {
+  form = Form.new("f", [Field.text("a", "A").hidden().length()])
+  expect completed(form.check_body("f.a=x")) == Value.of([("a", :text("x"))])
+}

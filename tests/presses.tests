@@ -1,9 +1,9 @@
 // A browser sends one button at most, so a submission with more is forged.
 
-import webform { BadSubmission, Fault, Form, Value }
+import webform { BadSubmission, Fault, Field, Form, Value }
 import ./browser
 import ./builders { list, tables }
-import ./outcomes { refused_cheaply, unfinished, values_on }
+import ./outcomes { completed, refused, refused_cheaply, unfinished, values_on }
 import ./rows { guest, guests, party }
 import ./samples { sample }
 
@@ -14,6 +14,17 @@ test "two buttons at once are refused" {
   presses = each("f.a:add=&f.b:add=", "f.a:add=&f.a.0:remove=", "f.a.0:remove=&f.a.1:remove=")
   expect form.decode_body("{two_lists}&{presses}") fails BadSubmission { fault: :second_press, .. }
   expect form.check_body("{two_lists}&{presses}") fails BadSubmission { fault: :second_press, .. }
+}
+
+fn refusal_for(presses: Str) -> BadSubmission {
+  refused(Form.new("f", [list("a"), list("b")]), "{two_lists}&{presses}")
+}
+
+// It's the order of the page that counts, where a list's Add follows its rows.
+test refusal_for {
+  "f.b:add=&f.a:add="      => BadSubmission { name: "f.b:add", fault: :second_press }
+  "f.a:add=&f.a.1:remove=" => BadSubmission { name: "f.a:add", fault: :second_press }
+  "f.a:add=&f.a:add="      => BadSubmission { name: "f.a:add", fault: :repeated }
 }
 
 test "of several buttons, the second on the page is named" {
@@ -64,6 +75,17 @@ test "buttons outside the form don't count" {
   again = unfinished(form.check_body("{two_lists}&f.b:add=&g.b:add=&save="))
   expect values_on(form, again.html)
     == Value.of([("a", :list([:text("x"), :text("y")])), ("b", :list([:text("")]))])
+}
+
+test "one form's Add completes another in the same <form>" {
+  body = "f.a=&f.a:add=&g.name=Ann"
+  form = Form.new("f", [list("a")])
+  again = unfinished(form.check_body(body))
+  expect again.errors.is_empty()
+  expect values_on(form, again.html) == Value.of([("a", :list([:text("")]))])
+
+  other = Form.new("g", [Field.text("name", "Name")])
+  expect completed(other.check_body(body)) == Value.of([("name", :text("Ann"))])
 }
 
 test "any one of a page's buttons is accepted, and no two are" (seed: u64, first: u8) {

@@ -19,6 +19,16 @@ test "a long name is cut short" {
     == "'f.{"x".repeat(498)}...' isn't part of the form"
 }
 
+test "a forged name can't turn the text around" {
+  expect refusal_of("f.name=Ann&f.x%E2%80%AEy=1") == "'f.x\u{fffd}y' isn't part of the form"
+}
+
+test "a name of 500 bytes is shown whole, and a longer one isn't cut inside a character" {
+  start = "f.{"x".repeat(496)}"
+  expect refusal_of("f.name=Ann&{start}é=1") == "'{start}é' isn't part of the form"
+  expect refusal_of("f.name=Ann&{start}xé=1") == "'{start}x...' isn't part of the form"
+}
+
 test "an ordinary name is given as it was sent" {
   name = each("f.x", "f.né[0] it's\\", "f.{"x".repeat(198)}")
   expect refusal_of("f.name=Ann&{name}=1") == "'{name}' isn't part of the form"

@@ -84,3 +84,15 @@ test "a required field's message is its own, or else the wording's" {
   expect verdict(Field.checkbox("a", "A").required(" "), :bool(false), french) == "Cochez"
   expect verdict(Field.text("a", "A").required("Votre nom"), :empty, french) == "Votre nom"
 }
+
+test "a second required replaces the first one's message, but a second length adds to the first" {
+  field = Field.text("a", "A")
+    .required("First")
+    .required("Second")
+    .length(least: 3, message: "Short")
+    .length(least: 5, message: "Still short")
+  expect verdict(field, :text("")) == "Second"
+  expect verdict(field, :text("ab")) == "Short"
+  expect verdict(field, :text("abcd")) == "Still short"
+  expect verdict(field, :text("abcde")) is none
+}

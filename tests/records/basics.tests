@@ -138,3 +138,22 @@ test "a form's field that the record lacks is the program's mistake, and not the
     Form.new("tally", [Field.integer("counts", "Count").repeated("Counts"), Field.text("by", "By")])
   expect form.to_record<Counts>(form.blank()) fails Mismatch { path: "by", reason: :not_in_record }
 }
+
+data Card { number: Text }
+
+type Payment = card(Card) | cash
+Payment is Json { tag = :member("type") }
+
+fn payment_of(body: Str) -> Payment {
+  ways = [Option.text("card", "Card"), Option.text("cash", "Cash")]
+  form = Form.new("f", [Field.choice("type", "Type", ways), Field.text("number", "Number")])
+  form.to_record<Payment>(completed(form.decode_body(body)))
+}
+
+test "a variant's case that lacks one of the form's fields is reported, even if that's blank" {
+  expect payment_of("f.type=card&f.number=4") == :card(Card { number: "4" })
+  expect payment_of("f.type=cash&f.number=") fails Mismatch {
+    path: "number",
+    reason: :not_in_record,
+  }
+}

@@ -12,6 +12,15 @@ test "optional text that has a rule may be left blank" {
   expect form.to_record<Contact>(untouched(form, form.blank())) == Contact { email: none }
 }
 
+data EitherWay is Json { email: Text?, phone: Text? }
+  where email is not none or phone is not none, "Give an email or a phone"
+
+test "blank text isn't none, so it gets past a rule that asks for one of two" {
+  form = Form.new("f", [Field.text("email", "Email"), Field.text("phone", "Phone")])
+  values = completed(form.decode_body("f.email=&f.phone="))
+  expect form.to_record<EitherWay>(values) == EitherWay { email: "", phone: "" }
+}
+
 const bad_email = "Enter an email address"
 
 data Person is Json { home: Email?, work: Email, note: Text?, others: List<Email?> }

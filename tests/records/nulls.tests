@@ -1,8 +1,9 @@
-// Records whose JSON lets an optional member be left out, but not be null.
+// Records whose JSON tells a member that's null from one that's left out.
 
 import json { Json }
-import webform { Field, FieldError, Form }
+import webform { Field, FieldError, Form, Mismatch }
 import ../outcomes { untouched }
+import ./shared { ByHand }
 
 data Person { id: Int?, name: Text, age: Int?, note: Text?, visits: Int = 1 }
 Person is Json { null_is_none = false }
@@ -37,4 +38,20 @@ test "an empty field that isn't optional gets an error, and not its default" {
   var values = form.values_of(ann)
   expect values.set("visits", :empty)
   expect form.to_record<Person>(values) fails FieldError { path: "visits", message: "Fill this in" }
+}
+
+data OmitsNone is Json { age: Int? }
+
+data WritesNull { age: Int? }
+WritesNull is Json { writes_null = true }
+
+test "a none in handwritten JSON is reported if it's left out, and comes back if it's null" {
+  form = Form.new("f", [Field.integer("age", "Age")])
+  omitted = ByHand { inner: OmitsNone { age: none } }
+  expect json.encode(omitted) == `{}`
+  expect form.render(form.values_of(omitted)) fails Mismatch { path: "age", reason: :missing }
+
+  written = ByHand { inner: WritesNull { age: none } }
+  expect json.encode(written) == `{"age":null}`
+  expect form.to_record<ByHand<WritesNull>>(untouched(form, form.values_of(written))) == written
 }
