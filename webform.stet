@@ -19,7 +19,8 @@ import ./core/lemmas
 import ./core/option
 import ./core/page
 import ./core/paths
-import ./core/records
+import ./core/records/retries
+import ./core/records/to_values
 import ./core/rules
 import ./core/sent
 import ./core/value
@@ -279,7 +280,7 @@ pub fn Form.check_values(self, values: Value) -> List<FieldError> fails Mismatch
 // default is there even if the JSON omits it. A value that can't be learned is left out, for
 // `render` to report.
 pub fn Form.values_of<T: Json>(self, record: T) -> Value uses nothing {
-  records.values_of(@fields, record)
+  to_values.values_of(@fields, record)
 }
 
 // Makes a record from the values. If they break one of its type's rules, such as a `where`, this
@@ -288,5 +289,5 @@ pub fn Form.values_of<T: Json>(self, record: T) -> Value uses nothing {
 // has a default isn't needed.
 pub fn Form.to_record<T: Json + Owned>(self, values: Value) -> T fails FieldError | Mismatch
     uses nothing {
-  records.to_record<T>(@fields, values, @wording)
+  retries.to_record<T>(@fields, values, @wording)
 }

@@ -34,7 +34,7 @@ fn own_error(node: Node, wording: Wording) -> Text? {
     match node.state {
       :single(kind, held) => broken_rule(node.field, kind, entry.to_value(kind, held), wording)
       :choices(options, codes) => {
-        _ = entry.values_of(options, codes)  // This fails if an option has been withdrawn.
+        _ = entry.value_of_codes(options, codes)  // This fails if an option has been withdrawn.
         broken_bound(node.field, :int(codes.size), wording)
       }
       :rows(_, rows, _) => broken_bound(node.field, :int(rows.size), wording)

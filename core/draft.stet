@@ -208,7 +208,7 @@ fn read_node(node: Node, wording: Wording, edit errors: List<FieldError>) -> Val
   {
     match node.state {
       :single(kind, held) => entry.to_value(kind, held)
-      :choices(options, codes) => entry.values_of(options, codes)
+      :choices(options, codes) => entry.value_of_codes(options, codes)
       :group(nodes) => read_group(nodes, wording, edit errors)
       :rows(_, nodes, _) => :list(nodes.map(row => read_node(row, wording, edit errors)))
     }

@@ -164,16 +164,16 @@ pub fn to_value(kind: Single, entry: Entry) -> Value fails Mistake {
       if entry.text != ticked and entry.text != unticked { fail :not_an_option }
       :bool(entry.text == ticked)
     }
-    :choice(options) => value_of(options, entry.text)
+    :choice(options) => value_of_code(options, entry.text)
   }
 }
 
-fn value_of(options: [Option], code: Str) -> Value fails Mistake {
+fn value_of_code(options: [Option], code: Str) -> Value fails Mistake {
   if options.first_where(option => option.code() == code) is some(chosen) { return chosen.value }
   if code.is_empty() { :empty } else { fail :not_an_option }
 }
 
-pub fn values_of(options: [Option], codes: Set<Text>) -> Value fails Mistake {
+pub fn value_of_codes(options: [Option], codes: Set<Text>) -> Value fails Mistake {
   claim if succeeds and rules.are_valid_options(options) and not codes.has("") {
     rules.are_codes_of(options, codes.keys(), result)
   }
@@ -184,7 +184,7 @@ pub fn values_of(options: [Option], codes: Set<Text>) -> Value fails Mistake {
     }
   }
 
-  :list(codes.keys().map(code => value_of(options, code)))
+  :list(codes.keys().map(code => value_of_code(options, code)))
 }
 
 // A browser replaces a null character anywhere, and drops the line breaks from an <input>.

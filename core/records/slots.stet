@@ -99,7 +99,7 @@ pub fn Slot.left_out(self) -> Tree? {
   if not member.omits_default { return :null }
   shape = shape_of(@layout, @written)
   if member.default is some(default) {
-    return Tree.read_json(json_of(default, shape)) else panic("JSON reads back")
+    return Tree.read_json(json_of_default(default, shape)) else panic("JSON reads back")
   }
 
   // A collection is only left out if it's empty. The layout has no default for a Str or a Literal.
@@ -111,7 +111,7 @@ pub fn Slot.left_out(self) -> Tree? {
   }
 }
 
-fn json_of(default: Scalar, shape: Shape) -> Text {
+fn json_of_default(default: Scalar, shape: Shape) -> Text {
   match default {
     :bool(answer) => json.encode(answer)
     :int(number) => json.encode(number)
