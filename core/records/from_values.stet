@@ -33,9 +33,35 @@ fn without_trailing_zeros(slot: Slot, value: Value) -> Value {
   }
 }
 
-fn json_of(slot: Slot, values: Value) -> Text { tree_of(values, () => slot).json() }
+fn json_of(slot: Slot, values: Value) -> Text { tree_of(slot, values).json() }
 
-pub fn tree_of(value: Value, slot: fn() -> Slot) -> Tree {
+// Finding a slot takes a search, so it's only done for the values that need one.
+fn tree_of(slot: Slot, value: Value) -> Tree {
+  match value {
+    :list(items) => :list(
+      List.filled_by(items.size, i => leaf_tree(items[i]) else tree_of(slot.item(i), items[i]))
+    )
+    :group(members) => {
+      var object = json.from_members([])
+      for key, member in members {
+        if member is :empty and slot_in_group(slot, value, key).is_none_only_if_left_out() {
+          continue
+        }
+
+        tree = leaf_tree(member) else tree_of(slot_in_group(slot, value, key), member)
+        _ = object.put(key, tree)
+      }
+
+      object
+    }
+    else => leaf_tree(value) else never
+  }
+}
+
+// Returns none for a list or a group. Any other value is spelled alike whatever type holds it.
+pub fn leaf_tree(value: Value) -> Tree? {
+  claim result is not none or value is :list(_) | :group(_)
+
   match value {
     :empty => :null
     :bool(answer) => :bool(answer)
@@ -47,23 +73,7 @@ pub fn tree_of(value: Value, slot: fn() -> Slot) -> Tree {
     }
     :date(date) => :text("{date}")
     :text(text) => :text(text)
-    :list(items) => {
-      list = slot()
-      :list(List.filled_by(items.size, i => tree_of(items[i], () => list.item(i))))
-    }
-    :group(members) => {
-      group = slot()
-      var object = json.from_members([])
-      for key, member in members {
-        if member is :empty and slot_in_group(group, value, key).is_none_only_if_left_out() {
-          continue
-        }
-
-        _ = object.put(key, tree_of(member, () => slot_in_group(group, value, key)))
-      }
-
-      object
-    }
+    :list(_) | :group(_) => none
   }
 }
 

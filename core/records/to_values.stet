@@ -5,7 +5,7 @@ import time
 import ../field { Field, Kind }
 import ../option { Option }
 import ../value { Value }
-import ./from_values { tree_of }
+import ./from_values { leaf_tree }
 import ./slots { Slot }
 
 // What doesn't fit the fields is kept as it is, for rendering to report.
@@ -17,15 +17,9 @@ pub fn values_of<T: Json>(fields: [Field], record: T) -> Value {
 fn group_of(fields: [Field], slot: Slot, tree: Tree) -> Value {
   :object(object) = tree else return plain(tree)
   var members = Map<Text, Value>()
-
-  // JSON may leave out a none or a default. If there's no telling what that was, the field gets no
-  // value, for rendering to report.
+  members.reserve(fields.size)
   for field in fields {
-    if tree.get(field.key) is some(inner) {
-      members[field.key] = field_value(field.kind, inner, () => slot_in_tree(slot, tree, field.key))
-    } else if slot_in_tree(slot, tree, field.key).left_out() is some(inner) {
-      members[field.key] = field_value(field.kind, inner, () => slot_in_tree(slot, tree, field.key))
-    }
+    if member_value(field, slot, tree) is some(value) { members[field.key] = value }
   }
 
   for index, name in object.value.names {
@@ -35,28 +29,39 @@ fn group_of(fields: [Field], slot: Slot, tree: Tree) -> Value {
   :group(members)
 }
 
-fn slot_in_tree(slot: Slot, object: Tree, key: Str) -> Slot {
-  slot.named(key, tag => object.get(tag)?.as_text())
+// JSON may leave out a none or a default. If there's no telling what that was, the field gets no
+// value, for rendering to report.
+fn member_value(field: Field, slot: Slot, object: Tree) -> Value? {
+  written = object.get(field.key)
+  if is_leaf(field.kind) and written is some(tree) { return leaf_value(field.kind, tree) }
+
+  inside = slot.named(field.key, tag => object.get(tag)?.as_text())
+  field_value(field.kind, inside, written else try inside.left_out())
 }
 
-// Most values need no slot, so it's only looked up for a group or for rows.
-fn field_value(kind: Kind, tree: Tree, slot: fn() -> Slot) -> Value {
+fn field_value(kind: Kind, slot: Slot, tree: Tree) -> Value {
+  match (kind, tree) {
+    (:group(fields), _) => group_of(fields, slot, tree)
+    (:rows(rows), :list(items)) => rows_of(rows.row.value.kind, slot, items)
+    else => leaf_value(kind, tree)
+  }
+}
+
+fn rows_of(row: Kind, slot: Slot, items: [Tree]) -> Value {
+  if is_leaf(row) { return :list(items.map(item => leaf_value(row, item))) }
+  :list(List.filled_by(items.size, i => field_value(row, slot.item(i), items[i])))
+}
+
+// A leaf has no fields inside it, so its JSON can be read without a search for its slot.
+fn is_leaf(kind: Kind) -> Bool { kind is :single(_) | :choices(_) }
+
+fn leaf_value(kind: Kind, tree: Tree) -> Value {
   match (kind, tree) {
     (:single(:integer), :number(number)) if to_whole(number) is some(whole) => :int(whole)
     (:single(:decimal), :number(number)) => :decimal(number.source)
     (:single(:date), :text(text)) if time.Date.parse(text) is some(date) => :date(date)
     (:single(:choice(options)), _) => choice_of(options, tree)
     (:choices(options), :list(items)) => :list(items.map(item => choice_of(options, item)))
-    (:group(fields), _) => group_of(fields, slot(), tree)
-    (:rows(rows), :list(items)) => {
-      list = slot()
-      :list(
-        List.filled_by(
-          items.size,
-          i => field_value(rows.row.value.kind, items[i], () => list.item(i)),
-        )
-      )
-    }
     else => plain(tree)
   }
 }
@@ -65,16 +70,13 @@ fn field_value(kind: Kind, tree: Tree, slot: fn() -> Slot) -> Value {
 fn to_whole(number: json.Number) -> Int? { number.source.without_trailing_zeros().to_int() }
 
 fn choice_of(options: [Option], tree: Tree) -> Value {
-  options.first_where(option => tree_of_option(option) == tree)?.value
-    else options.first_where(option => is_same_number(tree_of_option(option), tree))?.value
+  options.first_where(option => leaf_tree(option.value) == tree)?.value
+    else options.first_where(option => is_same_number(option.value, tree))?.value
     else plain(tree)
 }
 
-// An option is spelled alike whatever type holds it.
-fn tree_of_option(option: Option) -> Tree { tree_of(option.value, () => slots.of_record<Tree>()) }
-
-fn is_same_number(a: Tree, b: Tree) -> Bool {
-  (a, b) is (:number(ours), :number(theirs)) and ours.compare(theirs) == 0
+fn is_same_number(value: Value, tree: Tree) -> Bool {
+  leaf_tree(value) is some(:number(ours)) and tree is :number(theirs) and ours.compare(theirs) == 0
 }
 
 fn plain(tree: Tree) -> Value {
