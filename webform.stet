@@ -21,8 +21,10 @@ import ./core/page
 import ./core/paths
 import ./core/records/retries
 import ./core/records/to_values
+import ./core/refusal
 import ./core/rules
 import ./core/sent
+import ./core/urlencoded
 import ./core/value
 import ./core/wording
 
@@ -36,8 +38,8 @@ pub type Wording = wording.Wording
 pub type FieldError = draft.FieldError
 pub type Mismatch = draft.Mismatch
 pub type Reason = entry.Reason
-pub type BadSubmission = inbox.BadSubmission
-pub type Fault = inbox.Fault
+pub type BadSubmission = refusal.BadSubmission
+pub type Fault = refusal.Fault
 
 // A description that has been checked.
 pub type Form { name: Text, fields: List<Field>, wording: Wording }
@@ -164,14 +166,14 @@ pub fn Form.decode_body(self, body: [u8]) -> Submission fails BadSubmission uses
   }
 
   // A body that can be split is treated just as its pairs are.
-  claim before Form.decode(_, pairs) { last inbox.pairs_of returned split and split == pairs }
+  claim before Form.decode(_, pairs) { last urlencoded.pairs_of returned split and split == pairs }
   claim if succeeds {
     last Form.decode returned submission and identical(submission, result)
   }
 
-  claim if fails { inbox.pairs_of failed or Form.decode failed }
+  claim if fails { urlencoded.pairs_of failed or Form.decode failed }
 
-  @decode(inbox.pairs_of(@name, body))
+  @decode(urlencoded.pairs_of(@name, body))
 }
 
 // Does what `decode` does, but also sends the page back if a rule is broken, with an error for each
@@ -213,14 +215,14 @@ pub fn Form.check(self, pairs: [(Text, Text)]) -> Submission fails BadSubmission
 
 // Checks a body such as `decode_body` takes.
 pub fn Form.check_body(self, body: [u8]) -> Submission fails BadSubmission uses nothing {
-  claim before Form.check(_, pairs) { last inbox.pairs_of returned split and split == pairs }
+  claim before Form.check(_, pairs) { last urlencoded.pairs_of returned split and split == pairs }
   claim if succeeds {
     last Form.check returned submission and identical(submission, result)
   }
 
-  claim if fails { inbox.pairs_of failed or Form.check failed }
+  claim if fails { urlencoded.pairs_of failed or Form.check failed }
 
-  @check(inbox.pairs_of(@name, body))
+  @check(urlencoded.pairs_of(@name, body))
 }
 
 fn Form.receive(self, pairs: [(Text, Text)], checks_rules: Bool) -> Submission {

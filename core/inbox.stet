@@ -1,55 +1,15 @@
 // Sorts the pairs that a browser submitted into a draft.
 
-import printf
-import url
-import ./allowance
 import ./draft { Node, Pressed, State }
 import ./entry { Entry }
 import ./field { Field, Rows, Single }
 import ./names
 import ./paths
+import ./refusal { BadSubmission }
 import ./rules
 import ./sent
+import ./ticks
 import ./value { Value }
-
-// Pairs that the form, as it's described now, couldn't have produced. Either they were forged, or
-// the description has changed since the page was rendered.
-pub data BadSubmission { name: Text, fault: Fault }
-
-pub table Fault  | words: Str {
-  missing        | "wasn't submitted"
-  repeated       | "was submitted too many times"
-  unexpected     | "isn't part of the form"
-  not_utf8       | "isn't UTF-8"
-  too_many_rows  | "has more than `max_rows` rows"
-  over_allowance | allowance.complaint
-  second_press   | "was pressed along with another of the form's buttons"
-}
-
-const max_shown_bytes = 500
-
-BadSubmission is Shown {
-  // A stranger chose the name, and this text goes in a log.
-  fn text(self) -> Text {
-    name = printf.replace_control_chars(@name.first_bytes(max_shown_bytes))
-    ellipsis = if @name.size > max_shown_bytes { "..." } else { "" }
-    "'{name}{ellipsis}' {@fault.words}"
-  }
-}
-
-// Returns the pairs of a urlencoded body that belong to this form.
-pub fn pairs_of(form: Str, body: [u8]) -> List<(Text, Text)> {
-  prefix = "{form}."
-  var pairs = List<(Text, Text)>()
-  for param in url.parse_query_bytes(body, :ampersand) {
-    if not param.name.starts_with(prefix) { continue }
-    name = param.name.utf8_lossy()
-    value = param.value.utf8() else fail BadSubmission { name, fault: :not_utf8 }
-    pairs.push((name, value))
-  }
-
-  pairs
-}
 
 // `changed_rows` says that the form was submitted to add or remove a row.
 pub data Received { nodes: List<Node>, changed_rows: Bool }
@@ -306,6 +266,7 @@ fn Inbox.rows(edit self, rows: Rows, name: Str, path: Str) -> State {
 
     row_name = paths.child(name, key)
     if not paths.is_key(key) { fail BadSubmission { name: row_name, fault: :unexpected } }
+
     proof names.rows_are_apart(@pairs, name, rows, keys[..at], key)
     if @row(rows, row_name, paths.row(path, nodes.size)) is some(row) {
       nodes.push(row)
@@ -363,6 +324,7 @@ fn Inbox.row(edit self, rows: Rows, name: Str, take path: Text) -> Node? {
 fn Inbox.is_pressed(edit self, button: Str) -> Bool {
   if not @has(button) { return false }
   if @changed_rows { fail BadSubmission { name: button, fault: :second_press } }
+
   @changed_rows = true
   true
 }
@@ -403,38 +365,7 @@ fn Inbox.choices(edit self, name: Str) -> Set<Text> {
   }
 
   ticked = @list(name)
-  in_order(@all("{name}:order"), ticked)
-}
-
-fn in_order(had: [Text], ticked: Set<Text>) -> Set<Text> {
-  claim result.keys() == sent.in_order(had, ticked.keys())
-
-  // Whatever order is sent, it can't add a choice or lose one.
-  claim every code: Text { result.has(code) == ticked.has(code) }
-
-  spec boxes = ticked.keys()
-  var codes = Set<Text>()
-  codes.reserve(ticked.size)
-  for at, code in had {
-    invariant codes.keys() == sent.without_repeats(had[..at]).filter(each => boxes.has(each))
-    invariant every each: Text {
-      codes.has(each) == (had[..at].has(each) and ticked.has(each))
-    }
-
-    if ticked.has(code) { codes.add(code) }
-  }
-
-  spec kept = codes.keys()
-  for at in 0..ticked.size {
-    invariant codes.keys() == kept + boxes[..at].filter(each => not had.has(each))
-    invariant every each: Text {
-      codes.has(each) == ((had.has(each) and ticked.has(each)) or boxes[..at].has(each))
-    }
-
-    codes.add(ticked.key_at(at))
-  }
-
-  codes
+  ticks.in_order(@all("{name}:order"), ticked)
 }
 
 // Returns what was sent for a list, apart from its companion's "".
