@@ -238,7 +238,7 @@ fn Inbox.rows(edit self, rows: Rows, name: Str, path: Str) -> State {
   }
 
   var nodes = List<Node>(), pressed: Pressed? = none
-  keys = @list(name).into_list()
+  keys = @take_list(name).into_list()
   prove keys == sent.items(@pairs, name)
   proof names.rows_are_apart_from_list(@pairs, name, rows)
   for at, key in keys {
@@ -275,7 +275,11 @@ fn Inbox.rows(edit self, rows: Rows, name: Str, path: Str) -> State {
     }
   }
 
-  if rows.has_buttons and @is_pressed("{name}:add") { pressed = :add }
+  if rows.has_buttons and @take_flag("{name}:add") {
+    @accept_first_press("{name}:add")
+    pressed = :add
+  }
+
   if not rows.allows(draft.row_count(nodes, pressed)) {
     fail BadSubmission { name, fault: :too_many_rows }
   }
@@ -317,16 +321,19 @@ fn Inbox.row(edit self, rows: Rows, name: Str, take path: Text) -> Node? {
 
   proof names.row_is_apart_from_button(@pairs, name, rows.row.value)
   node = @node(rows.row.value, name, path)
-  if rows.has_buttons and @is_pressed("{name}:remove") { none } else { node }
+  if rows.has_buttons and @take_flag("{name}:remove") {
+    @accept_first_press("{name}:remove")
+    return none
+  }
+
+  node
 }
 
 // A browser sends one button at most. A forger who could press every Add would get a huge page.
-fn Inbox.is_pressed(edit self, button: Str) -> Bool {
-  if not @has(button) { return false }
+fn Inbox.accept_first_press(edit self, button: Str) fails BadSubmission {
   if @changed_rows { fail BadSubmission { name: button, fault: :second_press } }
 
   @changed_rows = true
-  true
 }
 
 fn Inbox.entry(edit self, kind: Single, name: Str) -> Entry {
@@ -343,11 +350,11 @@ fn Inbox.entry(edit self, kind: Single, name: Str) -> Entry {
   }
 
   match kind {
-    :line(_) => Entry { text: @one(name), is_unset: @has("{name}:unset") }
-    :multiline => Entry { text: @lines(name), is_unset: @has("{name}:unset") }
-    :integer | :decimal | :date => Entry { text: @one(name) }
-    :checkbox => Entry { text: @one_after_companion(name, entry.unticked) }
-    :choice(_) => Entry { text: @one_after_companion(name, "") }
+    :line(_) => Entry { text: @take_one(name), is_unset: @take_flag("{name}:unset") }
+    :multiline => Entry { text: @take_lines(name), is_unset: @take_flag("{name}:unset") }
+    :integer | :decimal | :date => Entry { text: @take_one(name) }
+    :checkbox => Entry { text: @take_one_after_companion(name, entry.unticked) }
+    :choice(_) => Entry { text: @take_one_after_companion(name, "") }
   }
 }
 
@@ -364,12 +371,12 @@ fn Inbox.choices(edit self, name: Str) -> Set<Text> {
     }
   }
 
-  ticked = @list(name)
-  ticks.in_order(@all("{name}:order"), ticked)
+  ticked = @take_list(name)
+  ticks.in_order(@take_all("{name}:order"), ticked)
 }
 
 // Returns what was sent for a list, apart from its companion's "".
-fn Inbox.list(edit self, name: Str) -> Set<Text> {
+fn Inbox.take_list(edit self, name: Str) -> Set<Text> {
   claim if (old self).is_unread(name) { succeeds == sent.has_list(@pairs, name) }
   claim if (old self).is_unread(name) and succeeds { result.keys() == sent.items(@pairs, name) }
   claim if succeeds { not result.has("") }
@@ -377,7 +384,7 @@ fn Inbox.list(edit self, name: Str) -> Set<Text> {
     @unread.has(other) == (other != name and (old @unread).has(other))
   }
 
-  texts = @all(name)
+  texts = @take_all(name)
   if texts.is_empty() { fail BadSubmission { name, fault: :missing } }
   var items = Set.of(texts)
   if items.size < texts.size { fail BadSubmission { name, fault: :repeated } }
@@ -387,32 +394,33 @@ fn Inbox.list(edit self, name: Str) -> Set<Text> {
 }
 
 // Text that hasn't been edited gets back the line breaks that it was given with.
-fn Inbox.lines(edit self, name: Str) -> Text {
-  text = entry.with_line_feeds(@one(name))
-  encoded = @at_most_one("{name}:exact") else return text
+fn Inbox.take_lines(edit self, name: Str) -> Text {
+  text = entry.with_line_feeds(@take_one(name))
+  encoded = @take_at_most_one("{name}:exact") else return text
   exact = encoded.percent_decode()
     else fail BadSubmission { name: "{name}:exact", fault: :not_utf8 }
 
   if entry.with_line_feeds(exact) == text { exact } else { text }
 }
 
-fn Inbox.has(edit self, name: Str) -> Bool { @at_most_one(name) is not none }
+// Takes a name whose value doesn't matter, such as a button's, and says whether it was sent.
+fn Inbox.take_flag(edit self, name: Str) -> Bool { @take_at_most_one(name) is not none }
 
 // Returns what the control sent, or its companion's value if it sent nothing.
-fn Inbox.one_after_companion(edit self, name: Str, companion: Str) -> Text {
-  var texts = @all(name)
+fn Inbox.take_one_after_companion(edit self, name: Str, companion: Str) -> Text {
+  var texts = @take_all(name)
   if texts.size == 2 and texts[0] == companion { _ = texts.remove(0) }
   only(name, texts) else fail BadSubmission { name, fault: :missing }
 }
 
 // Every field sends something, so one that didn't is never taken to be false or empty.
-fn Inbox.one(edit self, name: Str) -> Text {
-  @at_most_one(name) else fail BadSubmission { name, fault: :missing }
+fn Inbox.take_one(edit self, name: Str) -> Text {
+  @take_at_most_one(name) else fail BadSubmission { name, fault: :missing }
 }
 
-fn Inbox.at_most_one(edit self, name: Str) -> Text? { only(name, @all(name)) }
+fn Inbox.take_at_most_one(edit self, name: Str) -> Text? { only(name, @take_all(name)) }
 
-fn Inbox.all(edit self, name: Str) -> List<Text> {
+fn Inbox.take_all(edit self, name: Str) -> List<Text> {
   claim if (old self).is_unread(name) { result == sent.texts(@pairs, name) }
   claim every other: Text {
     @unread.has(other) == (other != name and (old @unread).has(other))
