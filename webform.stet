@@ -161,12 +161,11 @@ pub fn Form.decode(self, pairs: [(Text, Text)]) -> Submission fails BadSubmissio
 
 // Decodes an application/x-www-form-urlencoded body, or a query without its "?".
 pub fn Form.decode_body(self, body: [u8]) -> Submission fails BadSubmission uses nothing {
-  claim if succeeds and result is :complete(values) {
-    rules.fit(@fields, values) and rules.fit_allowance(@fields, values)
+  // A body that can be split is treated just as its pairs are, so `decode`'s claims carry over.
+  claim before Form.decode(form, pairs) {
+    identical(form, self) and last urlencoded.pairs_of returned split and split == pairs
   }
 
-  // A body that can be split is treated just as its pairs are.
-  claim before Form.decode(_, pairs) { last urlencoded.pairs_of returned split and split == pairs }
   claim if succeeds {
     last Form.decode returned submission and identical(submission, result)
   }
@@ -215,7 +214,10 @@ pub fn Form.check(self, pairs: [(Text, Text)]) -> Submission fails BadSubmission
 
 // Checks a body such as `decode_body` takes.
 pub fn Form.check_body(self, body: [u8]) -> Submission fails BadSubmission uses nothing {
-  claim before Form.check(_, pairs) { last urlencoded.pairs_of returned split and split == pairs }
+  claim before Form.check(form, pairs) {
+    identical(form, self) and last urlencoded.pairs_of returned split and split == pairs
+  }
+
   claim if succeeds {
     last Form.check returned submission and identical(submission, result)
   }

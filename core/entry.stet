@@ -49,27 +49,14 @@ pub fn blank(kind: Single) -> Entry {
 }
 
 pub fn of_value(kind: Single, value: Value) -> Entry fails Reason {
+  // Every value that fits is accepted, however false or empty it is, and no other.
   claim if rules.is_valid_single(kind) { succeeds == rules.fits_single(kind, value) }
   claim if rules.is_valid_single(kind) and succeeds {
     rules.means(kind, result.text, result.is_unset, value)
   }
 
-  // No ordinary value is refused, however false or empty it is.
-  claim if (kind, value) is (:checkbox, :bool(_)) | (:integer, :int(_)) | (:date, :date(_)) {
-    succeeds
-  }
-
-  claim if kind is :line(_) | :multiline | :integer | :decimal | :date and value is :empty {
-    succeeds
-  }
-
-  claim if kind is :multiline and value is :text(text) { fails == text.has(0) }
-  claim if kind is :line(_) and value is :text(text) {
-    fails == (text.has(0) or text.has('\n') or text.has('\r'))
-  }
-
-  // A choice is reported exactly when it's missing from the options. No option can be a list or a
-  // group.
+  // A choice is reported exactly when it's missing from the options. Unlike the claims above, this
+  // holds even if those haven't been checked. No option can be a list or a group.
   claim if kind is :choice(options) and value is not :empty {
     is_offered = options.any(option => option.value == value)
     if is_offered { succeeds or value is :list(_) | :group(_) } else { fails }
@@ -106,9 +93,6 @@ fn code_of(options: [Option], value: Value) -> Text fails Reason {
 pub fn codes_of(options: [Option], value: Value) -> Set<Text> fails Reason {
   claim if rules.are_valid_options(options) { succeeds == rules.fits_choices(options, value) }
   claim if succeeds { rules.are_codes_of(options, result.keys(), value) }
-  claim if succeeds and value is :list(items) {
-    every item in items { options.any(option => option.value == item) }
-  }
 
   :list(choices) = value else fail :wrong_kind
   var codes = Set<Text>()
@@ -141,11 +125,7 @@ pub fn to_value(kind: Single, entry: Entry) -> Value fails Mistake {
     }
   }
 
-  // Whatever was submitted, it can't put a line break in one line, or choose what isn't offered.
-  claim if succeeds and kind is :line(_) {
-    result is :empty or (result is :text(text) and not text.has('\n') and not text.has('\r'))
-  }
-
+  // Nobody can choose what isn't offered, even if the options haven't been checked.
   claim if succeeds and kind is :choice(options) {
     result is :empty or options.any(option => option.value == result)
   }

@@ -229,10 +229,8 @@ fn Inbox.rows(edit self, rows: Rows, name: Str, path: Str) -> State {
     rules.changed_lists(found) + Int(button is not none) == @presses_since(old self)
   }
 
-  // The rows haven't been counted against the allowance yet, so none is built that wasn't sent.
-  claim if succeeds and result is :rows(_, found, _) { found.size <= sent.items(@pairs, name).size }
-
-  // A Remove takes out just one row, and nothing else takes out any.
+  // A Remove takes out just one row, and nothing else takes out any. The rows haven't been counted
+  // against the allowance yet, so none is built that wasn't sent.
   claim if succeeds and result is :rows(_, found, button) {
     found.size == sent.items(@pairs, name).size - (if button == :remove { 1 } else { 0 })
   }

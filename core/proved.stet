@@ -2,8 +2,7 @@
 
 import ../webform { Form, Submission }
 import ./draft
-import ./entry
-import ./field { Field, Single }
+import ./field { Field }
 import ./kept
 import ./lemmas
 import ./paths
@@ -11,19 +10,8 @@ import ./rules
 import ./value { Value }
 import ./wording { Wording }
 
-// Whatever a control is given to hold reads back as the same value.
-pub fn reads_back(kind: Single, value: Value) -> Bool {
-  // That's proved of each field of a Form.
-  proved require rules.is_valid_single(kind)
-
-  claim result
-
-  held = entry.of_value(kind, value) catch _ { return true }
-  back = entry.to_value(kind, held) catch _ { return false }
-  back == value
-}
-
-// So does a whole form, with its groups, its rows and the order of its lists of choices.
+// Whatever a form is given to hold reads back as the same values, with its groups, its rows and the
+// order of its lists of choices.
 pub fn form_reads_back(fields: [Field], values: Value, wording: Wording) -> ProofOnly<Bool> {
   proved require rules.are_valid(fields)
   claim result
