@@ -133,7 +133,7 @@ These hold for every form, however its groups and rows are nested. A page is mad
 - **Bodies.** Once a body has been split into pairs, `decode_body` gives what `decode` does for them, and `check_body` what `check` does.
 - No index or sum in the package's own code can fail.
 
-The main claims are in webform.stet and core/proved.stet, and their terms are in core/rules.stet, core/sent.stet and core/kept.stet.
+The main claims are in webform.stet and core/claims/proved.stet, and their terms and lemmas are in core/claims/.
 
 ## What's checked at run time
 Seven panics for the package's own bugs, and the stack's depth, are checked at run time, and the proofs are about calls that return. The depth follows the description and the record's type, whatever is submitted. Stet's `Html` type does the escaping.

@@ -10,20 +10,20 @@ import json { Json }
 import markup
 import ./core/allowance
 import ./core/checks
+import ./core/claims/draft_lemmas
+import ./core/claims/rule_terms
+import ./core/claims/sent
+import ./core/claims/terms
 import ./core/draft
 import ./core/entry
 import ./core/field
 import ./core/inbox
-import ./core/kept
-import ./core/lemmas
 import ./core/option
 import ./core/page
 import ./core/paths
 import ./core/records/retries
 import ./core/records/to_values
 import ./core/refusal
-import ./core/rules
-import ./core/sent
 import ./core/urlencoded
 import ./core/value
 import ./core/wording
@@ -43,7 +43,7 @@ pub type Fault = refusal.Fault
 
 // A description that has been checked.
 pub type Form { name: Text, fields: List<Field>, wording: Wording }
-  claim paths.is_key(@name) and rules.are_valid(@fields) and rules.starting_rows(@fields) <= 1000
+  claim paths.is_key(@name) and terms.are_valid(@fields) and terms.starting_rows(@fields) <= 1000
 
 // `name` starts every name and id in the markup, so give each form on a page its own.
 pub fn Form.new(name: Str, take fields: List<Field>, take wording: Wording = Wording {}) -> Form
@@ -51,9 +51,9 @@ pub fn Form.new(name: Str, take fields: List<Field>, take wording: Wording = Wor
   // A description is refused exactly when it has a flaw.
   claim succeeds
     == (paths.is_key(name)
-      and rules.are_valid(old fields)
-      and rules.starting_rows(old fields) <= 1000
-      and rules.labels_buttons(old wording))
+      and terms.are_valid(old fields)
+      and terms.starting_rows(old fields) <= 1000
+      and terms.labels_buttons(old wording))
 
   // So what's claimed of a form is claimed of the description that it was given.
   claim if succeeds {
@@ -78,15 +78,15 @@ pub fn Form.new(name: Str, take fields: List<Field>, take wording: Wording = Wor
 // Returns the values of a form in which nothing has been filled in. Each list has its least number
 // of rows.
 pub fn Form.blank(self) -> Value uses nothing {
-  claim rules.are_blank(@fields, result)
+  claim terms.are_blank(@fields, result)
 
   // A blank form can always be rendered.
-  claim rules.fit(@fields, result) and rules.fit_allowance(@fields, result)
+  claim terms.fit(@fields, result) and terms.fit_allowance(@fields, result)
 
   nodes = draft.blank_all(@fields, "")
-  proof lemmas.group_fits(nodes, @fields)
-  proof lemmas.counts_every_row(nodes, @fields)
-  proof lemmas.group_is_blank(nodes, @fields)
+  proof draft_lemmas.group_fits(nodes, @fields)
+  proof draft_lemmas.counts_every_row(nodes, @fields)
+  proof draft_lemmas.group_is_blank(nodes, @fields)
   :values(values) = draft.read_all(nodes, @wording) else panic("any field may be blank")
 
   values
@@ -99,17 +99,17 @@ pub fn Form.render(self, values: Value, errors: [FieldError] = []) -> Html fails
     uses nothing {
   // A value that the form can't show is always reported, and no other value is.
   claim if succeeds {
-    rules.fit(@fields, values) and rules.fit_allowance(@fields, values)
+    terms.fit(@fields, values) and terms.fit_allowance(@fields, values)
   }
 
   claim if errors.is_empty()
-      and rules.fit(@fields, values)
-      and rules.fit_allowance(@fields, values) {
+      and terms.fit(@fields, values)
+      and terms.fit_allowance(@fields, values) {
     succeeds
   }
 
   // The page is laid out from a draft that stands for those very values.
-  claim before page.render(nodes: nodes) { rules.are_sound(nodes) and rules.hold(nodes, values) }
+  claim before page.render(nodes: nodes) { terms.are_sound(nodes) and terms.hold(nodes, values) }
   claim if succeeds { last page.render returned html and identical(html, result) }
 
   // No error is dropped on the way to the page.
@@ -130,12 +130,12 @@ pub data Unfinished { html: Html, errors: List<FieldError> }
 pub fn Form.decode(self, pairs: [(Text, Text)]) -> Submission fails BadSubmission uses nothing {
   // Whatever is submitted, its values are ones that the form allows.
   claim if succeeds and result is :complete(values) {
-    rules.fit(@fields, values) and rules.fit_allowance(@fields, values)
+    terms.fit(@fields, values) and terms.fit_allowance(@fields, values)
   }
 
   // Nor is a page ever laid out for more rows than the form allows.
   claim before page.render(nodes: nodes) {
-    rules.are_drafts_of(nodes, @fields) and rules.drafts_fit_allowance(nodes)
+    terms.are_drafts_of(nodes, @fields) and terms.drafts_fit_allowance(nodes)
   }
 
   spec is_honest =
@@ -149,7 +149,7 @@ pub fn Form.decode(self, pairs: [(Text, Text)]) -> Submission fails BadSubmissio
   // Such a submission is never refused or sent back, and gives just those values.
   claim every given: Value {
     if is_honest and sent.says_group(pairs, @name, @fields, given) {
-      succeeds and result is :complete(values) and rules.is_same(values, given)
+      succeeds and result is :complete(values) and terms.is_same(values, given)
     }
   }
 
@@ -180,13 +180,13 @@ pub fn Form.decode_body(self, body: [u8]) -> Submission fails BadSubmission uses
 pub fn Form.check(self, pairs: [(Text, Text)]) -> Submission fails BadSubmission uses nothing {
   // Whatever is submitted, no value gets past a rule.
   claim if succeeds and result is :complete(values) {
-    rules.fit(@fields, values)
-      and rules.fit_allowance(@fields, values)
-      and kept.by_all(@fields, values)
+    terms.fit(@fields, values)
+      and terms.fit_allowance(@fields, values)
+      and rule_terms.are_kept(@fields, values)
   }
 
   claim before page.render(nodes: nodes) {
-    rules.are_drafts_of(nodes, @fields) and rules.drafts_fit_allowance(nodes)
+    terms.are_drafts_of(nodes, @fields) and terms.drafts_fit_allowance(nodes)
   }
 
   spec is_honest =
@@ -200,13 +200,15 @@ pub fn Form.check(self, pairs: [(Text, Text)]) -> Submission fails BadSubmission
   // A submission that can be read is only sent back if it breaks a rule.
   claim every given: Value {
     if is_honest and sent.says_group(pairs, @name, @fields, given) {
-      succeeds and (result is :complete(_)) == kept.by_all(@fields, given)
+      succeeds and (result is :complete(_)) == rule_terms.are_kept(@fields, given)
     }
   }
 
   // Its page has one error for each field that's wrong, and none for any other.
   claim before page.render(nodes: nodes, errors: errors) {
-    if is_honest { errors.map(error => error.path) == kept.wrong_paths(nodes) }
+    if is_honest {
+      errors.map(error => error.path) == rule_terms.wrong_paths(nodes)
+    }
   }
 
   @receive(pairs, checks_rules: true)
@@ -232,23 +234,23 @@ fn Form.receive(self, pairs: [(Text, Text)], checks_rules: Bool) -> Submission {
   claim before page.render(nodes: nodes) {
     if sent.removes_nothing(pairs) {
       every values: Value {
-        rules.hold(nodes, values) == sent.says_group(pairs, @name, @fields, values)
+        terms.hold(nodes, values) == sent.says_group(pairs, @name, @fields, values)
       }
     }
   }
 
   // One submission changes the rows of one list at most.
-  claim before page.render(nodes: nodes) { rules.changed_lists(nodes) <= 1 }
+  claim before page.render(nodes: nodes) { terms.changed_lists(nodes) <= 1 }
 
   received = inbox.receive(@name, @fields, pairs)
   spare_rows = allowance.spare_rows(received.nodes) catch over {
     fail BadSubmission { name: paths.child(@name, over.path), fault: :over_allowance }
   }
 
-  proof lemmas.group_fits(received.nodes, @fields)
-  proof lemmas.holds_one(received.nodes)
-  proof lemmas.counts_every_row(received.nodes, @fields)
-  proof lemmas.finds_every_break(received.nodes, @fields)
+  proof draft_lemmas.group_fits(received.nodes, @fields)
+  proof draft_lemmas.holds_one(received.nodes)
+  proof draft_lemmas.counts_every_row(received.nodes, @fields)
+  proof draft_lemmas.finds_every_break(received.nodes, @fields)
   var errors = List<FieldError>()
   if checks_rules and not received.changed_rows {
     errors = checks.errors_in(received.nodes, @wording)
@@ -271,12 +273,12 @@ fn Form.receive(self, pairs: [(Text, Text)], checks_rules: Bool) -> Submission {
 // Returns an error for each field whose value breaks a rule, in the order of the page and ready for
 // `render`. It fails as `render` does if the form can't show the values.
 pub fn Form.check_values(self, values: Value) -> List<FieldError> fails Mismatch uses nothing {
-  claim succeeds == (rules.fit(@fields, values) and rules.fit_allowance(@fields, values))
-  claim if succeeds { result.is_empty() == kept.by_all(@fields, values) }
+  claim succeeds == (terms.fit(@fields, values) and terms.fit_allowance(@fields, values))
+  claim if succeeds { result.is_empty() == rule_terms.are_kept(@fields, values) }
 
   nodes = draft.fill_all(@fields, "", values)
   _ = allowance.spare_rows(nodes)
-  proof lemmas.finds_every_break(nodes, @fields)
+  proof draft_lemmas.finds_every_break(nodes, @fields)
   checks.errors_in(nodes, @wording)
 }
 

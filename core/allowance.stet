@@ -1,10 +1,10 @@
 // A row can take a few bytes to send and many to show again. So the lists of a form that set no
 // `max_rows` share one allowance of rows.
 
+import ./claims/terms
 import ./draft { Mismatch, Node }
 import ./field { Field, Rows }
 import ./paths
-import ./rules
 
 pub const total = 1000
 
@@ -13,12 +13,12 @@ pub const complaint: Text =
 
 // Returns how much of the allowance a draft leaves, or fails at the list where it runs out.
 pub fn spare_rows(nodes: [Node], available: Size = total) -> Size fails Mismatch {
-  claim succeeds == (rules.drafted_rows(nodes) <= available)
-  claim if succeeds { result == available - rules.drafted_rows(nodes) }
+  claim succeeds == (terms.drafted_rows(nodes) <= available)
+  claim if succeeds { result == available - terms.drafted_rows(nodes) }
 
   var spare = available
   for at, node in nodes {
-    invariant spare == available - rules.drafted_rows(nodes[..at])
+    invariant spare == available - terms.drafted_rows(nodes[..at])
 
     match node.state {
       :single(_, _) | :choices(_, _) => {}
@@ -38,7 +38,7 @@ pub fn spare_rows(nodes: [Node], available: Size = total) -> Size fails Mismatch
 
 // Says whether a list's next row fits in `spare`, along with the rows that start inside it.
 pub fn covers_new_row(rows: Rows, spare: Size) -> Bool {
-  claim result == (rules.share_of_new_row(rows) <= spare)
+  claim result == (terms.share_of_new_row(rows) <= spare)
 
   _ = spare_after_blank_rows(rows, "", 1, spare) catch _ { return false }
   true
@@ -47,12 +47,12 @@ pub fn covers_new_row(rows: Rows, spare: Size) -> Bool {
 // Does what `spare_rows` would for a blank draft of the group at `parent`, without building one.
 pub fn spare_after_blanks(fields: [Field], parent: Str, available: Size = total) -> Size
     fails Mismatch {
-  claim succeeds == (rules.starting_rows(fields) <= available)
-  claim if succeeds { result == available - rules.starting_rows(fields) }
+  claim succeeds == (terms.starting_rows(fields) <= available)
+  claim if succeeds { result == available - terms.starting_rows(fields) }
 
   var spare = available
   for at, field in fields {
-    invariant spare == available - rules.starting_rows(fields[..at])
+    invariant spare == available - terms.starting_rows(fields[..at])
 
     if field.kind is :group(_) | :rows(_) {
       spare = spare_after_blank(field, paths.child(parent, field.key), spare)
@@ -63,8 +63,8 @@ pub fn spare_after_blanks(fields: [Field], parent: Str, available: Size = total)
 }
 
 fn spare_after_blank(field: Field, path: Str, available: Size) -> Size fails Mismatch {
-  claim succeeds == (rules.starting_rows_in(field) <= available)
-  claim if succeeds { result == available - rules.starting_rows_in(field) }
+  claim succeeds == (terms.starting_rows_in(field) <= available)
+  claim if succeeds { result == available - terms.starting_rows_in(field) }
 
   match field.kind {
     :single(_) | :choices(_) => available
@@ -77,8 +77,8 @@ fn spare_after_blank(field: Field, path: Str, available: Size) -> Size fails Mis
 fn spare_after_blank_rows(rows: Rows, path: Str, count: Int, available: Size) -> Size
     fails Mismatch {
   proved require count >= 0
-  claim succeeds == (count * rules.share_of_new_row(rows) <= available)
-  claim if succeeds { result == available - count * rules.share_of_new_row(rows) }
+  claim succeeds == (count * terms.share_of_new_row(rows) <= available)
+  claim if succeeds { result == available - count * terms.share_of_new_row(rows) }
 
   if count == 0 { return available }
   spare = spare_after_own_rows(rows, path, count, available)

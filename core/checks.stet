@@ -1,17 +1,17 @@
 // Finds all that's wrong in a draft: entries that can't be read, and rules that are broken.
 
+import ./claims/rule_terms
+import ./claims/terms
 import ./draft { FieldError, Node }
 import ./entry
 import ./field { Field, Single }
-import ./kept
-import ./rules
 import ./value { Value }
 import ./wording { Wording }
 
 // Returns one error for each field that's wrong, in the order of the page.
 pub fn errors_in(nodes: [Node], wording: Wording) -> List<FieldError> {
-  proved require every node in nodes { rules.is_valid_draft(node) }
-  claim result.map(error => error.path) == kept.wrong_paths(nodes)
+  proved require every node in nodes { terms.is_valid_draft(node) }
+  claim result.map(error => error.path) == rule_terms.wrong_paths(nodes)
 
   var errors = List<FieldError>()
   for node in nodes {
@@ -27,8 +27,8 @@ pub fn errors_in(nodes: [Node], wording: Wording) -> List<FieldError> {
 
 // Says what's wrong with a field itself, whatever is wrong with those inside it.
 fn own_error(node: Node, wording: Wording) -> Text? {
-  proved require rules.is_valid_draft(node)
-  claim (result is none) == kept.is_right(node)
+  proved require terms.is_valid_draft(node)
+  claim (result is none) == rule_terms.is_right(node)
 
   {
     match node.state {

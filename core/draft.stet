@@ -1,11 +1,11 @@
 // A draft is a form as it stands on the page: each field with what its controls hold.
 
+import ./claims/rule_terms
+import ./claims/terms
 import ./entry { Entry, Reason }
 import ./field { Field, Rows, Single }
-import ./kept
 import ./option { Option }
 import ./paths
-import ./rules
 import ./value { Value }
 import ./wording { Wording }
 
@@ -39,14 +39,14 @@ Mismatch is Shown {
 // Fills in the fields of the group at `parent`.
 pub fn fill_all(fields: [Field], parent: Str, values: Value) -> List<Node> {
   from fields
-  claim if rules.are_valid(fields) { succeeds == rules.fit(fields, values) }
-  claim if rules.are_valid(fields) and succeeds {
-    rules.are_sound(result) and rules.hold(result, values)
+  claim if terms.are_valid(fields) { succeeds == terms.fit(fields, values) }
+  claim if terms.are_valid(fields) and succeeds {
+    terms.are_sound(result) and terms.hold(result, values)
   }
 
-  claim if rules.are_valid(fields) and succeeds { rules.are_drafts_of(result, fields) }
+  claim if terms.are_valid(fields) and succeeds { terms.are_drafts_of(result, fields) }
   claim if succeeds {
-    rules.drafted_rows(result) == rules.shared_rows(fields, values)
+    terms.drafted_rows(result) == terms.shared_rows(fields, values)
   }
 
   :group(members) = values else fail Mismatch { path: parent, reason: :wrong_kind }
@@ -63,7 +63,7 @@ pub fn fill_all(fields: [Field], parent: Str, values: Value) -> List<Node> {
   for at, field in fields {
     invariant nodes.size == at
     invariant every i in 0..at { nodes[i].field.key == fields[i].key }
-    invariant rules.drafted_rows(nodes) == rules.shared_rows(fields[..at], values)
+    invariant terms.drafted_rows(nodes) == terms.shared_rows(fields[..at], values)
 
     path = paths.child(parent, field.key)
     value = members.get(field.key) else fail Mismatch { path, reason: :missing }
@@ -75,15 +75,15 @@ pub fn fill_all(fields: [Field], parent: Str, values: Value) -> List<Node> {
 
 fn fill(field: Field, take path: Text, value: Value) -> Node {
   from field
-  claim if rules.is_valid(field) { succeeds == rules.fits(field, value) }
-  claim if rules.is_valid(field) and succeeds {
-    rules.is_sound(result) and rules.holds(result, value)
+  claim if terms.is_valid(field) { succeeds == terms.fits(field, value) }
+  claim if terms.is_valid(field) and succeeds {
+    terms.is_sound(result) and terms.holds(result, value)
   }
 
-  claim if rules.is_valid(field) and succeeds { rules.is_draft_of(result, field) }
+  claim if terms.is_valid(field) and succeeds { terms.is_draft_of(result, field) }
   claim if succeeds { result.field.key == field.key }
   claim if succeeds {
-    rules.drafted_rows_in(result) == rules.shared_rows_in(field, value)
+    terms.drafted_rows_in(result) == terms.shared_rows_in(field, value)
   }
 
   state: State = {
@@ -102,16 +102,16 @@ fn fill(field: Field, take path: Text, value: Value) -> Node {
 
 fn fill_rows(rows: Rows, path: Str, value: Value) -> List<Node> {
   from rows
-  claim if rules.is_valid(rows.row.value) { succeeds == rules.fits_rows(rows, value) }
-  claim if rules.is_valid(rows.row.value) and succeeds {
-    rules.hold_rows(result, value) and every node in result { rules.is_sound(node) }
+  claim if terms.is_valid(rows.row.value) { succeeds == terms.fits_rows(rows, value) }
+  claim if terms.is_valid(rows.row.value) and succeeds {
+    terms.hold_rows(result, value) and every node in result { terms.is_sound(node) }
   }
 
-  claim if rules.is_valid(rows.row.value) and succeeds { rules.are_rows_of(result, none, rows) }
+  claim if terms.is_valid(rows.row.value) and succeeds { terms.are_rows_of(result, none, rows) }
   claim if succeeds {
     value is :list(given)
       and result.size == given.size
-      and rules.drafted_rows(result) == rules.shared_rows_in_each(rows.row.value, given)
+      and terms.drafted_rows(result) == terms.shared_rows_in_each(rows.row.value, given)
   }
 
   :list(items) = value else fail Mismatch { path, reason: :wrong_kind }
@@ -127,9 +127,9 @@ fn fill_rows(rows: Rows, path: Str, value: Value) -> List<Node> {
 // Returns a field with nothing entered, ticked or chosen, and with its least rows in each list.
 pub fn blank(field: Field, take path: Text) -> Node {
   from field
-  claim result.field.key == field.key and rules.is_blank_draft(result)
-  claim rules.drafted_rows_in(result) == rules.starting_rows_in(field)
-  claim if rules.is_valid(field) { rules.is_draft_of(result, field) }
+  claim result.field.key == field.key and terms.is_blank_draft(result)
+  claim terms.drafted_rows_in(result) == terms.starting_rows_in(field)
+  claim if terms.is_valid(field) { terms.is_draft_of(result, field) }
 
   state: State = match field.kind {
     :single(kind) => :single(kind, entry.blank(kind))
@@ -143,9 +143,9 @@ pub fn blank(field: Field, take path: Text) -> Node {
 
 pub fn blank_all(fields: [Field], parent: Str) -> List<Node> {
   from fields
-  claim every node in result { rules.is_blank_draft(node) }
-  claim rules.drafted_rows(result) == rules.starting_rows(fields)
-  claim if rules.are_valid(fields) { rules.are_drafts_of(result, fields) }
+  claim every node in result { terms.is_blank_draft(node) }
+  claim terms.drafted_rows(result) == terms.starting_rows(fields)
+  claim if terms.are_valid(fields) { terms.are_drafts_of(result, fields) }
 
   var nodes = List<Node>()
   for field in fields { nodes.push(blank(field, paths.child(parent, field.key))) }
@@ -155,10 +155,10 @@ pub fn blank_all(fields: [Field], parent: Str) -> List<Node> {
 fn blank_rows(rows: Rows, path: Str, count: Int) -> List<Node> {
   from rows
   proved require count >= 0
-  claim result.size == count and every node in result { rules.is_blank_draft(node) }
-  claim rules.drafted_rows(result) == count * rules.starting_rows_in(rows.row.value)
-  claim if rules.is_valid(rows.row.value) {
-    every node in result { rules.is_draft_of(node, rows.row.value) }
+  claim result.size == count and every node in result { terms.is_blank_draft(node) }
+  claim terms.drafted_rows(result) == count * terms.starting_rows_in(rows.row.value)
+  claim if terms.is_valid(rows.row.value) {
+    every node in result { terms.is_draft_of(node, rows.row.value) }
   }
 
   var nodes = List<Node>()
@@ -177,12 +177,12 @@ pub type Reading = values(Value) | errors(List<FieldError>)
 
 fn read_group(nodes: [Node], wording: Wording, edit errors: List<FieldError>) -> Value {
   claim errors.size >= old errors.size
-  claim if rules.are_sound(nodes) and errors.size == old errors.size { rules.hold(nodes, result) }
+  claim if terms.are_sound(nodes) and errors.size == old errors.size { terms.hold(nodes, result) }
   claim every values: Value {
-    if rules.are_sound(nodes) and rules.hold(nodes, values) { errors.size == old errors.size }
+    if terms.are_sound(nodes) and terms.hold(nodes, values) { errors.size == old errors.size }
   }
 
-  claim if rules.are_sound(nodes) and kept.wrong_paths(nodes).size == 0 {
+  claim if terms.are_sound(nodes) and rule_terms.wrong_paths(nodes).size == 0 {
     errors.size == old errors.size
   }
 
@@ -196,12 +196,12 @@ fn read_group(nodes: [Node], wording: Wording, edit errors: List<FieldError>) ->
 
 fn read_node(node: Node, wording: Wording, edit errors: List<FieldError>) -> Value {
   claim errors.size >= old errors.size
-  claim if rules.is_sound(node) and errors.size == old errors.size { rules.holds(node, result) }
+  claim if terms.is_sound(node) and errors.size == old errors.size { terms.holds(node, result) }
   claim every value: Value {
-    if rules.is_sound(node) and rules.holds(node, value) { errors.size == old errors.size }
+    if terms.is_sound(node) and terms.holds(node, value) { errors.size == old errors.size }
   }
 
-  claim if rules.is_sound(node) and kept.wrong_paths_in(node).size == 0 {
+  claim if terms.is_sound(node) and rule_terms.wrong_paths_in(node).size == 0 {
     errors.size == old errors.size
   }
 

@@ -2,10 +2,10 @@
 
 import time
 import ./allowance
+import ./claims/terms
 import ./decimals
 import ./field { Single }
 import ./option { Option }
-import ./rules
 import ./value { Value }
 
 // `is_unset` tells a text field that has no value from one whose value is "".
@@ -50,9 +50,9 @@ pub fn blank(kind: Single) -> Entry {
 
 pub fn of_value(kind: Single, value: Value) -> Entry fails Reason {
   // Every value that fits is accepted, however false or empty it is, and no other.
-  claim if rules.is_valid_single(kind) { succeeds == rules.fits_single(kind, value) }
-  claim if rules.is_valid_single(kind) and succeeds {
-    rules.means(kind, result.text, result.is_unset, value)
+  claim if terms.is_valid_single(kind) { succeeds == terms.fits_single(kind, value) }
+  claim if terms.is_valid_single(kind) and succeeds {
+    terms.means(kind, result.text, result.is_unset, value)
   }
 
   // A choice is reported exactly when it's missing from the options. Unlike the claims above, this
@@ -91,8 +91,8 @@ fn code_of(options: [Option], value: Value) -> Text fails Reason {
 
 // Returns the codes of the options in a list of choices, in the list's order.
 pub fn codes_of(options: [Option], value: Value) -> Set<Text> fails Reason {
-  claim if rules.are_valid_options(options) { succeeds == rules.fits_choices(options, value) }
-  claim if succeeds { rules.are_codes_of(options, result.keys(), value) }
+  claim if terms.are_valid_options(options) { succeeds == terms.fits_choices(options, value) }
+  claim if succeeds { terms.are_codes_of(options, result.keys(), value) }
 
   :list(choices) = value else fail :wrong_kind
   var codes = Set<Text>()
@@ -115,12 +115,12 @@ pub type Mistake = bad_character | not_an_integer | not_a_number | not_a_date | 
 
 pub fn to_value(kind: Single, entry: Entry) -> Value fails Mistake {
   // An entry is read as the one value that it stands for, and is a mistake if there's none.
-  claim if rules.is_valid_single(kind) and succeeds {
-    rules.means(kind, entry.text, entry.is_unset, result)
+  claim if terms.is_valid_single(kind) and succeeds {
+    terms.means(kind, entry.text, entry.is_unset, result)
   }
 
   claim every value: Value {
-    if rules.is_valid_single(kind) and rules.means(kind, entry.text, entry.is_unset, value) {
+    if terms.is_valid_single(kind) and terms.means(kind, entry.text, entry.is_unset, value) {
       succeeds and result == value
     }
   }
@@ -154,12 +154,12 @@ fn value_of_code(options: [Option], code: Str) -> Value fails Mistake {
 }
 
 pub fn value_of_codes(options: [Option], codes: Set<Text>) -> Value fails Mistake {
-  claim if succeeds and rules.are_valid_options(options) and not codes.has("") {
-    rules.are_codes_of(options, codes.keys(), result)
+  claim if succeeds and terms.are_valid_options(options) and not codes.has("") {
+    terms.are_codes_of(options, codes.keys(), result)
   }
 
   claim every value: Value {
-    if rules.are_valid_options(options) and rules.are_codes_of(options, codes.keys(), value) {
+    if terms.are_valid_options(options) and terms.are_codes_of(options, codes.keys(), value) {
       succeeds and result == value
     }
   }

@@ -1,11 +1,11 @@
 // The description of a form: its fields, and the kind of value that each one holds.
 
 import ./allowance
+import ./claims/terms
 import ./decimals
 import ./field_rules { Bound, FieldRules, Required }
 import ./option { Option }
 import ./paths
-import ./rules
 import ./value { Value }
 
 pub type Field {
@@ -159,7 +159,7 @@ fn as_limit(size: Size?) -> Value? { :int(try size) }
 
 // The largest of a list's leasts, or 0 if it has none.
 internal fn Field.least_rows(self) -> Int {
-  claim result == rules.least_rows(@rules.bounds)
+  claim result == terms.least_rows(@rules.bounds)
 
   var largest = 0
   for bound in @rules.bounds {
@@ -192,7 +192,7 @@ BadForm is Shown {
 
 // Checks the fields of the group at `parent`, and all that's inside them.
 pub fn check_all(fields: [Field], parent: Str) {
-  claim succeeds == rules.are_valid(fields)
+  claim succeeds == terms.are_valid(fields)
 
   var keys = Set<Text>()
   for at, field in fields {
@@ -207,7 +207,7 @@ pub fn check_all(fields: [Field], parent: Str) {
 }
 
 fn check(field: Field, path: Str) {
-  claim succeeds == rules.is_valid(field)
+  claim succeeds == terms.is_valid(field)
 
   if field.label.is_blank() { fail BadForm { path, flaw: :blank_label } }
   if field.is_hidden and field.kind is not :single(_) {
@@ -230,7 +230,7 @@ fn check(field: Field, path: Str) {
 }
 
 fn check_rules(field: Field, path: Str) {
-  claim succeeds == rules.has_valid_rules(field)
+  claim succeeds == terms.has_valid_rules(field)
 
   if field.is_hidden and not field.rules.is_empty() {
     fail BadForm { path, flaw: :hidden_with_rule }
@@ -267,7 +267,7 @@ fn flaw_of(bound: Bound, kind: Kind) -> Flaw? {
 }
 
 fn check_options(options: [Option], path: Str) {
-  claim succeeds == rules.are_valid_options(options)
+  claim succeeds == terms.are_valid_options(options)
 
   var codes = Set<Text>()
   for at, option in options {

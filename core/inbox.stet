@@ -1,13 +1,13 @@
 // Sorts the pairs that a browser submitted into a draft.
 
+import ./claims/name_lemmas
+import ./claims/sent
+import ./claims/terms
 import ./draft { Node, Pressed, State }
 import ./entry { Entry }
 import ./field { Field, Rows, Single }
-import ./names
 import ./paths
 import ./refusal { BadSubmission }
-import ./rules
-import ./sent
 import ./ticks
 import ./value { Value }
 
@@ -16,24 +16,24 @@ pub data Received { nodes: List<Node>, changed_rows: Bool }
 
 pub fn receive(form: Str, fields: [Field], pairs: [(Text, Text)]) -> Received {
   from fields
-  proved require paths.is_key(form) and rules.are_valid(fields)
-  claim if succeeds { rules.are_drafts_of(result.nodes, fields) }
-  claim if succeeds { rules.changed_lists(result.nodes) <= 1 }
+  proved require paths.is_key(form) and terms.are_valid(fields)
+  claim if succeeds { terms.are_drafts_of(result.nodes, fields) }
+  claim if succeeds { terms.changed_lists(result.nodes) <= 1 }
   claim (succeeds and not result.changed_rows) == sent.is_whole(pairs, form, fields)
   claim if succeeds and (not result.changed_rows or sent.removes_nothing(pairs)) {
     every values: Value {
-      rules.hold(result.nodes, values) == sent.says_group(pairs, form, fields, values)
+      terms.hold(result.nodes, values) == sent.says_group(pairs, form, fields, values)
     }
   }
 
   claim if succeeds and not result.changed_rows {
-    rules.drafted_rows(result.nodes) == sent.shared_rows(pairs, form, fields)
+    terms.drafted_rows(result.nodes) == sent.shared_rows(pairs, form, fields)
   }
 
   // Other names belong to the page around the form, as a CSRF token's does.
   prefix = "{form}."
   var inbox = Inbox { pairs: proof_only(pairs), unread: by_name(pairs, prefix) }
-  proof names.start_with_group(pairs, form, fields)
+  proof name_lemmas.start_with_group(pairs, form, fields)
   nodes = inbox.group(fields, form, "")
 
   // Skipping one of these would lose what someone entered.
@@ -95,12 +95,12 @@ spec fn Inbox.has_taken(self, earlier: Inbox, is_taken: fn(Text) -> Bool) -> Boo
 // all there, and unless a row was removed, its draft stands for just what the pairs say.
 fn Inbox.group(edit self, fields: [Field], name: Str, path: Str) -> List<Node> {
   from fields
-  proved require not name.is_empty() and rules.are_valid(fields)
+  proved require not name.is_empty() and terms.are_valid(fields)
   proved require @has_left(other => sent.is_name_of_group(other, @pairs, name, fields))
 
   claim identical(@pairs, old @pairs)
   claim if sent.has_group(@pairs, name, fields) { succeeds }
-  claim if succeeds { rules.are_drafts_of(result, fields) }
+  claim if succeeds { terms.are_drafts_of(result, fields) }
   claim if succeeds {
     @changed_rows == (old @changed_rows or not sent.has_group(@pairs, name, fields))
   }
@@ -111,15 +111,15 @@ fn Inbox.group(edit self, fields: [Field], name: Str, path: Str) -> List<Node> {
 
   claim if succeeds and @has_kept_rows() {
     every values: Value {
-      rules.hold(result, values) == sent.says_group(@pairs, name, fields, values)
+      terms.hold(result, values) == sent.says_group(@pairs, name, fields, values)
     }
   }
 
   claim if succeeds and not @changed_rows {
-    rules.drafted_rows(result) == sent.shared_rows(@pairs, name, fields)
+    terms.drafted_rows(result) == sent.shared_rows(@pairs, name, fields)
   }
 
-  claim if succeeds { rules.changed_lists(result) == @presses_since(old self) }
+  claim if succeeds { terms.changed_lists(result) == @presses_since(old self) }
 
   var nodes = List<Node>()
   for at, field in fields {
@@ -131,17 +131,17 @@ fn Inbox.group(edit self, fields: [Field], name: Str, path: Str) -> List<Node> {
     invariant if @has_kept_rows() {
       every i in 0..at {
         every value: Value {
-          rules.holds(nodes[i], value)
+          terms.holds(nodes[i], value)
             == sent.says(@pairs, sent.child(name, fields[i].key), fields[i], value)
         }
       }
     }
 
     invariant if not @changed_rows {
-      rules.drafted_rows(nodes) == sent.shared_rows(@pairs, name, fields[..at])
+      terms.drafted_rows(nodes) == sent.shared_rows(@pairs, name, fields[..at])
     }
 
-    proof names.fields_are_apart(@pairs, name, fields[..at], field)
+    proof name_lemmas.fields_are_apart(@pairs, name, fields[..at], field)
     nodes.push(@node(field, paths.child(name, field.key), paths.child(path, field.key)))
   }
 
@@ -150,13 +150,13 @@ fn Inbox.group(edit self, fields: [Field], name: Str, path: Str) -> List<Node> {
 
 fn Inbox.node(edit self, field: Field, name: Str, take path: Text) -> Node {
   from field
-  proved require not name.is_empty() and rules.is_valid(field)
+  proved require not name.is_empty() and terms.is_valid(field)
   proved require @has_left(other => sent.is_name_of(other, @pairs, name, field))
 
   claim identical(@pairs, old @pairs)
   claim if sent.has_field(@pairs, name, field) { succeeds }
   claim if succeeds {
-    result.field.key == field.key and rules.is_draft_of(result, field)
+    result.field.key == field.key and terms.is_draft_of(result, field)
   }
 
   claim if succeeds {
@@ -169,15 +169,15 @@ fn Inbox.node(edit self, field: Field, name: Str, take path: Text) -> Node {
 
   claim if succeeds and @has_kept_rows() {
     every value: Value {
-      rules.holds(result, value) == sent.says(@pairs, name, field, value)
+      terms.holds(result, value) == sent.says(@pairs, name, field, value)
     }
   }
 
   claim if succeeds and not @changed_rows {
-    rules.drafted_rows_in(result) == sent.shared_rows_in(@pairs, name, field)
+    terms.drafted_rows_in(result) == sent.shared_rows_in(@pairs, name, field)
   }
 
-  claim if succeeds { rules.changed_lists_in(result) == @presses_since(old self) }
+  claim if succeeds { terms.changed_lists_in(result) == @presses_since(old self) }
 
   state: State = match field.kind {
     :single(kind) => :single(kind, @entry(kind, name))
@@ -192,7 +192,7 @@ fn Inbox.node(edit self, field: Field, name: Str, take path: Text) -> Node {
 // A row may have been sent under any key, but its path has its position.
 fn Inbox.rows(edit self, rows: Rows, name: Str, path: Str) -> State {
   from rows
-  proved require not name.is_empty() and rules.is_valid(rows.row.value)
+  proved require not name.is_empty() and terms.is_valid(rows.row.value)
   proved require @has_left(other => sent.is_name_of_rows(other, @pairs, name, rows))
 
   claim identical(@pairs, old @pairs)
@@ -200,7 +200,7 @@ fn Inbox.rows(edit self, rows: Rows, name: Str, path: Str) -> State {
   claim if succeeds {
     result is :rows(own, found, button)
       and identical(own, rows)
-      and rules.are_rows_of(found, button, rows)
+      and terms.are_rows_of(found, button, rows)
   }
 
   claim if succeeds {
@@ -213,7 +213,7 @@ fn Inbox.rows(edit self, rows: Rows, name: Str, path: Str) -> State {
 
   claim if succeeds and @has_kept_rows() and result is :rows(_, found, _) {
     every value: Value {
-      rules.hold_rows(found, value) == sent.says_rows(@pairs, name, rows, value)
+      terms.hold_rows(found, value) == sent.says_rows(@pairs, name, rows, value)
     }
   }
 
@@ -221,12 +221,12 @@ fn Inbox.rows(edit self, rows: Rows, name: Str, path: Str) -> State {
     sent_keys = sent.items(@pairs, name)
     button is none
       and found.size == sent_keys.size
-      and rules.drafted_rows(found)
+      and terms.drafted_rows(found)
         == sent.shared_rows_in_each(@pairs, name, rows.row.value, sent_keys)
   }
 
   claim if succeeds and result is :rows(_, found, button) {
-    rules.changed_lists(found) + Int(button is not none) == @presses_since(old self)
+    terms.changed_lists(found) + Int(button is not none) == @presses_since(old self)
   }
 
   // A Remove takes out just one row, and nothing else takes out any. The rows haven't been counted
@@ -238,10 +238,10 @@ fn Inbox.rows(edit self, rows: Rows, name: Str, path: Str) -> State {
   var nodes = List<Node>(), pressed: Pressed? = none
   keys = @take_list(name).into_list()
   prove keys == sent.items(@pairs, name)
-  proof names.rows_are_apart_from_list(@pairs, name, rows)
+  proof name_lemmas.rows_are_apart_from_list(@pairs, name, rows)
   for at, key in keys {
     invariant pressed != :add and nodes.size == at - Int(pressed is not none)
-    invariant rules.changed_lists(nodes) + Int(pressed is not none) == @presses_since(old self)
+    invariant terms.changed_lists(nodes) + Int(pressed is not none) == @presses_since(old self)
     invariant (not @changed_rows)
       == (not old @changed_rows
         and every i in 0..at { sent.has_row(@pairs, sent.child(name, keys[i]), rows) })
@@ -256,7 +256,7 @@ fn Inbox.rows(edit self, rows: Rows, name: Str, path: Str) -> State {
     invariant if @has_kept_rows() and pressed is none {
       every i in 0..at {
         every value: Value {
-          rules.holds(nodes[i], value)
+          terms.holds(nodes[i], value)
             == sent.says(@pairs, sent.child(name, keys[i]), rows.row.value, value)
         }
       }
@@ -265,7 +265,7 @@ fn Inbox.rows(edit self, rows: Rows, name: Str, path: Str) -> State {
     row_name = paths.child(name, key)
     if not paths.is_key(key) { fail BadSubmission { name: row_name, fault: :unexpected } }
 
-    proof names.rows_are_apart(@pairs, name, rows, keys[..at], key)
+    proof name_lemmas.rows_are_apart(@pairs, name, rows, keys[..at], key)
     if @row(rows, row_name, paths.row(path, nodes.size)) is some(row) {
       nodes.push(row)
     } else {
@@ -288,12 +288,12 @@ fn Inbox.rows(edit self, rows: Rows, name: Str, path: Str) -> State {
 // Returns none if the row's button was pressed to remove it.
 fn Inbox.row(edit self, rows: Rows, name: Str, take path: Text) -> Node? {
   from rows
-  proved require not name.is_empty() and rules.is_valid(rows.row.value)
+  proved require not name.is_empty() and terms.is_valid(rows.row.value)
   proved require @has_left(other => sent.is_name_of_row(other, @pairs, name, rows))
 
   claim identical(@pairs, old @pairs)
   claim if sent.has_row(@pairs, name, rows) { succeeds and result is not none }
-  claim if succeeds and result is some(row) { rules.is_draft_of(row, rows.row.value) }
+  claim if succeeds and result is some(row) { terms.is_draft_of(row, rows.row.value) }
   claim if succeeds {
     @changed_rows == (old @changed_rows or not sent.has_row(@pairs, name, rows))
   }
@@ -305,19 +305,19 @@ fn Inbox.row(edit self, rows: Rows, name: Str, take path: Text) -> Node? {
   claim if succeeds and sent.removes_nothing(@pairs) { result is not none }
   claim if succeeds and @has_kept_rows() and result is some(row) {
     every value: Value {
-      rules.holds(row, value) == sent.says(@pairs, name, rows.row.value, value)
+      terms.holds(row, value) == sent.says(@pairs, name, rows.row.value, value)
     }
   }
 
   claim if succeeds and not @changed_rows and result is some(row) {
-    rules.drafted_rows_in(row) == sent.shared_rows_in(@pairs, name, rows.row.value)
+    terms.drafted_rows_in(row) == sent.shared_rows_in(@pairs, name, rows.row.value)
   }
 
   claim if succeeds {
-    (if result is some(row) { rules.changed_lists_in(row) } else { 1 }) == @presses_since(old self)
+    (if result is some(row) { terms.changed_lists_in(row) } else { 1 }) == @presses_since(old self)
   }
 
-  proof names.row_is_apart_from_button(@pairs, name, rows.row.value)
+  proof name_lemmas.row_is_apart_from_button(@pairs, name, rows.row.value)
   node = @node(rows.row.value, name, path)
   if rows.has_buttons and @take_flag("{name}:remove") {
     @accept_first_press("{name}:remove")

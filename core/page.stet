@@ -2,11 +2,11 @@
 
 import markup
 import ./allowance
+import ./claims/terms
 import ./controls { Control }
 import ./draft { FieldError, Mismatch, Node, Pressed }
 import ./field { Rows }
 import ./paths
-import ./rules
 import ./wording { Wording }
 
 // `spare_rows` is how much of the allowance the draft leaves.
@@ -135,8 +135,8 @@ fn Page.row(
   has_focus: Bool = false,
 ) -> Html {
   // Only a row that has just been added takes the focus.
-  proved require if has_focus and rules.is_valid(rows.row.value) {
-    rules.is_draft_of(node, rows.row.value) and rules.is_blank_draft(node)
+  proved require if has_focus and terms.is_valid(rows.row.value) {
+    terms.is_draft_of(node, rows.row.value) and terms.is_blank_draft(node)
   }
 
   label = "{node.field.label} {index + 1}"

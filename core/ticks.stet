@@ -1,6 +1,6 @@
 // The order of the ticks in a list of choices.
 
-import ./sent
+import ./claims/sent
 
 // Those that stay ticked come first, in the order that they `had`, and the new ones follow.
 pub fn in_order(had: [Text], ticked: Set<Text>) -> Set<Text> {

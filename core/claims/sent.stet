@@ -1,10 +1,10 @@
 // The terms in which claims speak of a submission's pairs. None of this is ever run.
 
-import ./entry { with_line_feeds }
-import ./field { Field, Rows, Single }
-import ./rules
-import ./paths
-import ./value { Value }
+import ../entry { with_line_feeds }
+import ../field { Field, Rows, Single }
+import ../paths
+import ../value { Value }
+import ./terms
 
 // The pairs have all that the form sends, no other name of the form's, and no row's button.
 pub spec fn is_whole(pairs: [(Text, Text)], form: [u8], fields: [Field]) -> Bool {
@@ -29,7 +29,7 @@ pub spec fn has_field(pairs: [(Text, Text)], name: [u8], field: Field) -> Bool {
 pub spec fn has_rows(pairs: [(Text, Text)], name: [u8], rows: Rows) -> Bool {
   keys = items(pairs, name)
   has_list(pairs, name)
-    and rules.has_room(rows, keys.size)
+    and terms.has_room(rows, keys.size)
     and not (rows.has_buttons and has(pairs, name + ":add"))
     and every key in keys { paths.is_key(key) and has_row(pairs, child(name, key), rows) }
 }
@@ -60,7 +60,7 @@ pub spec fn shared_rows_in(pairs: [(Text, Text)], name: [u8], field: Field) -> I
     :group(fields) => shared_rows(pairs, name, fields)
     :rows(rows) => {
       keys = items(pairs, name)
-      rules.share(rows, keys.size) + shared_rows_in_each(pairs, name, rows.row.value, keys)
+      terms.share(rows, keys.size) + shared_rows_in_each(pairs, name, rows.row.value, keys)
     }
   }
 }
@@ -88,8 +88,8 @@ pub spec fn says_group(pairs: [(Text, Text)], name: [u8], fields: [Field], value
 pub spec fn says(pairs: [(Text, Text)], name: [u8], field: Field, value: Value) -> Bool {
   match field.kind {
     :single(kind) =>
-      rules.means(kind, entered(pairs, name, kind), is_unset(pairs, name, kind), value)
-    :choices(options) => rules.are_codes_of(options, chosen(pairs, name), value)
+      terms.means(kind, entered(pairs, name, kind), is_unset(pairs, name, kind), value)
+    :choices(options) => terms.are_codes_of(options, chosen(pairs, name), value)
     :group(fields) => says_group(pairs, name, fields, value)
     :rows(rows) => says_rows(pairs, name, rows, value)
   }

@@ -1,7 +1,7 @@
 // Lemmas that say that no two fields or rows send the same name.
 
-import ./field { Field, Rows }
-import ./paths
+import ../field { Field, Rows }
+import ../paths
 import ./sent { child }
 
 // A field shares no name with the others in its group, however deep inside them it's sent.

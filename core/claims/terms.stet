@@ -1,14 +1,14 @@
-// The terms that the claims are written in. None of this is ever run.
+// The terms in which claims speak of descriptions, values and drafts. None of this is ever run.
 
 import time
-import ./decimals
-import ./draft { Node, Pressed }
-import ./field { Field, Kind, Rows, Single }
-import ./field_rules { Bound }
-import ./option { Option }
-import ./paths
-import ./value { Value }
-import ./wording { Wording }
+import ../decimals
+import ../draft { Node, Pressed }
+import ../field { Field, Kind, Rows, Single }
+import ../field_rules { Bound }
+import ../option { Option }
+import ../paths
+import ../value { Value }
+import ../wording { Wording }
 
 // Each field is well described, and has a key of its own.
 pub spec fn are_valid(fields: [Field]) -> Bool {

@@ -1,25 +1,25 @@
 // Laws about several calls. Nothing imports this file, which is only here for its proofs.
 
-import ../webform { Form, Submission }
-import ./draft
-import ./field { Field }
-import ./kept
-import ./lemmas
-import ./paths
-import ./rules
-import ./value { Value }
-import ./wording { Wording }
+import ../../webform { Form, Submission }
+import ../draft
+import ../field { Field }
+import ../paths
+import ../value { Value }
+import ../wording { Wording }
+import ./draft_lemmas
+import ./rule_terms
+import ./terms
 
 // Whatever a form is given to hold reads back as the same values, with its groups, its rows and the
 // order of its lists of choices.
 pub fn form_reads_back(fields: [Field], values: Value, wording: Wording) -> ProofOnly<Bool> {
-  proved require rules.are_valid(fields)
+  proved require terms.are_valid(fields)
   claim result
 
   nodes = draft.fill_all(fields, "", values) catch _ { return proof_only(true) }
   :values(back) = draft.read_all(nodes, wording) else return proof_only(false)
-  proof lemmas.holds_one(nodes)
-  proof_only(rules.is_same(back, values))
+  proof draft_lemmas.holds_one(nodes)
+  proof_only(terms.is_same(back, values))
 }
 
 // A check completes exactly when decoding does and its values break no rule, and with those values.
@@ -31,7 +31,7 @@ pub fn check_agrees_with_decode(form: Form, pairs: [(Text, Text)]) -> ProofOnly<
   values = decoded else return proof_only(checked is none)
   errors = form.check_values(values) catch _ { return proof_only(false) }
   if not errors.is_empty() { return proof_only(checked is none) }
-  proof_only(checked is some(same) and rules.is_same(values, same))
+  proof_only(checked is some(same) and terms.is_same(values, same))
 }
 
 fn values_in(submission: Submission) -> Value? {
@@ -60,8 +60,8 @@ pub proof fn rows_are_named_by_keys(list: Str, index: Int, other_index: Int) {
 // Values that keep every rule take at least as much of the allowance as the starting rows do. So a
 // description is only refused for those rows if nobody could ever have completed its form.
 pub proof fn starting_rows_are_fewest(fields: [Field], values: Value) {
-  require rules.are_valid(fields) and kept.by_all(fields, values)
-  claim rules.shared_rows(fields, values) >= rules.starting_rows(fields)
+  require terms.are_valid(fields) and rule_terms.are_kept(fields, values)
+  claim terms.shared_rows(fields, values) >= terms.starting_rows(fields)
 
   if fields.last() is some(last) and values is :group(members) {
     starting_rows_are_fewest(fields[..fields.size - 1], values)
@@ -70,8 +70,8 @@ pub proof fn starting_rows_are_fewest(fields: [Field], values: Value) {
 }
 
 proof fn starting_rows_are_fewest_in(field: Field, value: Value) {
-  require rules.is_valid(field) and kept.throughout(field, value)
-  claim rules.shared_rows_in(field, value) >= rules.starting_rows_in(field)
+  require terms.is_valid(field) and rule_terms.are_kept_throughout(field, value)
+  claim terms.shared_rows_in(field, value) >= terms.starting_rows_in(field)
 
   if field.kind is :rows(rows) and value is :list(items) {
     starting_rows_are_fewest_in_each(rows.row.value, items)
@@ -79,8 +79,8 @@ proof fn starting_rows_are_fewest_in(field: Field, value: Value) {
 }
 
 proof fn starting_rows_are_fewest_in_each(row: Field, items: [Value]) {
-  require rules.is_valid(row) and every item in items { kept.throughout(row, item) }
-  claim rules.shared_rows_in_each(row, items) >= items.size * rules.starting_rows_in(row)
+  require terms.is_valid(row) and every item in items { rule_terms.are_kept_throughout(row, item) }
+  claim terms.shared_rows_in_each(row, items) >= items.size * terms.starting_rows_in(row)
 
   if items.last() is some(last) {
     starting_rows_are_fewest_in_each(row, items[..items.size - 1])

@@ -1,17 +1,17 @@
-// Facts about the terms in rules.stet and kept.stet that take an induction over a draft.
+// Facts about the terms in terms.stet and rule_terms.stet that take an induction over a draft.
 
-import ./draft { Node }
-import ./field { Field }
-import ./kept
-import ./rules
-import ./value { Value }
+import ../draft { Node }
+import ../field { Field }
+import ../value { Value }
+import ./rule_terms
+import ./terms
 
 // A draft can't stand for two different values.
 pub proof fn holds_one(nodes: [Node]) {
-  require rules.are_sound(nodes)
+  require terms.are_sound(nodes)
   claim every a: Value {
     every b: Value {
-      if rules.hold(nodes, a) and rules.hold(nodes, b) { rules.is_same(a, b) }
+      if terms.hold(nodes, a) and terms.hold(nodes, b) { terms.is_same(a, b) }
     }
   } by {
     group_holds_one(nodes, a, b)
@@ -19,23 +19,23 @@ pub proof fn holds_one(nodes: [Node]) {
 }
 
 proof fn group_holds_one(nodes: [Node], a: Value, b: Value) {
-  require rules.are_sound(nodes) and rules.hold(nodes, a) and rules.hold(nodes, b)
-  claim rules.is_same(a, b)
+  require terms.are_sound(nodes) and terms.hold(nodes, a) and terms.hold(nodes, b)
+  claim terms.is_same(a, b)
 
   if (a, b) is (:group(ours), :group(theirs)) {
-    prove every node in nodes { rules.is_same(ours[node.field.key], theirs[node.field.key]) } by {
+    prove every node in nodes { terms.is_same(ours[node.field.key], theirs[node.field.key]) } by {
       node_holds_one(node, ours[node.field.key], theirs[node.field.key])
     }
   }
 }
 
 proof fn node_holds_one(node: Node, a: Value, b: Value) {
-  require rules.is_sound(node) and rules.holds(node, a) and rules.holds(node, b)
-  claim rules.is_same(a, b)
+  require terms.is_sound(node) and terms.holds(node, a) and terms.holds(node, b)
+  claim terms.is_same(a, b)
 
   if node.state is :group(nodes) { group_holds_one(nodes, a, b) }
   if node.state is :rows(_, nodes, _) and (a, b) is (:list(ours), :list(theirs)) {
-    prove every i in 0..nodes.size { rules.is_same(ours[i], theirs[i]) } by {
+    prove every i in 0..nodes.size { terms.is_same(ours[i], theirs[i]) } by {
       node_holds_one(nodes[i], ours[i], theirs[i])
     }
   }
@@ -43,15 +43,15 @@ proof fn node_holds_one(node: Node, a: Value, b: Value) {
 
 // A valid form's draft is sound, and can only stand for values that fit the form.
 pub proof fn group_fits(nodes: [Node], fields: [Field]) {
-  require rules.are_valid(fields) and rules.are_drafts_of(nodes, fields)
-  claim rules.are_sound(nodes)
+  require terms.are_valid(fields) and terms.are_drafts_of(nodes, fields)
+  claim terms.are_sound(nodes)
   claim every values: Value {
-    if rules.hold(nodes, values) { rules.fit(fields, values) }
+    if terms.hold(nodes, values) { terms.fit(fields, values) }
   }
 
   prove every i, node in nodes {
-    rules.is_sound(node) and every value: Value {
-      if rules.holds(node, value) { rules.fits(fields[i], value) }
+    terms.is_sound(node) and every value: Value {
+      if terms.holds(node, value) { terms.fits(fields[i], value) }
     }
   } by {
     node_fits(node, fields[i])
@@ -59,17 +59,17 @@ pub proof fn group_fits(nodes: [Node], fields: [Field]) {
 }
 
 proof fn node_fits(node: Node, field: Field) {
-  require rules.is_valid(field) and rules.is_draft_of(node, field)
-  claim rules.is_sound(node)
+  require terms.is_valid(field) and terms.is_draft_of(node, field)
+  claim terms.is_sound(node)
   claim every value: Value {
-    if rules.holds(node, value) { rules.fits(field, value) }
+    if terms.holds(node, value) { terms.fits(field, value) }
   }
 
   if node.state is :group(nodes) and field.kind is :group(fields) { group_fits(nodes, fields) }
   if node.state is :rows(_, nodes, _) and field.kind is :rows(rows) {
     prove every row in nodes {
-      rules.is_sound(row) and every value: Value {
-        if rules.holds(row, value) { rules.fits(rows.row.value, value) }
+      terms.is_sound(row) and every value: Value {
+        if terms.holds(row, value) { terms.fits(rows.row.value, value) }
       }
     } by {
       node_fits(row, rows.row.value)
@@ -80,10 +80,10 @@ proof fn node_fits(node: Node, field: Field) {
 // A draft takes at least as much of the allowance as its values, which lack any row that's being
 // added.
 pub proof fn counts_every_row(nodes: [Node], fields: [Field]) {
-  require rules.are_drafts_of(nodes, fields)
+  require terms.are_drafts_of(nodes, fields)
   claim every values: Value {
-    if rules.hold(nodes, values) {
-      rules.drafted_rows(nodes) >= rules.shared_rows(fields, values)
+    if terms.hold(nodes, values) {
+      terms.drafted_rows(nodes) >= terms.shared_rows(fields, values)
     }
   } by {
     group_counts_every_row(nodes, fields, values, nodes.size)
@@ -91,9 +91,9 @@ pub proof fn counts_every_row(nodes: [Node], fields: [Field]) {
 }
 
 proof fn group_counts_every_row(nodes: [Node], fields: [Field], values: Value, count: Int) {
-  require rules.are_drafts_of(nodes, fields) and rules.hold(nodes, values)
+  require terms.are_drafts_of(nodes, fields) and terms.hold(nodes, values)
   require 0 <= count <= nodes.size
-  claim rules.drafted_rows(nodes[..count]) >= rules.shared_rows(fields[..count], values)
+  claim terms.drafted_rows(nodes[..count]) >= terms.shared_rows(fields[..count], values)
 
   if count > 0 and values is :group(members) {
     group_counts_every_row(nodes, fields, values, count - 1)
@@ -102,16 +102,16 @@ proof fn group_counts_every_row(nodes: [Node], fields: [Field], values: Value, c
 }
 
 proof fn node_counts_every_row(node: Node, field: Field, value: Value) {
-  require rules.is_draft_of(node, field) and rules.holds(node, value)
-  claim rules.drafted_rows_in(node) >= rules.shared_rows_in(field, value)
+  require terms.is_draft_of(node, field) and terms.holds(node, value)
+  claim terms.drafted_rows_in(node) >= terms.shared_rows_in(field, value)
 }
 
 // A draft that can be read has no field that's wrong exactly when its values break no rule.
 pub proof fn finds_every_break(nodes: [Node], fields: [Field]) {
-  require rules.are_valid(fields) and rules.are_drafts_of(nodes, fields)
+  require terms.are_valid(fields) and terms.are_drafts_of(nodes, fields)
   claim every values: Value {
-    if rules.hold(nodes, values) {
-      (kept.wrong_paths(nodes).size == 0) == kept.by_all(fields, values)
+    if terms.hold(nodes, values) {
+      (rule_terms.wrong_paths(nodes).size == 0) == rule_terms.are_kept(fields, values)
     }
   } by {
     group_finds_every_break(nodes, fields, values)
@@ -119,14 +119,15 @@ pub proof fn finds_every_break(nodes: [Node], fields: [Field]) {
 }
 
 proof fn group_finds_every_break(nodes: [Node], fields: [Field], values: Value) {
-  require rules.are_valid(fields)
-    and rules.are_drafts_of(nodes, fields)
-    and rules.hold(nodes, values)
-  claim (kept.wrong_paths(nodes).size == 0) == kept.by_all(fields, values)
+  require terms.are_valid(fields)
+    and terms.are_drafts_of(nodes, fields)
+    and terms.hold(nodes, values)
+  claim (rule_terms.wrong_paths(nodes).size == 0) == rule_terms.are_kept(fields, values)
 
   if values is :group(members) {
     prove every i, node in nodes {
-      (kept.wrong_paths_in(node).size == 0) == kept.throughout(fields[i], members[fields[i].key])
+      (rule_terms.wrong_paths_in(node).size == 0)
+        == rule_terms.are_kept_throughout(fields[i], members[fields[i].key])
     } by {
       node_finds_every_break(node, fields[i], members[fields[i].key])
     }
@@ -134,8 +135,8 @@ proof fn group_finds_every_break(nodes: [Node], fields: [Field], values: Value) 
 }
 
 proof fn node_finds_every_break(node: Node, field: Field, value: Value) {
-  require rules.is_valid(field) and rules.is_draft_of(node, field) and rules.holds(node, value)
-  claim (kept.wrong_paths_in(node).size == 0) == kept.throughout(field, value)
+  require terms.is_valid(field) and terms.is_draft_of(node, field) and terms.holds(node, value)
+  claim (rule_terms.wrong_paths_in(node).size == 0) == rule_terms.are_kept_throughout(field, value)
 
   if node.state is :group(nodes) and field.kind is :group(fields) {
     group_finds_every_break(nodes, fields, value)
@@ -143,7 +144,8 @@ proof fn node_finds_every_break(node: Node, field: Field, value: Value) {
 
   if node.state is :rows(_, nodes, _) and field.kind is :rows(rows) and value is :list(items) {
     prove every i, row in nodes {
-      (kept.wrong_paths_in(row).size == 0) == kept.throughout(rows.row.value, items[i])
+      (rule_terms.wrong_paths_in(row).size == 0)
+        == rule_terms.are_kept_throughout(rows.row.value, items[i])
     } by {
       node_finds_every_break(row, rows.row.value, items[i])
     }
@@ -152,14 +154,14 @@ proof fn node_finds_every_break(node: Node, field: Field, value: Value) {
 
 // A blank draft can only stand for blank values.
 pub proof fn group_is_blank(nodes: [Node], fields: [Field]) {
-  require rules.are_drafts_of(nodes, fields) and every node in nodes { rules.is_blank_draft(node) }
+  require terms.are_drafts_of(nodes, fields) and every node in nodes { terms.is_blank_draft(node) }
   claim every values: Value {
-    if rules.hold(nodes, values) { rules.are_blank(fields, values) }
+    if terms.hold(nodes, values) { terms.are_blank(fields, values) }
   }
 
   prove every i, node in nodes {
     every value: Value {
-      if rules.holds(node, value) { rules.is_blank(fields[i], value) }
+      if terms.holds(node, value) { terms.is_blank(fields[i], value) }
     }
   } by {
     node_is_blank(node, fields[i])
@@ -167,15 +169,15 @@ pub proof fn group_is_blank(nodes: [Node], fields: [Field]) {
 }
 
 proof fn node_is_blank(node: Node, field: Field) {
-  require rules.is_draft_of(node, field) and rules.is_blank_draft(node)
+  require terms.is_draft_of(node, field) and terms.is_blank_draft(node)
   claim every value: Value {
-    if rules.holds(node, value) { rules.is_blank(field, value) }
+    if terms.holds(node, value) { terms.is_blank(field, value) }
   }
 
   if node.state is :rows(_, nodes, _) and field.kind is :rows(rows) {
     prove every row in nodes {
       every value: Value {
-        if rules.holds(row, value) { rules.is_blank(rows.row.value, value) }
+        if terms.holds(row, value) { terms.is_blank(rows.row.value, value) }
       }
     } by {
       node_is_blank(row, rows.row.value)

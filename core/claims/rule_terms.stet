@@ -1,31 +1,31 @@
 // The terms in which claims say that a field's rules are kept. None of this is ever run.
 
-import ./draft { Node }
-import ./entry { with_line_feeds }
-import ./field { Field, Kind }
-import ./field_rules { Bound }
-import ./rules
-import ./value { Value }
+import ../draft { Node }
+import ../entry { with_line_feeds }
+import ../field { Field, Kind }
+import ../field_rules { Bound }
+import ../value { Value }
+import ./terms
 
 // No value breaks a rule, in any row or at any depth.
-pub spec fn by_all(fields: [Field], values: Value) -> Bool {
+pub spec fn are_kept(fields: [Field], values: Value) -> Bool {
   :group(members) = values else return false
   every field in fields {
-    members.get(field.key) is some(value) and throughout(field, value)
+    members.get(field.key) is some(value) and are_kept_throughout(field, value)
   }
 }
 
-pub spec fn throughout(field: Field, value: Value) -> Bool {
-  by_value(field, value) and match field.kind {
+pub spec fn are_kept_throughout(field: Field, value: Value) -> Bool {
+  are_kept_by_value(field, value) and match field.kind {
     :single(_) | :choices(_) => true
-    :group(fields) => by_all(fields, value)
+    :group(fields) => are_kept(fields, value)
     :rows(rows) => value is :list(items)
-      and every item in items { throughout(rows.row.value, item) }
+      and every item in items { are_kept_throughout(rows.row.value, item) }
   }
 }
 
 // The field's own rules are kept, whatever those inside it are.
-pub spec fn by_value(field: Field, value: Value) -> Bool {
+pub spec fn are_kept_by_value(field: Field, value: Value) -> Bool {
   (field.rules.required is none or is_answer(field.kind, value))
     and every bound in field.rules.bounds { is_within(bound, value) }
 }
@@ -42,8 +42,8 @@ spec fn is_answer(kind: Kind, value: Value) -> Bool {
 spec fn is_within(bound: Bound, value: Value) -> Bool {
   match (bound.measure, value) {
     (:value | :length, :empty | :text("")) => true
-    (:value, _) if bound.side is :least => not rules.is_above(bound.limit, value)
-    (:value, _) => not rules.is_above(value, bound.limit)
+    (:value, _) if bound.side is :least => not terms.is_above(bound.limit, value)
+    (:value, _) => not terms.is_above(value, bound.limit)
     (:length, :text(text)) => allows(bound, with_line_feeds(text).char_count())
     (:count, :list(items)) => allows(bound, items.size)
     else => false
@@ -60,7 +60,7 @@ spec fn allows(bound: Bound, size: Int) -> Bool {
 pub spec fn is_right(node: Node) -> Bool {
   match node.state {
     :single(_, _) | :choices(_, _) => any value: Value {
-      rules.holds(node, value) and by_value(node.field, value)
+      terms.holds(node, value) and are_kept_by_value(node.field, value)
     }
     :group(_) => true
     :rows(_, nodes, _) => every bound in node.field.rules.bounds { allows(bound, nodes.size) }
