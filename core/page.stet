@@ -61,17 +61,36 @@ fn Page.group(edit self, nodes: [Node], trail: Str) -> List<Html> {
 
   var fields = List<Html>()
   for node in nodes {
-    has_twin = node.field.kind is :rows(rows) and row_labels.get(rows.row.value.label) != 1
+    label = node.field.label
+    if node.state is :rows(rows, inner, pressed) and row_labels.get(rows.row.value.label) == 1 {
+      // No other list here has this label for its rows, so links to them can leave the list out.
+      list = @control(node, label, trail)
 
-    // allow(may-not-terminate): it follows the draft down, and no Add is pressed inside a new row.
-    fields.push(@node(node, node.field.label, trail, names_list: has_twin))
+      // allow(may-not-terminate): it follows the draft down, and no Add is pressed inside a new row.
+      fields.push(@rows(list, node.path, rows, inner, pressed, trail))
+    } else {
+      fields.push(@node(node, label, trail))
+    }
   }
 
   fields
 }
 
-// A link to a row leaves out its list's label, unless `names_list` says that it's needed.
-fn Page.node(edit self, node: Node, label: Str, trail: Str, names_list: Bool = false) -> Html {
+// Lays out a field or a row. Its label joins the trail of whatever is inside it.
+fn Page.node(edit self, node: Node, label: Str, trail: Str) -> Html {
+  control = @control(node, label, trail)
+  match node.state {
+    :single(kind, entry) if node.field.is_hidden => control.unseen(kind, entry)
+    :single(kind, entry) => control.single(kind, entry, @wording)
+    :choices(options, codes) => control.checkboxes(options, codes)
+    :group(nodes) => control.fieldset(@group(nodes, "{trail}{label}, "))
+    :rows(rows, nodes, pressed) =>
+      @rows(control, node.path, rows, nodes, pressed, "{trail}{label}, ")
+  }
+}
+
+// Moves a field's errors to its control, and links to each of them from the summary.
+inline fn Page.control(edit self, node: Node, label: Str, trail: Str) -> Control {
   control = Control {
     name: paths.child(@form, node.path),
     label,
@@ -81,16 +100,7 @@ fn Page.node(edit self, node: Node, label: Str, trail: Str, names_list: Bool = f
   }
 
   for message in control.messages { @links.push(link(control.name, "{trail}{label}: {message}")) }
-
-  match node.state {
-    :single(kind, entry) if node.field.is_hidden => control.unseen(kind, entry)
-    :single(kind, entry) => control.single(kind, entry, @wording)
-    :choices(options, codes) => control.checkboxes(options, codes)
-    :group(nodes) => control.fieldset(@group(nodes, "{trail}{label}, "))
-    :rows(rows, nodes, pressed) if names_list =>
-      @rows(control, node.path, rows, nodes, pressed, "{trail}{label}, ")
-    :rows(rows, nodes, pressed) => @rows(control, node.path, rows, nodes, pressed, trail)
-  }
+  control
 }
 
 // After a button has been pressed, the focus brings the new page back to the same place.
@@ -140,7 +150,7 @@ fn Page.row(
   }
 
   label = "{node.field.label} {index + 1}"
-  var contents: List<Html> = [@node(node, label, trail, names_list: true)]
+  var contents: List<Html> = [@node(node, label, trail)]
   if rows.has_buttons {
     name = "{paths.child(@form, node.path)}:remove"
     contents.push(controls.row_button(name, @wording.remove_row.replace("%s", label)))
